@@ -1,0 +1,96 @@
+// One folder and one hint, with a clock.
+type Folder {
+  source: Source,
+  histories: Histories = Histories.new(),
+  now: Moment = Moment.epoch(),
+  next_id: Int = 0,
+}
+
+fn Folder.new(hint: Lifetime) -> Folder { Folder { source: Source { folder: "runs", hint } } }
+
+fn Folder.create(edit self, count: Size) -> List<Birth> {
+  births = List.filled_by(count, i => Birth { at: @now, id: @next_id + i })
+  @next_id += count
+  for birth in births { @histories.note_created(@source, birth) }
+  births
+}
+
+fn Folder.create_and_delete(edit self, count: Size, age: Duration) {
+  births = @create(count)
+  @now += age
+  for birth in births { @histories.note_deleted(@source, birth, @now) }
+}
+
+fn Folder.verdict(self) -> Lifetime { @histories.lifetime_for(@source, @now) }
+
+test "a hint stands until four files have shown it wrong" {
+  hint = each(Lifetime.all)
+  var folder = Folder(hint)
+  expect folder.verdict() == hint
+  folder.create_and_delete(3, 30h)
+  expect folder.verdict() == hint
+  folder.create_and_delete(1, 30h)
+  expect folder.verdict() == :days
+}
+
+test "a tie leaves the hint alone" {
+  var folder = Folder(:years)
+  _ = folder.create(10)
+  folder.create_and_delete(10, 1m)
+  expect folder.verdict() == :years
+  folder.create_and_delete(1, 1m)
+  expect folder.verdict() == :minutes
+}
+
+test "a few quick deletions don't make an archive look like scratch space" {
+  var folder = Folder(:years)
+  for _ in 0..50 {
+    _ = folder.create(9)
+    folder.create_and_delete(1, 1m)
+    expect folder.verdict() == :years
+  }
+}
+
+test "files that are never deleted lengthen a short hint as they age" {
+  var folder = Folder(:minutes)
+  _ = folder.create(5)
+  for class in Lifetime.all[1..] {
+    folder.now = Moment.epoch() + class.starts_at - 1us
+    expect Int(folder.verdict()) == Int(class) - 1
+    folder.now += 1us
+    expect folder.verdict() == class
+  }
+}
+
+test "a correction lasts through each new batch of files" {
+  var folder = Folder(:years)
+  for _ in 0..2 { folder.create_and_delete(300, 10m) }
+  for _ in 0..12 {
+    births = folder.create(300)
+    expect folder.verdict() == :minutes
+    for birth in births {
+      folder.histories.note_deleted(folder.source, birth, folder.now)
+    }
+  }
+}
+
+test "a folder that changes its habits is followed, however long its history" {
+  var folder = Folder(:years)
+  for _ in 0..2000 { folder.create_and_delete(1, 1m) }
+  for _ in 0..50 { folder.create_and_delete(1, 30h) }
+  expect folder.verdict() == :days
+}
+
+test "other folders and other hints have their own histories" {
+  var folder = Folder(:years)
+  folder.create_and_delete(10, 1m)
+  expect folder.histories.lifetime_for(Source { folder: "raw", hint: :years }, folder.now) == :years
+  expect folder.histories.lifetime_for(Source { folder: "runs", hint: :days }, folder.now) == :days
+}
+
+test "a clock that's set back makes files young" {
+  var folder = Folder(:hours)
+  _ = folder.create(5)
+  folder.now -= 100_000h
+  expect folder.verdict() == :hours
+}
