@@ -121,3 +121,37 @@ fn History.ages(self, now: Moment) -> Counts {
   counts[0] = @births.size - older
   counts
 }
+
+// The part of a history that's saved. The living files are counted again from the catalog.
+pub data Memory { source: Source, deletions: Deletions }
+
+// The most bytes that a Memory takes when it's saved, apart from its folder's name.
+const saved_memory_size = 96
+
+// Returns the most recently used histories that can be saved in `budget` bytes, and forgets the
+// deletions of the rest. Otherwise every folder that there ever was would take up room.
+pub fn Histories.trim_to(edit self, budget: Int) -> List<Memory> {
+  var memories =
+    @by_source.map((source, history) => Memory { source, deletions: history.deletions })
+  memories.retain(memory => memory.deletions.latest is not none)
+  memories.sort_by_int(memory => -(memory.deletions.latest?.micros() else 0))
+
+  var kept = List<Memory>(), left = budget
+  for memory in take memories {
+    size = saved_memory_size + memory.source.folder.size
+    if size <= left {
+      left -= size
+      kept.push(memory)
+    } else {
+      edit history = @by_source[memory.source]
+      history.deletions = Deletions { peak: history.births.size }
+    }
+  }
+
+  @by_source.retain((_, history) => history.deletions.latest is not none or history.births.size > 0)
+  kept
+}
+
+pub fn Histories.restore(edit self, memory: Memory) {
+  @by_source.get_or_insert_by(memory.source, () => History {}).deletions = memory.deletions
+}

@@ -94,3 +94,19 @@ test "a clock that's set back makes files young" {
   folder.now -= 100_000h
   expect folder.verdict() == :hours
 }
+
+test "trimming keeps the folders that deleted a file most recently" {
+  var folder = Folder(:years)
+  stale = folder.source
+  folder.create_and_delete(10, 1m)
+  folder.source.folder = "temp"
+  folder.create_and_delete(10, 1m)
+
+  kept = folder.histories.trim_to(150)
+  expect kept.map(memory => memory.source) == [folder.source]
+  expect folder.verdict() == :minutes and not folder.histories.by_source.has(stale)
+
+  folder.histories = Histories.new()
+  folder.histories.restore(kept[0])
+  expect folder.verdict() == :minutes
+}

@@ -1,0 +1,112 @@
+// All that's known about the files. It changes only by `apply`, both as calls are made and as the
+// journal is replayed, so the two can't disagree.
+
+import bytes { Bytes }
+import sorted { SortedMap }
+import ../drive { Geometry, ZoneId }
+import ../errors { Error }
+import ./history { Birth, Histories, Memory, Source }
+import ./layout { Extent, FileId, Layout }
+import ./lifetime { Lifetime }
+
+// `lifetime` is the hint as it was corrected when the file was created.
+pub data File { path: Text, hint: Lifetime, lifetime: Lifetime, created: Moment }
+
+pub data Entry { id: FileId, file: File, extents: List<Extent> }
+
+pub type Change = created(Entry) | appended(FileId, List<Extent>) | deleted(FileId, Moment)
+
+pub data Snapshot { entries: List<Entry>, memories: List<Memory> }
+
+pub Change is Bytes
+
+// The most bytes that these take in a saved Snapshot, apart from a file's path.
+pub const saved_file_size = 64
+pub const saved_extent_size = 32
+
+pub type Catalog {
+  geometry: Geometry,
+  pub readonly files: Map<FileId, File> = Map(),
+  pub readonly ids: SortedMap<Text, FileId> = SortedMap.new(),
+  pub readonly layout: Layout,
+  histories: Histories = Histories.new(),
+  pub readonly next_id: FileId = 0,
+  path_bytes: Int = 0,
+}
+
+pub fn Catalog.new(geometry: Geometry) -> Catalog {
+  Catalog { geometry, layout: Layout(geometry.zone_count) }
+}
+
+pub fn is_path(path: Str) -> Bool { path.split('/').all(name => name is not "" | "." | "..") }
+
+fn source_of(path: Str, hint: Lifetime) -> Source {
+  Source { folder: path[..path.find_last('/') else 0], hint }
+}
+
+// Returns the class for a file that's created now.
+pub fn Catalog.lifetime_for(self, path: Str, hint: Lifetime, now: Moment) -> Lifetime {
+  @histories.lifetime_for(source_of(path, hint), now)
+}
+
+// Returns the most bytes that the entries take in a saved Snapshot.
+pub fn Catalog.saved_size(self) -> Int {
+  @files.size * saved_file_size + @path_bytes + @layout.extent_count * saved_extent_size
+}
+
+// Fails with `corrupt` if the change doesn't fit the catalog.
+pub fn Catalog.apply(edit self, take change: Change) {
+  match take change {
+    :created(entry) => @create(entry)
+    :appended(id, extents) => @append(id, extents)
+    :deleted(id, now) => @delete(id, now)
+  }
+}
+
+fn Catalog.create(edit self, take entry: Entry) {
+  Entry { id, file, extents } = take entry
+  following_id = id.checked_add(1) else fail Error.corrupt
+  if @files.has(id) or @ids.put(file.path, id) is not none { fail Error.corrupt }
+  @next_id = max(@next_id, following_id)
+  @path_bytes += file.path.size
+  @histories.note_created(source_of(file.path, file.hint), Birth { at: file.created, id })
+  @files[id] = file
+  @append(id, extents)
+}
+
+fn Catalog.append(edit self, id: FileId, extents: [Extent]) {
+  if not @files.has(id) { fail Error.corrupt }
+  for extent in extents {
+    if not @can_hold(extent) or extent.start != @layout.size_of(id) { fail Error.corrupt }
+    @layout.append(id, extent)
+  }
+}
+
+fn Catalog.can_hold(self, extent: Extent) -> Bool {
+  extent.zone < @geometry.zone_count
+    and extent.size > 0
+    and @layout.live[extent.zone] + extent.size <= @geometry.zone_size
+}
+
+fn Catalog.delete(edit self, id: FileId, now: Moment) {
+  file = @files.swap_remove(id) else fail Error.corrupt
+  _ = @ids.remove(file.path)
+  @path_bytes -= file.path.size
+  @layout.remove(id)
+  @histories.note_deleted(source_of(file.path, file.hint), Birth { at: file.created, id }, now)
+}
+
+// Histories that don't fit in `history_budget` bytes are left out, and forgotten here too.
+pub fn Catalog.take_snapshot(edit self, history_budget: Int) -> Snapshot {
+  Snapshot {
+    entries: @files.map((id, file) => Entry { id, file, extents: @layout.extents_of(id) }),
+    memories: @histories.trim_to(history_budget),
+  }
+}
+
+pub fn Catalog.restore(geometry: Geometry, take snapshot: Snapshot) -> Catalog {
+  var catalog = Catalog(geometry)
+  for entry in take snapshot.entries { catalog.create(entry) }
+  for memory in snapshot.memories { catalog.histories.restore(memory) }
+  catalog
+}

@@ -1,0 +1,82 @@
+import bytes
+import ./history { Deletions }
+
+const geometry = Geometry { zone_count: 4, zone_size: 100, max_open: 2 }
+
+fn created(id: FileId, path: Str, take extents: List<Extent> = []) -> Change {
+  file = File { path, hint: :years, lifetime: :years, created: Moment.epoch() }
+  :created(Entry { id, file, extents })
+}
+
+fn extent(start: Int, zone: ZoneId, size: u8) -> Extent {
+  Extent { start, zone, offset: 0, size, zone_class: :years }
+}
+
+test is_path {
+  "a"        => true
+  "raw/a.h5" => true
+  "raw/..a"  => true
+  ""         => false
+  "/a"       => false
+  "a/"       => false
+  "a//b"     => false
+  "a/./b"    => false
+  "a/../b"   => false
+}
+
+test "a snapshot restores the files and the folders' histories" {
+  var catalog = Catalog(geometry)
+  for id in 0..6 { catalog.apply(created(id, "temp/{id}")) }
+  for id in 0..5 { catalog.apply(:deleted(id, Moment.epoch() + 1m)) }
+  catalog.apply(:appended(5, [extent(0, 2, 100), extent(100, 3, 7)]))
+
+  restored = Catalog.restore(geometry, catalog.take_snapshot(1000))
+  expect restored.files == catalog.files and restored.layout == catalog.layout
+  expect restored.ids.keys() == ["temp/5"] and restored.saved_size() == catalog.saved_size()
+  expect restored.lifetime_for("temp/new", :years, Moment.epoch()) == :minutes
+  expect restored.lifetime_for("temp/inner/new", :years, Moment.epoch()) == :years
+}
+
+test "a change that doesn't fit is corrupt" {
+  var catalog = Catalog(geometry)
+  catalog.apply(created(0, "a", [extent(0, 2, 60)]))
+  change = each(
+    created(0, "b"),
+    created(1, "a"),
+    created(1, "b", [extent(0, 4, 1)]),
+    created(1, "b", [extent(0, 2, 41)]),
+    Change.appended(0, [extent(61, 3, 1)]),
+    Change.appended(1, []),
+    Change.deleted(1, Moment.epoch()),
+  )
+  expect catalog.apply(change) fails :corrupt
+}
+
+data Saved is Bytes { snapshot: Snapshot }
+
+// The journal's room is shared out by these sizes, so they mustn't be too small for any value.
+test "the largest values fit in the sizes that are set aside for them" {
+  far = Moment.from_seconds(576_460_752_303)
+  largest = Extent {
+    start: 1 << 62,
+    zone: 0xffff_ffff,
+    offset: 1 << 40,
+    size: 1 << 40,
+    zone_class: :years,
+  }
+
+  file = File { path: "p", hint: :years, lifetime: :years, created: far }
+  extent_count = each(0, 1, 300)
+  entry = Entry { id: Int.max_value(), file, extents: List.filled(extent_count, largest) }
+  var histories = Histories.new()
+  for i in 0..1000 {
+    deletions = Deletions { counts: [1 << 56; 6], peak: 1 << 56, latest: far }
+    histories.restore(Memory { source: Source { folder: "{i}", hint: :years }, deletions })
+  }
+
+  snapshot = Snapshot { entries: List.filled(100, entry), memories: [] }
+  expect bytes.encode(Saved { snapshot }).size
+    <= 100 * (saved_file_size + 1 + extent_count * saved_extent_size)
+  memories = histories.trim_to(20_000)
+  expect bytes.encode(Saved { snapshot: Snapshot { entries: [], memories } }).size <= 20_000
+}
