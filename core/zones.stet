@@ -98,6 +98,8 @@ fn Zones.give_up(edit self) {
   fail Error.drive_failed
 }
 
-pub fn read(zone: ZoneId, offset: ZoneBytes, edit out: [u8]) {
+pub fn Zones.read(self, zone: ZoneId, offset: ZoneBytes, edit out: [u8]) {
+  require offset + out.size <= @states[zone].written
+
   if Drive.read(zone, offset, edit out) is not :done { fail Error.drive_failed }
 }
