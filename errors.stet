@@ -11,7 +11,7 @@ pub table Error    | message: Str {
   unsuitable_drive | "the drive has too few zones, allows too few open ones, or they're too small"
   not_formatted    | "the drive holds no file system"
   corrupt          | "the file system's journal is damaged"
-  drive_failed     | "the drive failed, so the file system has to be mounted again"
+  drive_failed     | "the drive failed, and if that was during a change, it has to be mounted again"
 }
 
 pub Error is Shown {

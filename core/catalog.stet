@@ -12,6 +12,12 @@ import ./lifetime { Lifetime }
 // `lifetime` is the hint as it was corrected when the file was created.
 pub data File { path: Text, hint: Lifetime, lifetime: Lifetime, created: Moment }
 
+// A file that has outlived its class belongs to the class of its age.
+pub fn File.class_at(self, now: Moment) -> Lifetime {
+  reached = Lifetime.of(now - @created)
+  if Int(reached) > Int(@lifetime) { reached } else { @lifetime }
+}
+
 pub data Entry { id: FileId, file: File, extents: List<Extent> }
 
 pub type Change = created(Entry) | appended(FileId, List<Extent>) | deleted(FileId, Moment)

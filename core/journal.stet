@@ -48,6 +48,10 @@ pub fn is_suitable(geometry: Geometry, zones_per_half: Size) -> Bool {
     and zones_per_half * geometry.zone_size >= min_half_size
 }
 
+pub fn default_zones_per_half(geometry: Geometry) -> Size {
+  max(geometry.zone_count.ceil_div(128), min_half_size.ceil_div(geometry.zone_size))
+}
+
 pub fn Journal.first_data_zone(self) -> ZoneId { ZoneId(2 * @zones_per_half) }
 
 fn Journal.half_size(self) -> Int { @zones_per_half * @geometry.zone_size }

@@ -1,0 +1,125 @@
+import ./drive { Drive, Geometry }
+import ./simulated { SimulatedDrive }
+
+const start = Moment.epoch()
+
+// Two zones are the journal's and one is in reserve, so files have five.
+with Drive = SimulatedDrive(Geometry { zone_count: 8, zone_size: 4096, max_open: 3 })
+
+fn pattern(size: Size, seed: Int = 0) -> List<u8> {
+  List.filled_by(size, at => u8((at + seed) % 251))
+}
+
+test "files are created, appended to, listed and deleted, and are there after a mount" {
+  var volume = Volume.format()
+  volume.create("raw/b", "beam", :years, start)
+  volume.create("raw/a", "", :days, start)
+  volume.create("rawer", "x", :days, start)
+  volume.append("raw/b", " on", start)
+  volume.delete("rawer", start)
+
+  if each(false, true) { volume = Volume.mount() }
+  expect volume.list() == ["raw/a", "raw/b"] and volume.list("raw/b") == ["raw/b"]
+  expect volume.read("raw/b") == "beam on".bytes and volume.read("raw/a").is_empty()
+  expect volume.info("raw/b", start)
+    == FileInfo { size: 7, created: start, hint: :years, lifetime: :years }
+  expect volume.info("rawer", start) is none
+  expect volume.usage() == Usage { files: 2, live: 7, capacity: 5 * 4096 }
+}
+
+test "any part of a file that spans zones can be read" {
+  var volume = Volume.format(), out = [u8(0); 5000]
+  bytes = pattern(10_000)
+  volume.create("big", bytes, :days, start)
+  offset = each(0, 1, 4095, 4096, 8191, 9999, 10_000, 1 << 56)
+  size = volume.read_at("big", offset, edit out)
+  expect out[..size] == bytes[min(offset, 10_000)..].first_items(5000)
+}
+
+test "a call that's refused writes nothing" {
+  var volume = Volume.format()
+  volume.create("a", "1", :days, start)
+  written = Drive.bytes_written
+  expect volume.create("a", "2", :days, start) fails :exists
+  expect volume.create("/b", "2", :days, start) fails :bad_path
+  expect volume.create("b", pattern(5 * 4096), :days, start) fails :full
+  expect volume.create("b".repeat(4096), "", :days, start) fails :catalog_full
+  expect volume.append("b", "2", start) fails :missing
+  expect volume.delete("b", start) fails :missing
+  expect volume.read("b") fails :missing
+  expect Drive.bytes_written == written and volume.list() == ["a"]
+}
+
+test "a drive has to be formatted, and to have room for a journal" {
+  expect Volume.mount() fails :not_formatted
+  expect Volume.format(each(0, 4, 1 << 56)) fails :unsuitable_drive
+  with Drive = SimulatedDrive(Geometry { zone_count: 8, zone_size: 4096, max_open: 1 }) {
+    expect Volume.format() fails :unsuitable_drive
+  }
+}
+
+test "formatting again forgets the files" {
+  var volume = Volume.format()
+  volume.create("a", pattern(9000), :days, start)
+  _ = Volume.format(2)
+  expect Volume.mount().usage() == Usage { files: 0, live: 0, capacity: 3 * 4096 }
+}
+
+test "a zone is erased when its last file is deleted, and not before" {
+  var volume = Volume.format()
+  volume.create("a", pattern(4000), :hours, start)
+  volume.create("kept", pattern(10), :years, start)
+  volume.create("b", pattern(96), :hours, start)
+  volume.delete("a", start)
+  expect Drive.erase_count == 0
+  volume.delete("b", start)
+  expect Drive.erase_count == 1 and volume.read("kept") == pattern(10)
+}
+
+test "a folder's deletions correct its later hints, even after a mount" {
+  var volume = Volume.format()
+  for i in 0..each(4, 200) {
+    volume.create("temp/{i}", "", :years, start)
+    volume.delete("temp/{i}", start + 5m)
+  }
+
+  volume = Volume.mount()
+  volume.create("temp/new", "t", :years, start)
+  volume.create("raw/new", "r", :years, start)
+  expect volume.info("temp/new", start)?.lifetime == :minutes
+  expect volume.open_zones().map(it => it.class) == [:minutes, :years]
+}
+
+test "a file that outlives its class moves on to the class of its age" {
+  var volume = Volume.format()
+  volume.create("log", "a", :minutes, start)
+  volume.append("log", "b", start + 30h)
+  expect volume.open_zones().map(it => it.class) == [:minutes, :days]
+}
+
+test "files can be deleted when the catalog is full" {
+  var volume = Volume.format(), count = 0
+  for round in 0..20 {
+    while volume.usage().files < 100 {
+      volume.create("folder-{count}/file", "x", :days, start) catch :catalog_full { break }
+      count += 1
+    }
+
+    expect 15 < volume.usage().files < 100
+    for path in volume.list().first_items(round) { volume.delete(path, start) }
+  }
+
+  expect Volume.mount().list() == volume.list()
+}
+
+test "after a change fails, every call does until the drive is mounted again" {
+  var volume = Volume.format()
+  volume.create("a", "1", :days, start)
+  Drive.cut_power_after(1, :half)
+  expect volume.append("a", "2", start) fails :drive_failed
+  Drive.restore_power()
+  expect volume.read("a") fails :drive_failed
+  expect volume.list() fails :drive_failed
+  expect volume.delete("a", start) fails :drive_failed
+  expect Volume.mount().read("a") == "1".bytes
+}
