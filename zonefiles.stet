@@ -7,21 +7,21 @@
 pub module
 
 import sorted
-import ./core/catalog { Catalog, Change, Entry, File, saved_extent_size, saved_file_size }
+import ./core/catalog { Catalog, Change, Entry, File, Move, saved_extent_size, saved_file_size }
 import ./core/journal { Journal }
 import ./core/layout { Extent, FileId }
 import ./core/lifetime
 import ./core/placement
 import ./core/pool { Pool }
 import ./core/zones { Zones }
+import ./drive { Drive, ZoneId }
 import ./errors
-import ./drive
-
-pub type Room = placement.Room
 
 pub type Error = errors.Error
 pub type Lifetime = lifetime.Lifetime
 pub type OpenZone = placement.OpenZone
+pub type Room = placement.Room
+pub type Counters = pool.Counters
 
 // A mounted file system. It can't be copied, since two would overwrite each other's work.
 pub unique type Volume { zones: Zones, journal: Journal, catalog: Catalog, pool: Pool }
@@ -34,7 +34,7 @@ pub data Usage { files: Size, live: Int, capacity: Int }
 
 // Erases the whole drive, and makes an empty file system on it. The journal takes two sets of
 // `journal_zones` zones, which by default are each 1/128 of the drive.
-pub fn Volume.format(journal_zones: Size? = none) -> Volume fails Error uses drive.Drive {
+pub fn Volume.format(journal_zones: Size? = none) -> Volume fails Error uses Drive {
   var zones = Zones.load(), catalog = Catalog(zones.geometry)
   zones_per_half = journal_zones else journal.default_zones_per_half(zones.geometry)
   if not journal.is_suitable(zones.geometry, zones_per_half) { fail Error.unsuitable_drive }
@@ -45,7 +45,7 @@ pub fn Volume.format(journal_zones: Size? = none) -> Volume fails Error uses dri
 }
 
 // Opens the drive's file system, and clears up after a call that was cut off.
-pub fn Volume.mount() -> Volume fails Error uses drive.Drive {
+pub fn Volume.mount() -> Volume fails Error uses Drive {
   zones = Zones.load()
   (log, catalog) = Journal.load(zones)
   Volume.start(zones, log, catalog)
@@ -53,38 +53,38 @@ pub fn Volume.mount() -> Volume fails Error uses drive.Drive {
 
 fn Volume.start(take zones: Zones, take log: Journal, take catalog: Catalog) -> Volume {
   log.erase_other_half(catalog.layout, edit zones)
-  pool = Pool.load(log.first_data_zone(), catalog.layout, edit zones)
-  Volume { zones, journal: log, catalog, pool }
+  data_zones = Pool.load(log.first_data_zone(), catalog.layout, edit zones)
+  Volume { zones, journal: log, catalog, pool: data_zones }
 }
 
 // Makes a file that starts with these bytes. `hint` is how long the caller expects it to live.
 pub fn Volume.create(edit self, path: Str, bytes: [u8], hint: Lifetime, now: Moment) fails Error
-    uses drive.Drive {
+    uses Drive {
   if @find(path) is not none { fail Error.exists }
   if not catalog.is_path(path) { fail Error.bad_path }
 
   file = File { path, hint, lifetime: @catalog.lifetime_for(path, hint, now), created: now }
-  extents = @store(file.lifetime, 0, bytes, saved_file_size + path.size)
+  extents = @store(file.lifetime, 0, bytes, saved_file_size + path.size, now)
   @commit(:created(Entry { id: @catalog.next_id, file, extents }))
 }
 
-pub fn Volume.append(edit self, path: Str, bytes: [u8], now: Moment) fails Error uses drive.Drive {
+pub fn Volume.append(edit self, path: Str, bytes: [u8], now: Moment) fails Error uses Drive {
   id = @find(path) else fail Error.missing
   if bytes.is_empty() { return }
 
-  extents = @store(@catalog.files[id].class_at(now), @catalog.layout.size_of(id), bytes, 0)
+  extents = @store(@catalog.files[id].class_at(now), @catalog.layout.size_of(id), bytes, 0, now)
   @commit(:appended(id, extents))
 }
 
 // Deletes a file, and erases each closed zone that it was the last to use.
-pub fn Volume.delete(edit self, path: Str, now: Moment) fails Error uses drive.Drive {
+pub fn Volume.delete(edit self, path: Str, now: Moment) fails Error uses Drive {
   id = @find(path) else fail Error.missing
   used_zones = @catalog.layout.extents_of(id).map(extent => extent.zone)
   @commit(:deleted(id, now))
   for zone in used_zones { @pool.release(zone, @catalog.layout, edit @zones) }
 }
 
-pub fn Volume.read(self, path: Str) -> List<u8> fails Error uses drive.Drive {
+pub fn Volume.read(self, path: Str) -> List<u8> fails Error uses Drive {
   id = @find(path) else fail Error.missing
   var bytes = List.filled(@catalog.layout.size_of(id), u8(0))
   _ = @read_at(path, 0, edit bytes)
@@ -94,7 +94,7 @@ pub fn Volume.read(self, path: Str) -> List<u8> fails Error uses drive.Drive {
 // Fills `out` from `offset` in the file, or as much of it as the file has bytes for, and returns
 // how many that was.
 pub fn Volume.read_at(self, path: Str, offset: Size, edit out: [u8]) -> Size fails Error
-    uses drive.Drive {
+    uses Drive {
   extents = @catalog.layout.extents_of(@find(path) else fail Error.missing)
   var done = 0
   for extent in extents[extents.partition_point(it => it.end() <= offset)..] {
@@ -130,6 +130,9 @@ pub fn Volume.usage(self) -> Usage fails Error {
   }
 }
 
+// Returns what has been done since the mount.
+pub fn Volume.counters(self) -> Counters { @pool.counters }
+
 // Returns the zones that are taking files' bytes.
 pub fn Volume.open_zones(self) -> [OpenZone] fails Error {
   @check_mounted()
@@ -158,12 +161,40 @@ fn Volume.store(
   start: Int,
   bytes: [u8],
   entry_size: Int,
+  now: Moment,
 ) -> List<Extent> {
-  if bytes.size > @pool.room(@zones) { fail Error.full }
-  @check_catalog_room(entry_size + @pool.most_extents(bytes.size, @zones) * saved_extent_size)
+  if bytes.size > @pool.capacity(@zones) - @catalog.layout.live_total { fail Error.full }
+
+  needed = entry_size + @pool.most_extents(bytes.size, @zones) * saved_extent_size
+  if needed > @catalog_room() { fail Error.catalog_full }
+
+  while @pool.next_victim(class, bytes.size, @catalog.layout, @zones) is some(victim) {
+    // Copying splits an extent wherever an open zone fills.
+    if needed + @pool.open.size * saved_extent_size > @catalog_room() {
+      if bytes.size > @pool.room(@zones) { fail Error.catalog_full }
+      break
+    }
+
+    @reclaim(victim, now)
+  }
+
   @pool.write(class, start, bytes, edit @zones)
 }
 
-fn Volume.check_catalog_room(self, size: Int) {
-  if @catalog.saved_size() + size > @journal.catalog_limit() { fail Error.catalog_full }
+fn Volume.catalog_room(self) -> Int { @journal.catalog_limit() - @catalog.saved_size() }
+
+// Copies a zone's live bytes elsewhere, and erases it. One change saves all the moves, so after a
+// power cut either the victim or the reserved zone holds nothing live, and there's still a reserve.
+fn Volume.reclaim(edit self, victim: ZoneId, now: Moment) {
+  @pool.close(victim, edit @zones)
+
+  var moves = List<Move>()
+  for id in @catalog.layout.residents[victim] {
+    extents = @catalog.layout.extents_of(id).filter(extent => extent.zone == victim)
+    copies = @pool.copy_extents(@catalog.files[id].class_at(now), extents, edit @zones)
+    moves.push(Move { id, copies })
+  }
+
+  if not moves.is_empty() { @commit(:moved(victim, moves)) }
+  @pool.release(victim, @catalog.layout, edit @zones)
 }

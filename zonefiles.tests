@@ -123,3 +123,54 @@ test "after a change fails, every call does until the drive is mounted again" {
   expect volume.delete("a", start) fails :drive_failed
   expect Volume.mount().read("a") == "1".bytes
 }
+
+test "the zone with the fewest live bytes is the one that's copied" {
+  var volume = Volume.format()
+  for i in 0..20 { volume.create("{i}", pattern(1024, i), :days, start) }
+  for i in [0, 4, 5, 6, 8, 9] { volume.delete("{i}", start) }
+  volume.create("new", pattern(2000), :days, start)
+  expect volume.counters().copied == 1024
+
+  volume = Volume.mount()
+  for i in [1, 7, 10, 19] { expect volume.read("{i}") == pattern(1024, i) }
+}
+
+test "every byte of the capacity can be used, even what was deleted from open zones" {
+  var volume = Volume.format()
+  for i in 0..12 {
+    volume.create("{i}", pattern(1500, i), Lifetime.all[i % 6], start)
+  }
+
+  for i in 0..12 by 2 { volume.delete("{i}", start) }
+  free = volume.usage().capacity - volume.usage().live
+  expect volume.create("rest", pattern(free + 1), :days, start) fails :full
+  volume.create("rest", pattern(free), :days, start)
+  expect volume.read("rest") == pattern(free)
+  for i in 1..12 by 2 { expect volume.read("{i}") == pattern(1500, i) }
+}
+
+test "an extent that's larger than the copying buffer moves whole" {
+  zone_size = 3 << 20
+  with Drive = SimulatedDrive(Geometry { zone_count: 4, zone_size, max_open: 2 }) {
+    var volume = Volume.format()
+    kept = pattern((2 << 20) + 5)
+    volume.create("gone", List.filled(zone_size - kept.size, 0), :days, start)
+    volume.create("kept", kept, :days, start)
+    volume.delete("gone", start)
+    volume.create("new", "x", :days, start)
+    expect volume.counters().copied == kept.size and Volume.mount().read("kept") == kept
+  }
+}
+
+test "a read that fails while a zone is being copied loses nothing" {
+  var volume = Volume.format()
+  for i in 0..20 { volume.create("{i}", pattern(1024, i), :days, start) }
+  volume.delete("0", start)
+  Drive.read.answer_next(:failed)
+  expect volume.create("new", "x", :days, start) fails :drive_failed
+  expect volume.list() fails :drive_failed
+
+  volume = Volume.mount()
+  volume.create("new", "x", :days, start)
+  for i in 1..20 { expect volume.read("{i}") == pattern(1024, i) }
+}

@@ -20,7 +20,14 @@ pub fn File.class_at(self, now: Moment) -> Lifetime {
 
 pub data Entry { id: FileId, file: File, extents: List<Extent> }
 
-pub type Change = created(Entry) | appended(FileId, List<Extent>) | deleted(FileId, Moment)
+// Where the bytes that a file had in some zone have been copied to.
+pub data Move { id: FileId, copies: List<Extent> }
+
+pub type Change =
+  | created(Entry)
+  | appended(FileId, List<Extent>)
+  | deleted(FileId, Moment)
+  | moved(ZoneId, List<Move>)
 
 pub data Snapshot { entries: List<Entry>, memories: List<Memory> }
 
@@ -66,6 +73,7 @@ pub fn Catalog.apply(edit self, take change: Change) {
     :created(entry) => @create(entry)
     :appended(id, extents) => @append(id, extents)
     :deleted(id, now) => @delete(id, now)
+    :moved(from, moves) => for move in moves { @relocate(from, move) }
   }
 }
 
@@ -100,6 +108,24 @@ fn Catalog.delete(edit self, id: FileId, now: Moment) {
   @path_bytes -= file.path.size
   @layout.remove(id)
   @histories.note_deleted(source_of(file.path, file.hint), Birth { at: file.created, id }, now)
+}
+
+fn Catalog.relocate(edit self, from: ZoneId, move: Move) {
+  is_resident = @layout.residents.get(from) is some(ids) and ids.has(move.id)
+  if not is_resident or not move.copies.all(extent => extent.zone != from and @can_hold(extent)) {
+    fail Error.corrupt
+  }
+
+  size = @layout.size_of(move.id)
+  @layout.relocate(move.id, from, move.copies)
+
+  var end = 0
+  for extent in @layout.extents_of(move.id) {
+    if extent.start != end { fail Error.corrupt }
+    end += extent.size
+  }
+
+  if end != size { fail Error.corrupt }
 }
 
 // Histories that don't fit in `history_budget` bytes are left out, and forgotten here too.

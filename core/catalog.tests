@@ -48,6 +48,9 @@ test "a change that doesn't fit is corrupt" {
     Change.appended(0, [extent(61, 3, 1)]),
     Change.appended(1, []),
     Change.deleted(1, Moment.epoch()),
+    Change.moved(1, [Move { id: 0, copies: [extent(0, 3, 60)] }]),
+    Change.moved(2, [Move { id: 0, copies: [extent(0, 3, 59)] }]),
+    Change.moved(2, [Move { id: 0, copies: [extent(1, 3, 60)] }]),
   )
   expect catalog.apply(change) fails :corrupt
 }

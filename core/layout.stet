@@ -5,10 +5,13 @@ import ./lifetime { Lifetime }
 
 pub type FileId = Int
 
+// No drive is larger than this.
+pub type FileOffset = Int where 0 <= it <= 1 << 62
+
 // A run of a file's bytes, which begins at `start` in the file and at `offset` in the zone. The
 // zone's class is saved here, since the drive has nowhere to keep it.
 pub data Extent {
-  start: Int,
+  start: FileOffset,
   zone: ZoneId,
   offset: ZoneBytes,
   size: ZoneBytes,

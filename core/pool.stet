@@ -3,12 +3,20 @@
 import ../drive { ZoneId }
 import ../errors { Error }
 import ./layout { Extent, Layout }
-import ./lifetime { Lifetime }
+import ./lifetime { Lifetime, class_count }
 import ./placement { OpenZone, Supply }
 import ./zones { Zones }
 
 // Files can't have the last empty zone, so that there's always somewhere to copy live bytes to.
 const reserved_zones = 1
+
+// Live bytes are copied this many at a time.
+const copy_size = 1 << 20
+
+// How many bytes callers have written, and how many have been copied to reclaim space.
+pub data Counters { written: Int = 0, copied: Int = 0 }
+
+type Purpose = new_bytes | copied_bytes
 
 pub type Pool {
   first_zone: ZoneId,
@@ -17,6 +25,8 @@ pub type Pool {
   pub readonly open: List<OpenZone> = [],
   // Zones are used in the order that they were erased, which spreads the wear.
   empty: Deque<ZoneId> = Deque(),
+  buffer: List<u8> = [],
+  pub readonly counters: Counters = Counters {},
 }
 
 // Takes over the zones from `first_zone` on, and erases those that hold nothing live.
@@ -60,9 +70,26 @@ pub fn Pool.room(self, zones: Zones) -> Int {
   @open.sum(it => Int(it.room)) + (@empty.size - reserved_zones) * zones.geometry.zone_size
 }
 
-// Returns the most extents that a write of this size can make.
+// Returns the most extents that a write of this size can make, whichever zones are open by then.
 pub fn Pool.most_extents(self, size: Int, zones: Zones) -> Int {
-  min(size, @open.size + size.ceil_div(zones.geometry.zone_size))
+  min(size, min(@max_open, class_count) + size.ceil_div(zones.geometry.zone_size))
+}
+
+// Returns the zone to reclaim before a write, or none once the write should go ahead. The write has
+// to fit in the pool's capacity, and then it fits in `room` when this returns none.
+pub fn Pool.next_victim(self, class: Lifetime, size: Int, layout: Layout, zones: Zones) -> ZoneId? {
+  zone_size = zones.geometry.zone_size
+  own_room = @open.first_where(it => it.class == class)?.room else 0
+  if size <= own_room + (@empty.size - reserved_zones) * zone_size { return none }
+
+  var victim: ZoneId? = none, best_gain = 0
+  for zone in @first_zone..ZoneId(zones.geometry.zone_count) {
+    gain = zone_size - zones.room(zone) - layout.live[zone]
+    if gain > best_gain { (victim, best_gain) = (zone, gain) }
+  }
+
+  // If the write fits in other classes' zones, that's better than copying nearly a whole zone.
+  if size <= @room(zones) and best_gain < zone_size / 8 { none } else { victim }
 }
 
 // Writes the bytes that begin at `start` in a file of this class, and returns where they went. They
@@ -74,13 +101,49 @@ pub fn Pool.write(
   bytes: [u8],
   edit zones: Zones,
 ) -> List<Extent> {
-  var extents = List<Extent>(), done = 0
-  while done < bytes.size {
-    supply = Supply {
-      has_free_slot: @open.size < @max_open,
-      has_empty_zone: @empty.size > reserved_zones,
-    }
+  var extents = List<Extent>()
+  @place(:new_bytes, class, start, bytes, edit extents, edit zones)
+  @counters.written += bytes.size
+  extents
+}
 
+// Copies extents out of a closed zone, and returns where they went. One zone's always fit.
+pub fn Pool.copy_extents(
+  edit self,
+  class: Lifetime,
+  extents: [Extent],
+  edit zones: Zones,
+) -> List<Extent> {
+  var copies = List<Extent>(), buffer = @buffer.take()
+  for extent in extents {
+    for done in 0..extent.size by copy_size {
+      size = min(copy_size, extent.size - done)
+      buffer.grow_to(size, 0)
+
+      // The reserve may be in use by now, and only a mount gets it back.
+      zones.read(extent.zone, extent.offset + done, edit buffer[..size]) catch _ { zones.give_up() }
+      @place(:copied_bytes, class, extent.start + done, buffer[..size], edit copies, edit zones)
+      @counters.copied += size
+    }
+  }
+
+  @buffer = buffer
+  copies
+}
+
+fn Pool.place(
+  edit self,
+  purpose: Purpose,
+  class: Lifetime,
+  start: Int,
+  bytes: [u8],
+  edit extents: List<Extent>,
+  edit zones: Zones,
+) {
+  reserve = if purpose is :copied_bytes { 0 } else { reserved_zones }
+  var done = 0
+  while done < bytes.size {
+    supply = Supply { has_free_slot: @open.size < @max_open, has_empty_zone: @empty.size > reserve }
     at = match placement.choose(class, @open, supply) else panic("room is made before a write") {
       :join(at) | :share(at) => at
       :open_new => @open_zone(class, zones)
@@ -90,8 +153,12 @@ pub fn Pool.write(
     extents.push(extent)
     done += extent.size
   }
+}
 
-  extents
+// Closes a zone if it's open.
+pub fn Pool.close(edit self, zone: ZoneId, edit zones: Zones) {
+  zones.close(zone)
+  @open.retain(it => it.zone != zone)
 }
 
 fn Pool.open_zone(edit self, class: Lifetime, zones: Zones) -> Size {

@@ -93,7 +93,8 @@ fn Zones.set_state(edit self, zone: ZoneId, state: ZoneState) {
   @states[zone] = state
 }
 
-fn Zones.give_up(edit self) {
+// Fails, and refuses any more changes.
+pub fn Zones.give_up(edit self) {
   @has_failed = true
   fail Error.drive_failed
 }
