@@ -174,3 +174,13 @@ test "a read that fails while a zone is being copied loses nothing" {
   volume.create("new", "x", :days, start)
   for i in 1..20 { expect volume.read("{i}") == pattern(1024, i) }
 }
+
+test "a read that fails is reported, and can be tried again" {
+  var volume = Volume.format()
+  volume.create("a", "1", :days, start)
+  Drive.read.answer_next(:failed)
+  expect Volume.mount() fails :drive_failed
+  Drive.read.answer_next(:failed)
+  expect volume.read("a") fails :drive_failed
+  expect volume.read("a") == "1".bytes
+}

@@ -92,8 +92,7 @@ pub fn Pool.next_victim(self, class: Lifetime, size: Int, layout: Layout, zones:
   if size <= @room(zones) and best_gain < zone_size / 8 { none } else { victim }
 }
 
-// Writes the bytes that begin at `start` in a file of this class, and returns where they went. They
-// have to fit in `room`.
+// Writes the bytes that begin at `start` in a file of this class, and returns where they went.
 pub fn Pool.write(
   edit self,
   class: Lifetime,
@@ -101,6 +100,8 @@ pub fn Pool.write(
   bytes: [u8],
   edit zones: Zones,
 ) -> List<Extent> {
+  require bytes.size <= @room(zones)
+
   var extents = List<Extent>()
   @place(:new_bytes, class, start, bytes, edit extents, edit zones)
   @counters.written += bytes.size

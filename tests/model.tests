@@ -1,0 +1,197 @@
+// Compares the package, as its users see it, with a Map from paths to bytes.
+
+import random
+import zonefiles { Error, Lifetime, Volume }
+import zonefiles/drive { Drive, Geometry }
+import zonefiles/simulated { Progress, SimulatedDrive }
+
+const zone_size = 512
+const journal_zones = 16
+
+type Name = Int where 0 <= it < 24
+type Length = Int where 0 <= it <= 1200
+type Call = create(Name, Length, Lifetime) | append(Name, Length) | delete(Name)
+type Step = call(Call) | cut_off(Call, u8, Progress) | wait(Lifetime) | mount
+type Files = Map<Text, List<u8>>
+
+// With 2 there's one open zone for all the classes, and with 7 there's one for each.
+type OpenLimit = Int where 2 <= it <= 7
+
+fn path_of(name: Name) -> Text { "folder-{name % 3}/{name}" }
+
+// The plain version. It returns the error that the call should fail with, if any.
+fn apply_plainly(edit files: Files, call: Call, bytes: [u8], capacity: Int) -> Error? {
+  fits = files.values().sum(it => it.size) + bytes.size <= capacity
+  match call {
+    :create(name, _, _) => {
+      if files.has(path_of(name)) { return :exists }
+      if not fits { return :full }
+      files[path_of(name)] = copy bytes
+    }
+    :append(name, _) => {
+      edit contents = files.get(path_of(name)) else return :missing
+      if not fits { return :full }
+      contents.extend(bytes)
+    }
+    :delete(name) => if files.swap_remove(path_of(name)) is none { return :missing }
+  }
+
+  none
+}
+
+unique type World {
+  drive: SimulatedDrive,
+  volume: Volume,
+  capacity: Int,
+  files: Files = Map(),
+  now: Moment = Moment.epoch(),
+  rng: random.Rng = random.new(1),
+  copied: Int = 0,
+}
+
+fn World.new(max_open: OpenLimit, data_zones: u8) -> World {
+  zone_count = 2 * journal_zones + data_zones
+  var drive = SimulatedDrive(Geometry { zone_count, zone_size, max_open })
+  volume = with Drive = edit drive { Volume.format(journal_zones) }
+  World { drive, volume, capacity: (data_zones - 1) * zone_size }
+}
+
+fn World.run(edit self, step: Step) {
+  match step {
+    :call(call) => @call(call)
+    :cut_off(call, changes, progress) => {
+      @drive.cut_power_after(changes % 12, progress)
+      @call(call)
+      @drive.restore_power()
+    }
+    :wait(class) => @now += class.starts_at
+    :mount => {
+      open = @volume.open_zones().map(it => it)
+      @mount()
+      expect @volume.open_zones().all(it => open.has(it))
+    }
+  }
+
+  expect @drive.violations.is_empty()
+  expect @contents() == @files
+  expect @volume.usage().live == @files.values().sum(it => it.size)
+}
+
+fn World.call(edit self, call: Call) {
+  bytes = match call {
+    :create(_, length, _) | :append(_, length) => @rng.bytes(length)
+    :delete(_) => List<u8>()
+  }
+
+  var after = copy @files
+  expected = apply_plainly(edit after, call, bytes, @capacity)
+  open = @volume.open_zones().map(it => it)
+  erase_count = @drive.erase_count
+  outcome = with Drive = edit @drive { apply_to(edit @volume, call, bytes, @now) }
+
+  if not @drive.has_power() {
+    expect outcome == :drive_failed
+    @recover()
+    if @contents() != @files { @files = after }  // Anything between the two fails in `run`.
+    return
+  }
+
+  expect outcome == expected
+  @files = after
+
+  // The bytes have to be on the drive just where the file's own class had got to. Only a write
+  // that doesn't fit there may reclaim space first, which can use that zone up.
+  (:create(name, _, _) | :append(name, _)) = call else return
+  if outcome is not none { return }
+  class = @volume.info(path_of(name), @now)?.lifetime
+  own = open.first_where(it => class == it.class) else return
+  if bytes.size > own.room and @drive.erase_count > erase_count { return }
+  var stored = List.filled(min(bytes.size, own.room), u8(0))
+  with Drive = edit @drive {
+    expect Drive.read(own.zone, zone_size - own.room, edit stored) is :done
+  }
+
+  expect bytes.starts_with(stored)
+}
+
+fn apply_to(edit volume: Volume, call: Call, bytes: [u8], now: Moment) -> Error? {
+  match call {
+    :create(name, _, hint) => volume.create(path_of(name), bytes, hint, now) catch e { return e }
+    :append(name, _) => volume.append(path_of(name), bytes, now) catch e { return e }
+    :delete(name) => volume.delete(path_of(name), now) catch e { return e }
+  }
+
+  none
+}
+
+// The power may fail again while the first mount is clearing up.
+fn World.recover(edit self) {
+  @drive.cut_power_after(@rng.below(3), Progress.all[@rng.below(3)])
+  @mount() catch :drive_failed {}
+  @drive.restore_power()
+  @mount()
+}
+
+fn World.mount(edit self) {
+  volume = with Drive = edit @drive { Volume.mount() }
+  @copied += @volume.counters().copied
+  @volume = volume
+}
+
+fn World.contents(edit self) -> Files {
+  with Drive = edit @drive {
+    Map.of(@volume.list(), path => (copy path, @volume.read(path)))
+  }
+}
+
+test "it behaves like a Map, whatever the calls and power cuts" (
+  max_open: OpenLimit,
+  steps: List<Step>,
+) {
+  var world = World(max_open, 4)
+  for step in steps { world.run(step) }
+}
+
+fn random_step(edit rng: random.Rng) -> Step {
+  name = rng.below(24)
+  length = rng.below(if rng.chance(0.1) { 1200 } else { 300 })
+  class = Lifetime.all[rng.below(6)]
+  call: Call = match rng.below(4) {
+    0 | 1 => :create(name, length, class)
+    2 => :append(name, length)
+    else => :delete(name)
+  }
+
+  match rng.below(40) {
+    0 => :mount
+    1 => :wait(class)
+    2..=7 => :cut_off(call, u8(rng.below(12)), Progress.all[rng.below(3)])
+    else => :call(call)
+  }
+}
+
+// Generated lists are too short to fill the drive and the journal many times over.
+test "it behaves like a Map over a long run on a crowded drive" (max_open: OpenLimit, seed: u32) {
+  set_time_limit(120s)
+  var rng = random.new(seed), world = World(max_open, u8(rng.between(4, 14)))
+  for _ in 0..500 { world.run(random_step(edit rng)) }
+  world.mount()
+  expect world.copied > 0
+}
+
+test "the drive can lose any request or reply" {
+  var world = World(3, 4)
+  for name in 0..6 { world.run(:call(:create(name, 250, Lifetime.all[name]))) }
+  world.run(:call(:delete(1)))
+
+  // This only fits once the deleted file's space has been reclaimed.
+  bytes = world.rng.bytes(280)
+  outcome = with Drive = edit world.drive {
+    simulate(() => apply_to(edit world.volume, :create(9, 280, :days), bytes, world.now))
+  }
+
+  world.mount()
+  if outcome is none or world.contents() != world.files { world.files[path_of(9)] = bytes }
+  expect outcome is none | some(:drive_failed)
+  expect world.contents() == world.files and world.drive.violations.is_empty()
+}
