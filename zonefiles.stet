@@ -178,6 +178,7 @@ fn Volume.store(
     @reclaim(victim, now)
   }
 
+  // allow(slow-guard): it adds up the room in at most six open zones.
   @pool.write(class, start, bytes, edit @zones)
 }
 
