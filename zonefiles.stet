@@ -179,7 +179,7 @@ fn Volume.store(
   }
 
   // allow(slow-guard): it adds up the room in at most six open zones.
-  @pool.write(class, start, bytes, edit @zones)
+  @pool.write(class, start, bytes, @catalog.layout, edit @zones)
 }
 
 fn Volume.catalog_room(self) -> Int { @journal.catalog_limit() - @catalog.saved_size() }
@@ -192,7 +192,8 @@ fn Volume.reclaim(edit self, victim: ZoneId, now: Moment) {
   var moves = List<Move>()
   for id in @catalog.layout.residents[victim] {
     extents = @catalog.layout.extents_of(id).filter(extent => extent.zone == victim)
-    copies = @pool.copy_extents(@catalog.files[id].class_at(now), extents, edit @zones)
+    copies =
+      @pool.copy_extents(@catalog.files[id].class_at(now), extents, @catalog.layout, edit @zones)
     moves.push(Move { id, copies })
   }
 

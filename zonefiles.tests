@@ -124,7 +124,15 @@ test "after a change fails, every call does until the drive is mounted again" {
   expect Volume.mount().read("a") == "1".bytes
 }
 
-test "the zone with the fewest live bytes is the one that's copied" {
+test "an old zone is copied before a young one that's a little emptier" {
+  var volume = Volume.format()
+  for i in 0..20 { volume.create("{i}", pattern(1024, i), :days, start) }
+  for i in [0, 16, 17] { volume.delete("{i}", start) }
+  volume.create("new", "x", :days, start)
+  expect volume.counters().copied == 3 * 1024
+}
+
+test "a zone that's much emptier is copied before an older one" {
   var volume = Volume.format()
   for i in 0..20 { volume.create("{i}", pattern(1024, i), :days, start) }
   for i in [0, 4, 5, 6, 8, 9] { volume.delete("{i}", start) }
@@ -183,4 +191,26 @@ test "a read that fails is reported, and can be tried again" {
   Drive.read.answer_next(:failed)
   expect volume.read("a") fails :drive_failed
   expect volume.read("a") == "1".bytes
+}
+
+test "a zone is closed early so that scratch files don't land among kept ones" {
+  var volume = Volume.format()
+  volume.create("calibration", pattern(100), :months, start)
+  volume.create("archive", pattern(3000), :years, start)
+  volume.create("scratch", pattern(100), :minutes, start)
+  expect volume.open_zones().map(it => it.class) == [:months, :minutes]
+  expect volume.counters().closed_early == 1 and Volume.mount().read("archive") == pattern(3000)
+}
+
+test "a class that has gone idle gives up its zone" {
+  var volume = Volume.format()
+  volume.create("kept", "x", :years, start)
+  for _ in 0..70 {
+    volume.create("scratch", pattern(4000), :minutes, start)
+    volume.delete("scratch", start)
+  }
+
+  volume.create("staged", "x", :hours, start)
+  expect volume.open_zones().map(it => it.class) == [:minutes, :hours]
+  expect volume.counters() == Counters { written: 280_002, copied: 0, closed_early: 1 }
 }

@@ -1,20 +1,25 @@
 // The zones that hold files' bytes. Each is empty, open or closed.
 
+import arrays
 import ../drive { ZoneId }
 import ../errors { Error }
 import ./layout { Extent, Layout }
 import ./lifetime { Lifetime, class_count }
-import ./placement { OpenZone, Supply }
+import ./placement { Activity, OpenZone, Supply }
 import ./zones { Zones }
 
 // Files can't have the last empty zone, so that there's always somewhere to copy live bytes to.
 const reserved_zones = 1
 
+// A class is idle once this many zones' worth has been written since its last write.
+const idle_after_zones = 64
+
 // Live bytes are copied this many at a time.
 const copy_size = 1 << 20
 
-// How many bytes callers have written, and how many have been copied to reclaim space.
-pub data Counters { written: Int = 0, copied: Int = 0 }
+// How many bytes callers have written, how many have been copied to reclaim space, and how many
+// zones have been closed early to let another class open one.
+pub data Counters { written: Int = 0, copied: Int = 0, closed_early: Int = 0 }
 
 type Purpose = new_bytes | copied_bytes
 
@@ -25,19 +30,28 @@ pub type Pool {
   pub readonly open: List<OpenZone> = [],
   // Zones are used in the order that they were erased, which spreads the wear.
   empty: Deque<ZoneId> = Deque(),
+  // For each zone and each class, what `counters.written` was at its last write.
+  written_at: List<Int>,
+  class_written_at: [Int?; class_count] = [none; class_count],
   buffer: List<u8> = [],
   pub readonly counters: Counters = Counters {},
 }
 
 // Takes over the zones from `first_zone` on, and erases those that hold nothing live.
 pub fn Pool.load(first_zone: ZoneId, layout: Layout, edit zones: Zones) -> Pool {
-  var pool = Pool { first_zone, max_open: zones.geometry.max_open - 1 }
+  var pool = Pool {
+    first_zone,
+    max_open: zones.geometry.max_open - 1,
+    written_at: List.filled(zones.geometry.zone_count, 0),
+  }
+
   classes = zone_classes(first_zone, layout, zones)
   for zone in first_zone..ZoneId(zones.geometry.zone_count) {
     match classes[zone] {
       none => pool.recycle(zone, layout, edit zones)
       some(class) => if zones.states[zone].is_open() {
         pool.open.push(OpenZone { zone, class, room: zones.room(zone) })
+        pool.class_written_at[Int(class)] = 0
       }
     }
   }
@@ -82,14 +96,21 @@ pub fn Pool.next_victim(self, class: Lifetime, size: Int, layout: Layout, zones:
   own_room = @open.first_where(it => it.class == class)?.room else 0
   if size <= own_room + (@empty.size - reserved_zones) * zone_size { return none }
 
-  var victim: ZoneId? = none, best_gain = 0
+  // If the write fits in other classes' zones, that's better than copying nearly a whole zone.
+  min_gain = if size <= @room(zones) { zone_size.ceil_div(8) } else { 1 }
+  var victim: ZoneId? = none, best_score = 0.0
   for zone in @first_zone..ZoneId(zones.geometry.zone_count) {
     gain = zone_size - zones.room(zone) - layout.live[zone]
-    if gain > best_gain { (victim, best_gain) = (zone, gain) }
+    if gain < min_gain { continue }
+
+    // What's gained for each byte copied, weighted by age. A young zone's files are still being
+    // deleted, so it may well empty itself, where an old one's would stay as they are.
+    age = @counters.written - @written_at[zone] + zone_size
+    score = F64(gain) / F64(layout.live[zone] + 1) * F64(age)
+    if score > best_score { (victim, best_score) = (zone, score) }
   }
 
-  // If the write fits in other classes' zones, that's better than copying nearly a whole zone.
-  if size <= @room(zones) and best_gain < zone_size / 8 { none } else { victim }
+  victim
 }
 
 // Writes the bytes that begin at `start` in a file of this class, and returns where they went.
@@ -98,12 +119,13 @@ pub fn Pool.write(
   class: Lifetime,
   start: Int,
   bytes: [u8],
+  layout: Layout,
   edit zones: Zones,
 ) -> List<Extent> {
   require bytes.size <= @room(zones)
 
   var extents = List<Extent>()
-  @place(:new_bytes, class, start, bytes, edit extents, edit zones)
+  @place(:new_bytes, class, start, bytes, layout, edit extents, edit zones)
   @counters.written += bytes.size
   extents
 }
@@ -113,6 +135,7 @@ pub fn Pool.copy_extents(
   edit self,
   class: Lifetime,
   extents: [Extent],
+  layout: Layout,
   edit zones: Zones,
 ) -> List<Extent> {
   var copies = List<Extent>(), buffer = @buffer.take()
@@ -123,7 +146,15 @@ pub fn Pool.copy_extents(
 
       // The reserve may be in use by now, and only a mount gets it back.
       zones.read(extent.zone, extent.offset + done, edit buffer[..size]) catch _ { zones.give_up() }
-      @place(:copied_bytes, class, extent.start + done, buffer[..size], edit copies, edit zones)
+      @place(
+        :copied_bytes,
+        class,
+        extent.start + done,
+        buffer[..size],
+        layout,
+        edit copies,
+        edit zones,
+      )
       @counters.copied += size
     }
   }
@@ -138,22 +169,50 @@ fn Pool.place(
   class: Lifetime,
   start: Int,
   bytes: [u8],
+  layout: Layout,
   edit extents: List<Extent>,
   edit zones: Zones,
 ) {
-  reserve = if purpose is :copied_bytes { 0 } else { reserved_zones }
+  @class_written_at[Int(class)] = @counters.written
   var done = 0
   while done < bytes.size {
-    supply = Supply { has_free_slot: @open.size < @max_open, has_empty_zone: @empty.size > reserve }
-    at = match placement.choose(class, @open, supply) else panic("room is made before a write") {
+    supply = @supply(purpose, bytes.size - done, zones)
+    choice = placement.choose(class, @open, supply, @activity(zones))
+    at = match choice else panic("room is made before a write") {
       :join(at) | :share(at) => at
       :open_new => @open_zone(class, zones)
+      :replace(at) => {
+        zone = @open[at].zone
+        @close(zone, edit zones)
+        @release(zone, layout, edit zones)
+        @counters.closed_early += 1
+        @open_zone(class, zones)
+      }
     }
 
     extent = @append(at, start + done, bytes[done..], edit zones)
     extents.push(extent)
     done += extent.size
   }
+}
+
+// Copying may use the reserve. It mayn't close a zone early, since that would waste the room it's
+// making, and could erase a zone whose copies the layout doesn't know of yet.
+fn Pool.supply(self, purpose: Purpose, unwritten: Int, zones: Zones) -> Supply {
+  free_slots = @max_open - @open.size
+  match purpose {
+    :copied_bytes => Supply { free_slots, has_empty_zone: not @empty.is_empty(), spare_room: 0 }
+    :new_bytes => Supply {
+      free_slots,
+      has_empty_zone: @empty.size > reserved_zones,
+      spare_room: @room(zones) - unwritten,
+    }
+  }
+}
+
+fn Pool.activity(self, zones: Zones) -> Activity {
+  since = @counters.written - idle_after_zones * zones.geometry.zone_size
+  arrays.map(@class_written_at, written_at => written_at is some(at) and at >= since)
 }
 
 // Closes a zone if it's open.
@@ -173,6 +232,7 @@ fn Pool.append(edit self, at: Size, start: Int, bytes: [u8], edit zones: Zones) 
   OpenZone { zone, class, room } = @open[at]
   size = min(bytes.size, room)
   offset = zones.append(zone, bytes[..size])
+  @written_at[zone] = @counters.written
   if size == room { @open.remove(at) } else { @open[at].room -= size }
   Extent { start, zone, offset, size, zone_class: class }
 }
