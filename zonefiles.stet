@@ -60,9 +60,7 @@ fn Volume.start(take zones: Zones, take log: Journal, take catalog: Catalog) -> 
 // Makes a file that starts with these bytes. `hint` is how long the caller expects it to live.
 pub fn Volume.create(edit self, path: Str, bytes: [u8], hint: Lifetime, now: Moment) fails Error
     uses Drive {
-  if @find(path) is not none { fail Error.exists }
-  if not catalog.is_path(path) { fail Error.bad_path }
-
+  @check_new_path(path)
   file = File { path, hint, lifetime: @catalog.lifetime_for(path, hint, now), created: now }
   extents = @store(file.lifetime, 0, bytes, saved_file_size + path.size, now)
   @commit(:created(Entry { id: @catalog.next_id, file, extents }))
@@ -74,6 +72,15 @@ pub fn Volume.append(edit self, path: Str, bytes: [u8], now: Moment) fails Error
 
   extents = @store(@catalog.files[id].class_at(now), @catalog.layout.size_of(id), bytes, 0, now)
   @commit(:appended(id, extents))
+}
+
+// Gives a file a path that no file has. It keeps its class, and now counts in the new folder's
+// history.
+pub fn Volume.rename(edit self, from: Str, to: Str) fails Error uses Drive {
+  id = @find(from) else fail Error.missing
+  @check_new_path(to)
+  if to.size - from.size > @catalog_room() { fail Error.catalog_full }
+  @commit(:renamed(id, to))
 }
 
 // Deletes a file, and erases each closed zone that it was the last to use.
@@ -147,6 +154,11 @@ fn Volume.check_mounted(self) {
 fn Volume.find(self, path: Str) -> FileId? {
   @check_mounted()
   try @catalog.ids.get(path)
+}
+
+fn Volume.check_new_path(self, path: Str) {
+  if @find(path) is not none { fail Error.exists }
+  if not catalog.is_path(path) { fail Error.bad_path }
 }
 
 fn Volume.commit(edit self, take change: Change) {

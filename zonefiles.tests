@@ -47,6 +47,8 @@ test "a call that's refused writes nothing" {
   expect volume.append("b", "2", start) fails :missing
   expect volume.delete("b", start) fails :missing
   expect volume.read("b") fails :missing
+  expect volume.rename("a", "b/") fails :bad_path
+  expect volume.rename("a", "b".repeat(4096)) fails :catalog_full
   expect Drive.bytes_written == written and volume.list() == ["a"]
 }
 
@@ -88,6 +90,20 @@ test "a folder's deletions correct its later hints, even after a mount" {
   volume.create("raw/new", "r", :years, start)
   expect volume.info("temp/new", start)?.lifetime == :minutes
   expect volume.open_zones().map(it => it.class) == [:minutes, :years]
+}
+
+test "a renamed file's deletion counts for the folder that it ends up in" {
+  var volume = Volume.format()
+  for _ in 0..4 {
+    volume.create("incoming/run", "", :minutes, start)
+    volume.rename("incoming/run", "raw/run")
+    volume.delete("raw/run", start + 30h)
+  }
+
+  now = start + 30h
+  for path in ["incoming/new", "raw/new"] { volume.create(path, "", :minutes, now) }
+  expect volume.info("incoming/new", now)?.lifetime == :minutes
+  expect volume.info("raw/new", now)?.lifetime == :days
 }
 
 test "a file that outlives its class moves on to the class of its age" {

@@ -26,6 +26,7 @@ pub data Move { id: FileId, copies: List<Extent> }
 pub type Change =
   | created(Entry)
   | appended(FileId, List<Extent>)
+  | renamed(FileId, Text)
   | deleted(FileId, Moment)
   | moved(ZoneId, List<Move>)
 
@@ -72,6 +73,7 @@ pub fn Catalog.apply(edit self, take change: Change) {
   match take change {
     :created(entry) => @create(entry)
     :appended(id, extents) => @append(id, extents)
+    :renamed(id, path) => @rename(id, path)
     :deleted(id, now) => @delete(id, now)
     :moved(from, moves) => for move in moves { @relocate(from, move) }
   }
@@ -100,6 +102,17 @@ fn Catalog.can_hold(self, extent: Extent) -> Bool {
   extent.zone < @geometry.zone_count
     and extent.size > 0
     and @layout.live[extent.zone] + extent.size <= @geometry.zone_size
+}
+
+fn Catalog.rename(edit self, id: FileId, take path: Text) {
+  edit file = @files.get(id) else fail Error.corrupt
+  if @ids.put(path, id) is not none { fail Error.corrupt }
+  _ = @ids.remove(file.path)
+  @path_bytes += path.size - file.path.size
+  birth = Birth { at: file.created, id }
+  @histories.note_left(source_of(file.path, file.hint), birth)
+  @histories.note_created(source_of(path, file.hint), birth)
+  file.path = path
 }
 
 fn Catalog.delete(edit self, id: FileId, now: Moment) {

@@ -47,6 +47,8 @@ test "a change that doesn't fit is corrupt" {
     created(1, "b", [extent(0, 2, 41)]),
     Change.appended(0, [extent(61, 3, 1)]),
     Change.appended(1, []),
+    Change.renamed(1, "b"),
+    Change.renamed(0, "a"),
     Change.deleted(1, Moment.epoch()),
     Change.moved(1, [Move { id: 0, copies: [extent(0, 3, 60)] }]),
     Change.moved(2, [Move { id: 0, copies: [extent(0, 3, 59)] }]),

@@ -103,6 +103,12 @@ pub fn Histories.note_deleted(edit self, source: Source, birth: Birth, now: Mome
   }
 }
 
+// A file that leaves by being renamed says nothing about how long the folder's files live.
+pub fn Histories.note_left(edit self, source: Source, birth: Birth) {
+  edit history = @by_source.get(source) else panic("a renamed file was noted when it was created")
+  _ = history.births.remove(birth.key())
+}
+
 // Returns the class for a file that's created now.
 pub fn Histories.lifetime_for(self, source: Source, now: Moment) -> Lifetime {
   history = @by_source.get(source) else return source.hint

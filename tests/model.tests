@@ -10,7 +10,13 @@ const journal_zones = 16
 
 type Name = Int where 0 <= it < 24
 type Length = Int where 0 <= it <= 1200
-type Call = create(Name, Length, Lifetime) | append(Name, Length) | delete(Name)
+
+type Call =
+  | create(Name, Length, Lifetime)
+  | append(Name, Length)
+  | rename(Name, Name)
+  | delete(Name)
+
 type Step = call(Call) | cut_off(Call, u8, Progress) | wait(Lifetime) | mount
 type Files = Map<Text, List<u8>>
 
@@ -32,6 +38,11 @@ fn apply_plainly(edit files: Files, call: Call, bytes: [u8], capacity: Int) -> E
       edit contents = files.get(path_of(name)) else return :missing
       if not fits { return :full }
       contents.extend(bytes)
+    }
+    :rename(from, to) => {
+      if not files.has(path_of(from)) { return :missing }
+      if files.has(path_of(to)) { return :exists }
+      if files.swap_remove(path_of(from)) is some(contents) { files[path_of(to)] = contents }
     }
     :delete(name) => if files.swap_remove(path_of(name)) is none { return :missing }
   }
@@ -80,7 +91,7 @@ fn World.run(edit self, step: Step) {
 fn World.call(edit self, call: Call) {
   bytes = match call {
     :create(_, length, _) | :append(_, length) => @rng.bytes(length)
-    :delete(_) => List<u8>()
+    :rename(_, _) | :delete(_) => List<u8>()
   }
 
   var after = copy @files
@@ -118,6 +129,7 @@ fn apply_to(edit volume: Volume, call: Call, bytes: [u8], now: Moment) -> Error?
   match call {
     :create(name, _, hint) => volume.create(path_of(name), bytes, hint, now) catch e { return e }
     :append(name, _) => volume.append(path_of(name), bytes, now) catch e { return e }
+    :rename(from, to) => volume.rename(path_of(from), path_of(to)) catch e { return e }
     :delete(name) => volume.delete(path_of(name), now) catch e { return e }
   }
 
@@ -156,9 +168,10 @@ fn random_step(edit rng: random.Rng) -> Step {
   name = rng.below(24)
   length = rng.below(if rng.chance(0.1) { 1200 } else { 300 })
   class = Lifetime.all[rng.below(6)]
-  call: Call = match rng.below(4) {
-    0 | 1 => :create(name, length, class)
-    2 => :append(name, length)
+  call: Call = match rng.below(9) {
+    0..=3 => :create(name, length, class)
+    4 | 5 => :append(name, length)
+    6 => :rename(name, rng.below(24))
     else => :delete(name)
   }
 
