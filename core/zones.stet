@@ -51,6 +51,12 @@ pub fn Zones.append(edit self, zone: ZoneId, bytes: [u8]) -> ZoneBytes {
       and offset + sent.size <= old @geometry.zone_size
   }
 
+  // It never opens a zone beyond the limit.
+  claim before Drive.write(target, _, _) {
+    (old @states)[target].is_open()
+      or (old @states).count(it => it.is_open()) < old @geometry.max_open
+  }
+
   claim Drive.write.calls.size == 1
   claim if succeeds {
     result == old @states[zone].written and @states[zone].written == result + bytes.size
