@@ -86,7 +86,7 @@ pub fn Volume.rename(edit self, from: Str, to: Str) fails Error uses Drive {
 // Deletes a file, and erases each closed zone that it was the last to use.
 pub fn Volume.delete(edit self, path: Str, now: Moment) fails Error uses Drive {
   id = @find(path) else fail Error.missing
-  used_zones = @catalog.layout.extents_of(id).map(extent => extent.zone)
+  used_zones = @catalog.layout.zones_of(id)
   @commit(:deleted(id, now))
   for zone in used_zones { @pool.release(zone, @catalog.layout, edit @zones) }
 }
@@ -102,10 +102,9 @@ pub fn Volume.read(self, path: Str) -> List<u8> fails Error uses Drive {
 // how many that was.
 pub fn Volume.read_at(self, path: Str, offset: Size, edit out: [u8]) -> Size fails Error
     uses Drive {
-  extents = @catalog.layout.extents_of(@find(path) else fail Error.missing)
+  id = @find(path) else fail Error.missing
   var done = 0
-  for extent in extents[extents.partition_point(it => it.end() <= offset)..] {
-    if done == out.size { break }
+  while done < out.size and @catalog.layout.extent_at(id, offset + done) is some(extent) {
     skipped = offset + done - extent.start
     size = min(out.size - done, extent.size - skipped)
     @zones.read(extent.zone, extent.offset + skipped, edit out[done..done + size])
@@ -203,7 +202,7 @@ fn Volume.reclaim(edit self, victim: ZoneId, now: Moment) {
 
   var moves = List<Move>()
   for id in @catalog.layout.residents[victim] {
-    extents = @catalog.layout.extents_of(id).filter(extent => extent.zone == victim)
+    extents = @catalog.layout.extents_in(id, victim)
     copies =
       @pool.copy_extents(@catalog.files[id].class_at(now), extents, @catalog.layout, edit @zones)
     moves.push(Move { id, copies })

@@ -129,16 +129,22 @@ fn Catalog.relocate(edit self, from: ZoneId, move: Move) {
     fail Error.corrupt
   }
 
-  size = @layout.size_of(move.id)
+  if covered(move.copies) != covered(@layout.extents_in(move.id, from)) { fail Error.corrupt }
   @layout.relocate(move.id, from, move.copies)
+}
 
-  var end = 0
-  for extent in @layout.extents_of(move.id) {
-    if extent.start != end { fail Error.corrupt }
-    end += extent.size
+// Returns the ranges of a file that these extents hold, however they're split.
+fn covered(extents: [Extent]) -> List<(Int, Int)> {
+  var ranges = List<(Int, Int)>()
+  for extent in extents {
+    if edit ranges.last() is some(last) and last.1 == extent.start {
+      last.1 = extent.end()
+    } else {
+      ranges.push((extent.start, extent.end()))
+    }
   }
 
-  if end != size { fail Error.corrupt }
+  ranges
 }
 
 // Histories that don't fit in `history_budget` bytes are left out, and forgotten here too.

@@ -31,3 +31,15 @@ test "relocating keeps a file in order, and joins the pieces that now touch" {
   expect layout.extents_of(7) == [extent(0, 2, 0, 8), extent(8, 1, 0, 4)]
   expect layout.is_vacant(0) and layout.live == [0, 4, 8] and layout.extent_count == 2
 }
+
+test "a file's extents are found by zone and by position" {
+  var layout = Layout(2)
+  extents = [extent(0, 0, 0, 4), extent(4, 0, 6, 4), extent(8, 1, 0, 4), extent(12, 0, 20, 1)]
+  for it in extents { layout.append(7, it) }
+  expect layout.extents_in(7, 0) == [extents[0], extents[1], extents[3]]
+  for position in 0..13 {
+    expect layout.extent_at(7, position) == extents[position / 4]
+  }
+
+  expect layout.extent_at(7, 13) is none and layout.extent_count == 4
+}

@@ -63,13 +63,11 @@ pub fn Pool.load(first_zone: ZoneId, layout: Layout, edit zones: Zones) -> Pool 
 // Returns the class of each zone that holds live bytes, and checks that the drive has those bytes.
 fn zone_classes(first_zone: ZoneId, layout: Layout, zones: Zones) -> List<Lifetime?> {
   var classes = List<Lifetime?>.filled(zones.geometry.zone_count, none)
-  for _, extents in layout.extents {
-    for extent in extents {
-      is_stored = extent.offset + extent.size <= zones.states[extent.zone].written
-      if extent.zone < first_zone or not is_stored { fail Error.corrupt }
-      classes[extent.zone] = extent.zone_class
-    }
-  }
+  layout.each_extent(extent => {
+    is_stored = extent.offset + extent.size <= zones.states[extent.zone].written
+    if extent.zone < first_zone or not is_stored { fail Error.corrupt }
+    classes[extent.zone] = extent.zone_class
+  })
 
   classes
 }
