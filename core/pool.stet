@@ -1,6 +1,5 @@
 // The zones that hold files' bytes. Each is empty, open or closed.
 
-import arrays
 import ../drive { ZoneId }
 import ../errors { Error }
 import ./layout { Extent, Layout }
@@ -210,7 +209,9 @@ fn Pool.supply(self, purpose: Purpose, unwritten: Int, zones: Zones) -> Supply {
 
 fn Pool.activity(self, zones: Zones) -> Activity {
   since = @counters.written - idle_after_zones * zones.geometry.zone_size
-  arrays.map(@class_written_at, written_at => written_at is some(at) and at >= since)
+  var activity: Activity = [false; class_count]
+  for class, last in @class_written_at { activity[class] = last is some(at) and at >= since }
+  activity
 }
 
 // Closes a zone if it's open.
