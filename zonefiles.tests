@@ -230,3 +230,12 @@ test "a class that has gone idle gives up its zone" {
   expect volume.open_zones().map(it => it.class) == [:minutes, :hours]
   expect volume.counters() == Counters { written: 280_002, copied: 0, closed_early: 1 }
 }
+
+test "no zone is closed early if the write needs its room" {
+  var volume = Volume.format()
+  volume.create("calibration", pattern(100), :months, start)
+  volume.create("archive", pattern(100), :years, start)
+  rest = pattern(5 * 4096 - 200)
+  volume.create("scratch", rest, :minutes, start)
+  expect volume.counters().closed_early == 0 and volume.read("scratch") == rest
+}
