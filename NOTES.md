@@ -17,3 +17,30 @@
    cut off happened either whole or not at all.
 6. A hint is only overruled when most of that folder's files have shown it to be wrong.
 7. A write that's refused changes no file, and I can always delete a file to make room.
+
+## Other rules
+- A drive has to allow two open zones, and have four zones or more. Otherwise `format` fails with
+  `unsuitable_drive`.
+- `format` erases live bytes, since that's what it's asked for. Nothing else does.
+- A path is names with `/` between them. Folders aren't made or removed: a file's folder is its path
+  up to the last `/`. So `a` and `a/b` can both be files.
+- Files only grow. `create` and `rename` never replace one.
+- A zone has the class of the file that opened it. It has room if it has a free byte, and a write
+  that doesn't fit spills into another zone. Such a write may reclaim space first, which can use up
+  or close that zone.
+- A file's class is set when it's created. Once it has outlived that class, its appends and copies
+  go with the class of its age.
+- A renamed file keeps its class, and counts in the history of its new folder alone.
+- The caller gives the time. If it goes backward, files count as young, and only placement suffers.
+- A history counts files, not bytes.
+- A class is idle once 64 zones' worth has been written since its last write.
+- A write goes in other classes' zones, if it fits, rather than copy a zone to gain under an eighth
+  of it. On a drive that's all but full, a small write may have to copy nearly a whole zone.
+- The catalog may fill half of `journal_zones`, at 64 bytes and its path for each file, and 32 for
+  each separate piece of one. Beyond that, calls that would add to it fail with `catalog_full`.
+- Histories get a quarter of `journal_zones`. Those that don't fit at a checkpoint are forgotten,
+  starting with the one whose last deletion is the oldest.
+- If the drive fails during a change, or the change is canceled, it may have happened. Every call but
+  `counters` then fails with `drive_failed`, until the drive is mounted again. A failed `read` can
+  just be tried again.
+- A damaged journal isn't repaired. `mount` fails with `corrupt`.
