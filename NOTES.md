@@ -32,7 +32,9 @@
   go with the class of its age.
 - A renamed file keeps its class, and counts in the history of its new folder alone.
 - The caller gives the time. If it goes backward, files count as young, and only placement suffers.
-- A history counts files, not bytes.
+- A history counts files, not bytes. Once it has more deletions than 64 and four times its peak, each
+  class's count is halved and the peak falls by a quarter. The peak is the most files that have been
+  alive at once since its first deletion.
 - A class is idle once 64 zones' worth has been written since its last write.
 - A write goes in other classes' zones, if it fits, rather than copy a zone to gain under an eighth
   of it. On a drive that's all but full, a small write may have to copy nearly a whole zone.

@@ -106,6 +106,27 @@ test "a renamed file's deletion counts for the folder that it ends up in" {
   expect volume.info("raw/new", now)?.lifetime == :days
 }
 
+test "a mount doesn't change how a history fades, after files were renamed out of its folder" {
+  var volume = Volume.format()
+  for i in 0..20 { volume.create("incoming/{i}", "", :years, start) }
+  for i in 1..20 { volume.rename("incoming/{i}", "raw/{i}") }
+
+  // These fill the journal, so that it takes a checkpoint.
+  for _ in 0..100 {
+    volume.create("other", "", :days, start)
+    volume.delete("other", start)
+  }
+
+  if each(false, true) { volume = Volume.mount() }
+  for age in List.filled(70, 1m) + List.filled(50, 30h) {
+    volume.create("incoming/run", "", :years, start)
+    volume.delete("incoming/run", start + age)
+  }
+
+  volume.create("incoming/new", "", :years, start)
+  expect volume.info("incoming/new", start)?.lifetime == :days
+}
+
 test "a file that outlives its class moves on to the class of its age" {
   var volume = Volume.format()
   volume.create("log", "a", :minutes, start)

@@ -107,6 +107,9 @@ pub fn Histories.note_deleted(edit self, source: Source, birth: Birth, now: Mome
 pub fn Histories.note_left(edit self, source: Source, birth: Birth) {
   edit history = @by_source.get(source) else panic("a renamed file was noted when it was created")
   _ = history.births.remove(birth.key())
+
+  // A history isn't saved until it has a deletion, so this is the peak that a mount would find.
+  if history.deletions.latest is none { history.deletions.peak = history.births.size }
 }
 
 // Returns the class for a file that's created now.

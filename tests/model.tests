@@ -1,9 +1,10 @@
-// Compares the package, as its users see it, with a Map from paths to bytes.
+// Compares the package, as its users see it, with the plain version in plain.tests.
 
 import random
-import zonefiles { Error, Lifetime, Volume }
+import zonefiles { Error, FileInfo, Lifetime, Volume }
 import zonefiles/drive { Drive, Geometry }
 import zonefiles/simulated { Progress, SimulatedDrive }
+import ./plain { PlainVolume }
 
 const zone_size = 512
 const journal_zones = 16
@@ -17,44 +18,19 @@ type Call =
   | rename(Name, Name)
   | delete(Name)
 
-type Step = call(Call) | cut_off(Call, u8, Progress) | wait(Lifetime) | mount
-type Files = Map<Text, List<u8>>
+type Step = call(Call) | cut_off(Call, u8, Progress) | wait(Lifetime) | set_back(Lifetime) | mount
 
 // With 2 there's one open zone for all the classes, and with 7 there's one for each.
 type OpenLimit = Int where 2 <= it <= 7
 
-fn path_of(name: Name) -> Text { "folder-{name % 3}/{name}" }
+const folders = ["raw/", "raw/run/", ""]
 
-// The plain version. It returns the error that the call should fail with, if any.
-fn apply_plainly(edit files: Files, call: Call, bytes: [u8], capacity: Int) -> Error? {
-  fits = files.values().sum(it => it.size) + bytes.size <= capacity
-  match call {
-    :create(name, _, _) => {
-      if files.has(path_of(name)) { return :exists }
-      if not fits { return :full }
-      files[path_of(name)] = copy bytes
-    }
-    :append(name, _) => {
-      edit contents = files.get(path_of(name)) else return :missing
-      if not fits { return :full }
-      contents.extend(bytes)
-    }
-    :rename(from, to) => {
-      if not files.has(path_of(from)) { return :missing }
-      if files.has(path_of(to)) { return :exists }
-      if files.swap_remove(path_of(from)) is some(contents) { files[path_of(to)] = contents }
-    }
-    :delete(name) => if files.swap_remove(path_of(name)) is none { return :missing }
-  }
-
-  none
-}
+fn path_of(name: Name) -> Text { "{folders[name % 3]}{name}" }
 
 unique type World {
   drive: SimulatedDrive,
   volume: Volume,
-  capacity: Int,
-  files: Files = Map(),
+  plain: PlainVolume,
   now: Moment = Moment.epoch(),
   rng: random.Rng = random.new(1),
   copied: Int = 0,
@@ -64,7 +40,7 @@ fn World.new(max_open: OpenLimit, data_zones: u8) -> World {
   zone_count = 2 * journal_zones + data_zones
   var drive = SimulatedDrive(Geometry { zone_count, zone_size, max_open })
   volume = with Drive = edit drive { Volume.format(journal_zones) }
-  World { drive, volume, capacity: (data_zones - 1) * zone_size }
+  World { drive, volume, plain: PlainVolume { capacity: (data_zones - 1) * zone_size } }
 }
 
 fn World.run(edit self, step: Step) {
@@ -76,6 +52,7 @@ fn World.run(edit self, step: Step) {
       @drive.restore_power()
     }
     :wait(class) => @now += class.starts_at
+    :set_back(class) => @now -= class.starts_at
     :mount => {
       open = @volume.open_zones().map(it => it)
       @mount()
@@ -83,9 +60,21 @@ fn World.run(edit self, step: Step) {
     }
   }
 
+  @compare()
+}
+
+fn World.compare(edit self) {
   expect @drive.violations.is_empty()
-  expect @contents() == @files
-  expect @volume.usage().live == @files.values().sum(it => it.size)
+  expect @contents() == @plain.contents()
+  expect @volume.usage().live == @plain.live()
+  for path, file in @plain.files {
+    expect @volume.info(path, @now) == FileInfo {
+      size: file.bytes.size,
+      created: file.created,
+      hint: file.hint,
+      lifetime: file.class_at(@now),
+    }
+  }
 }
 
 fn World.call(edit self, call: Call) {
@@ -94,8 +83,8 @@ fn World.call(edit self, call: Call) {
     :rename(_, _) | :delete(_) => List<u8>()
   }
 
-  var after = copy @files
-  expected = apply_plainly(edit after, call, bytes, @capacity)
+  var after = copy @plain
+  expected = apply_plainly(edit after, call, bytes, @now)
   open = @volume.open_zones().map(it => it)
   erase_count = @drive.erase_count
   outcome = with Drive = edit @drive { apply_to(edit @volume, call, bytes, @now) }
@@ -103,18 +92,20 @@ fn World.call(edit self, call: Call) {
   if not @drive.has_power() {
     expect outcome == :drive_failed
     @recover()
-    if @contents() != @files { @files = after }  // Anything between the two fails in `run`.
+
+    // Anything between the two fails in `compare`.
+    if @contents() != @plain.contents() { @plain = after }
     return
   }
 
   expect outcome == expected
-  @files = after
+  @plain = after
 
   // The bytes have to be on the drive just where the file's own class had got to. Only a write
   // that doesn't fit there may reclaim space first, which can use that zone up.
   (:create(name, _, _) | :append(name, _)) = call else return
   if outcome is not none { return }
-  class = @volume.info(path_of(name), @now)?.lifetime
+  class = @plain.files[path_of(name)].class_at(@now)
   own = open.first_where(it => class == it.class) else return
   if bytes.size > own.room and @drive.erase_count > erase_count { return }
   var stored = List.filled(min(bytes.size, own.room), u8(0))
@@ -123,6 +114,15 @@ fn World.call(edit self, call: Call) {
   }
 
   expect bytes.starts_with(stored)
+}
+
+fn apply_plainly(edit volume: PlainVolume, call: Call, bytes: [u8], now: Moment) -> Error? {
+  match call {
+    :create(name, _, hint) => volume.create(path_of(name), bytes, hint, now)
+    :append(name, _) => volume.append(path_of(name), bytes)
+    :rename(from, to) => volume.rename(path_of(from), path_of(to))
+    :delete(name) => volume.delete(path_of(name), now)
+  }
 }
 
 fn apply_to(edit volume: Volume, call: Call, bytes: [u8], now: Moment) -> Error? {
@@ -150,7 +150,7 @@ fn World.mount(edit self) {
   @volume = volume
 }
 
-fn World.contents(edit self) -> Files {
+fn World.contents(edit self) -> Map<Text, List<u8>> {
   with Drive = edit @drive {
     Map.of(@volume.list(), path => (copy path, @volume.read(path)))
   }
@@ -192,6 +192,36 @@ test "it behaves like a Map over a long run on a crowded drive" (max_open: OpenL
   expect world.copied > 0
 }
 
+// With only two hints, histories grow long enough to fade. The pace changes now and then, so that
+// the counts keep passing the point where a hint is overruled.
+test "hints are corrected as the plain version's are, across renames, checkpoints and power cuts" (
+  seed: u32,
+) {
+  set_time_limit(120s)
+  var rng = random.new(seed), world = World(3, 4), pace = Lifetime.minutes, overruled = 0
+  for _ in 0..2500 {
+    if rng.chance(0.005) { pace = Lifetime.all[rng.below(6)] }
+    name = rng.below(12)
+    call: Call = match rng.below(5) {
+      0 | 1 => :create(name, 0, if rng.chance(0.9) { :days } else { :minutes })
+      2 => :rename(name, rng.below(12))
+      else => :delete(name)
+    }
+
+    world.run(match rng.below(40) {
+      0 => :mount
+      1 => :set_back(pace)
+      2..=5 => :wait(pace)
+      6 | 7 => :cut_off(call, u8(rng.below(3)), Progress.all[rng.below(3)])
+      else => :call(call)
+    })
+
+    overruled += world.plain.files.count((_, file) => file.class != file.hint)
+  }
+
+  expect overruled > 0
+}
+
 test "the drive can lose any request or reply" {
   var world = World(3, 4)
   for name in 0..6 { world.run(:call(:create(name, 250, Lifetime.all[name]))) }
@@ -204,7 +234,10 @@ test "the drive can lose any request or reply" {
   }
 
   world.mount()
-  if outcome is none or world.contents() != world.files { world.files[path_of(9)] = bytes }
+  if outcome is none or world.contents() != world.plain.contents() {
+    expect world.plain.create(path_of(9), bytes, :days, world.now) is none
+  }
+
   expect outcome is none | some(:drive_failed)
-  expect world.contents() == world.files and world.drive.violations.is_empty()
+  world.compare()
 }

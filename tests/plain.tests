@@ -1,0 +1,117 @@
+// The plain version of the package: a Map of files, and a list of each folder's deletions. It's
+// written from README.md and NOTES.md, and calls none of the package's code.
+
+import zonefiles { Error, Lifetime }
+
+// `number` stays with a file when it's renamed.
+pub data File { number: Int, bytes: List<u8>, hint: Lifetime, class: Lifetime, created: Moment }
+
+fn class_of(age: Duration) -> Lifetime {
+  Lifetime.all[[1h, 24h, 24h * 7, 24h * 30, 24h * 365].count(limit => age >= limit)]
+}
+
+pub fn File.class_at(self, now: Moment) -> Lifetime {
+  Lifetime.all[max(Int(@class), Int(class_of(now - @created)))]
+}
+
+// `deleted` has the class of each file's age when it was deleted.
+pub data History { deleted: List<Lifetime>, peak: Int, latest: Moment }
+
+// A folder and a hint.
+pub type Source = (Text, Lifetime)
+
+fn source_of(path: Str, hint: Lifetime) -> Source {
+  (folder, name) = path.cut_last('/')
+  (if name is none { "" } else { folder }, hint)
+}
+
+pub data PlainVolume {
+  capacity: Int,
+  files: Map<Text, File> = Map(),
+  histories: Map<Source, History> = Map(),
+  next_number: Int = 0,
+}
+
+// Each call returns the error that the package's should fail with, if any.
+pub fn PlainVolume.create(
+  edit self,
+  path: Str,
+  bytes: [u8],
+  hint: Lifetime,
+  now: Moment,
+) -> Error? {
+  if @files.has(path) { return :exists }
+  if @live() + bytes.size > @capacity { return :full }
+  class = @class_for(source_of(path, hint), now)
+  @add(path, File { number: @next_number, bytes, hint, class, created: now })
+  @next_number += 1
+  none
+}
+
+pub fn PlainVolume.append(edit self, path: Str, bytes: [u8]) -> Error? {
+  if not @files.has(path) { return :missing }
+  if @live() + bytes.size > @capacity { return :full }
+  @files[path].bytes.extend(bytes)
+  none
+}
+
+pub fn PlainVolume.rename(edit self, from: Str, to: Str) -> Error? {
+  if not @files.has(from) { return :missing }
+  if @files.has(to) { return :exists }
+  if @files.swap_remove(from) is some(file) { @add(to, file) }
+  none
+}
+
+pub fn PlainVolume.delete(edit self, path: Str, now: Moment) -> Error? {
+  file = @files.swap_remove(path) else return :missing
+  source = source_of(path, file.hint)
+  left = @living(source).size
+  edit history =
+    @histories.get_or_insert(source, History { deleted: [], peak: left + 1, latest: now })
+  history.deleted.push(class_of(now - file.created))
+  history.latest = now
+  if history.deleted.size > 64 + 4 * history.peak {
+    history.deleted = Lifetime.all.flat_map(
+      class => List.filled(history.deleted.count(it => it == class) / 2, class)
+    )
+    history.peak = max(left, history.peak * 3 / 4)
+  }
+
+  none
+}
+
+pub fn PlainVolume.live(self) -> Int { @files.map((_, file) => file.bytes.size).sum() }
+
+pub fn PlainVolume.contents(self) -> Map<Text, List<u8>> {
+  Map.of_pairs(@files.map((path, file) => (copy path, copy file.bytes)))
+}
+
+fn PlainVolume.add(edit self, path: Str, take file: File) {
+  source = source_of(path, file.hint)
+  @files[path] = file
+  count = @living(source).size
+  if edit @histories.get(source) is some(history) { history.peak = max(history.peak, count) }
+}
+
+// Returns when each of the files was created.
+fn PlainVolume.living(self, source: Source) -> List<Moment> {
+  @files.filter_map((path, file) => if source_of(path, file.hint) == source {
+    file.created
+  } else {
+    none
+  })
+}
+
+// Returns the class nearest to the hint that the folder's files haven't shown to be wrong.
+fn PlainVolume.class_for(self, source: Source, now: Moment) -> Lifetime {
+  deleted = @histories.get(source)?.deleted else []
+  everyone = deleted + @living(source).map(created => class_of(now - created))
+  possible = Lifetime.all.filter(class => {
+    too_soon = deleted.count(it => Int(it) < Int(class))
+    too_long = everyone.count(it => Int(it) > Int(class))
+    witnesses = max(too_soon, too_long)
+    witnesses < 4 or 2 * witnesses <= everyone.size
+  })
+
+  possible.min_by(class => (Int(class) - Int(source.1)).abs()) else panic("the median is possible")
+}
