@@ -25,9 +25,10 @@
 - A path is names with `/` between them. Folders aren't made or removed: a file's folder is its path
   up to the last `/`. So `a` and `a/b` can both be files.
 - Files only grow. `create` and `rename` never replace one.
-- A zone has the class of the file that opened it. It has room if it has a free byte, and a write
-  that doesn't fit spills into another zone. Such a write may reclaim space first, which can use up
-  or close that zone.
+- A zone has the class of the file that opened it. It has room if it has a free byte. A write that
+  doesn't fit fills it before any space is reclaimed, and then spills into another zone.
+- The zone that a write has just filled is only reclaimed in the same call if the rest of the write
+  fits nowhere, and no other zone would gain an eighth of its size.
 - A file's class is set when it's created. Once it has outlived that class, its appends and copies
   go with the class of its age.
 - A renamed file keeps its class, and counts in the history of its new folder alone.

@@ -66,11 +66,11 @@ on workloads like this one, so yours may do worse.
 
 | Peak fill | Drive's open limit | No hints | Hints as given | Hints corrected |
 |-|-|-|-|-|
-| 67% | 3 | 22.2 | 14.0 | 2.8 |
-| 67% | 5 | 22.2 | 7.7 | 0.0 |
-| 82% | 3 | 38.4 | 23.4 | 6.5 |
-| 82% | 5 | 38.4 | 16.0 | 0.7 |
-| 82% | 7 | 38.4 | 2.5 | 0.1 |
+| 67% | 3 | 13.8 | 11.8 | 2.6 |
+| 67% | 5 | 13.8 | 6.4 | 0.0 |
+| 82% | 3 | 28.3 | 20.4 | 6.2 |
+| 82% | 5 | 28.3 | 14.5 | 0.7 |
+| 82% | 7 | 28.3 | 2.0 | 0.1 |
 
 With a million files in one folder, and not counting the drive's time, a create took about 5 µs, a
 delete 1 µs and a mount 1 s. The whole benchmark takes a few minutes.

@@ -88,7 +88,7 @@ pub fn Volume.delete(edit self, path: Str, now: Moment) fails Error uses Drive {
   id = @find(path) else fail Error.missing
   used_zones = @catalog.layout.zones_of(id)
   @commit(:deleted(id, now))
-  for zone in used_zones { @pool.release(zone, @catalog.layout, edit @zones) }
+  @release(used_zones)
 }
 
 pub fn Volume.read(self, path: Str) -> List<u8> fails Error uses Drive {
@@ -176,29 +176,83 @@ fn Volume.store(
 ) -> List<Extent> {
   if bytes.size > @pool.capacity(@zones) - @catalog.layout.live_total { fail Error.full }
 
-  needed = entry_size + @pool.most_extents(bytes.size, @zones) * saved_extent_size
-  if needed > @catalog_room() { fail Error.catalog_full }
-
-  while @pool.next_victim(class, bytes.size, @catalog.layout, @zones) is some(victim) {
-    // Copying splits an extent wherever an open zone fills.
-    if needed + @pool.open.size * saved_extent_size > @catalog_room() {
-      if bytes.size > @pool.room(@zones) { fail Error.catalog_full }
-      break
-    }
-
-    @reclaim(victim, now)
+  // Copying splits an extent wherever an open zone fills.
+  splits = if bytes.size > @pool.room(@zones) { @pool.open.size } else { 0 }
+  if not @can_save(entry_size, @pool.most_extents(bytes.size, @zones) + splits) {
+    fail Error.catalog_full
   }
 
+  // The file joins its own class's zone first, since reclaiming could close that or use it up.
+  var unsaved = List<Extent>()
+  joined = min(bytes.size, @pool.room_of(class))
+  if joined > 0 {
+    @write(class, start, bytes[..joined], edit unsaved)
+    if joined == bytes.size { return unsaved }
+  }
+
+  @make_room(class, bytes.size - joined, entry_size, edit unsaved, now)
+  @write(class, start + joined, bytes[joined..], edit unsaved)
+  unsaved
+}
+
+fn Volume.write(edit self, class: Lifetime, start: Int, bytes: [u8], edit unsaved: List<Extent>) {
   // allow(slow-guard): it adds up the room in at most six open zones.
-  @pool.write(class, start, bytes, @catalog.layout, edit @zones)
+  @pool.write(class, start, bytes, @catalog.layout, edit unsaved, edit @zones)
+}
+
+// Reclaims zones until `size` more bytes fit. If it's refused, the bytes in `unsaved` are given up.
+fn Volume.make_room(
+  edit self,
+  class: Lifetime,
+  size: Int,
+  entry_size: Int,
+  edit unsaved: List<Extent>,
+  now: Moment,
+) {
+  while @pool.next_victim(class, size, @catalog.layout, unsaved, @zones) is some(victim) {
+    if not @can_save(
+      entry_size,
+      unsaved.size + @pool.most_extents(size, @zones) + @pool.open.size,
+    ) {
+      if size <= @pool.room(@zones) { return }
+      @release(unsaved.map(it => it.zone))
+      fail Error.catalog_full
+    }
+
+    @reclaim(victim, class, edit unsaved, now)
+  }
+}
+
+// Erases those of the zones that are closed and hold nothing live, at the end of a call.
+fn Volume.release(edit self, used_zones: [ZoneId]) {
+  for zone in used_zones { @pool.release(zone, @catalog.layout, [], edit @zones) }
+}
+
+fn Volume.can_save(self, entry_size: Int, extent_count: Int) -> Bool {
+  entry_size + extent_count * saved_extent_size <= @catalog_room()
 }
 
 fn Volume.catalog_room(self) -> Int { @journal.catalog_limit() - @catalog.saved_size() }
 
 // Copies a zone's live bytes elsewhere, and erases it. One change saves all the moves, so after a
 // power cut either the victim or the reserved zone holds nothing live, and there's still a reserve.
-fn Volume.reclaim(edit self, victim: ZoneId, now: Moment) {
+fn Volume.reclaim(
+  edit self,
+  victim: ZoneId,
+  class: Lifetime,
+  edit unsaved: List<Extent>,
+  now: Moment,
+) {
   @pool.close(victim, edit @zones)
+
+  // The write under way goes first, so that a zone which is opened now has its class.
+  for extent in unsaved.take() {
+    if extent.zone == victim {
+      unsaved.append(@pool.copy_extents(class, [extent], @catalog.layout, edit @zones))
+    } else {
+      unsaved.push(extent)
+    }
+  }
 
   var moves = List<Move>()
   for id in @catalog.layout.residents[victim] {
@@ -209,5 +263,5 @@ fn Volume.reclaim(edit self, victim: ZoneId, now: Moment) {
   }
 
   if not moves.is_empty() { @commit(:moved(victim, moves)) }
-  @pool.release(victim, @catalog.layout, edit @zones)
+  @pool.release(victim, @catalog.layout, unsaved, edit @zones)
 }

@@ -260,3 +260,64 @@ test "no zone is closed early if the write needs its room" {
   volume.create("scratch", rest, :minutes, start)
   expect volume.counters().closed_early == 0 and volume.read("scratch") == rest
 }
+
+// Files have three zones. Zone 4 is open for days with 1,096 bytes free, and holds 2,000 deleted
+// ones. Zone 5 is full, and zone 6 is open for years with 192 bytes free.
+fn crowded_volume() -> Volume {
+  var volume = Volume.format(2)
+  volume.create("a", pattern(2000), :days, start)
+  volume.create("k", pattern(1000, 1), :days, start)
+  volume.create("x", pattern(600, 2), :years, start)
+  volume.create("y", pattern(7400, 3), :years, start)
+  volume.delete("a", start)
+  volume
+}
+
+// Returns the zone and the size of each piece of a file.
+fn Volume.pieces(self, path: Str) -> List<(Int, Int)> {
+  id = @find(path) else panic("the test created it")
+  @catalog.layout.extents_of(id).map(it => (Int(it.zone), Int(it.size)))
+}
+
+test "a write that spills fills its own class's zone, though that's the best one to reclaim" {
+  with Drive = SimulatedDrive(Geometry { zone_count: 6, zone_size: 4096, max_open: 3 }) {
+    var volume = Volume.format()
+    volume.create("a", pattern(2000), :days, start)
+    volume.create("k", pattern(1000), :days, start)
+    volume.create("y", pattern(8000), :years, start)
+    volume.delete("a", start)
+    volume.create("n", pattern(1100), :days, start + 240h)
+    expect volume.pieces("n") == [(2, 1096), (4, 4)] and volume.counters().copied == 0
+  }
+}
+
+test "an append that spills fills its own class's zone too" {
+  var volume = crowded_volume()
+  volume.append("k", pattern(1100), start)
+  expect volume.pieces("k") == [(4, 2096), (6, 4)] and volume.counters().copied == 0
+}
+
+test "another zone is reclaimed rather than the one that the write has just joined" {
+  var volume = crowded_volume()
+  volume.delete("x", start)
+  volume.create("n", pattern(1500), :days, start + 240h)
+  expect volume.pieces("n") == [(4, 1096), (7, 404)] and volume.counters().copied == 4096 - 600
+}
+
+test "if only the zone that it joined can make room, a write's bytes move first" {
+  var volume = crowded_volume()
+  volume.create("n", pattern(1500), :days, start + 240h)
+  expect volume.pieces("n") == [(7, 1096), (7, 404)]
+  expect volume.open_zones().map(it => (Int(it.zone), it.class)) == [(7, :days)]
+
+  volume = Volume.mount()
+  expect volume.read("n") == pattern(1500) and volume.read("k") == pattern(1000, 1)
+}
+
+test "a zone isn't taken for empty when its only live bytes are those of the write under way" {
+  var volume = crowded_volume()
+  volume.delete("k", start)
+  bytes = pattern(each(1100, 1500, 4288))
+  volume.create("n", bytes, :days, start)
+  expect Volume.mount().read("n") == bytes
+}

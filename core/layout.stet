@@ -20,6 +20,8 @@ pub data Extent {
 
 pub fn Extent.end(self) -> Int { @start + @size }
 
+pub fn is_any_in(extents: [Extent], zone: ZoneId) -> Bool { extents.any(it => it.zone == zone) }
+
 // An extent without its zone.
 data Span { start: FileOffset, offset: ZoneBytes, size: ZoneBytes }
 

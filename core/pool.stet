@@ -1,8 +1,11 @@
 // The zones that hold files' bytes. Each is empty, open or closed.
+//
+// `unsaved` is always the extents that the call under way has written for its file. They're live,
+// though the layout doesn't know of them yet.
 
 import ../drive { ZoneId }
 import ../errors { Error }
-import ./layout { Extent, Layout }
+import ./layout { Extent, Layout, is_any_in }
 import ./lifetime { Lifetime, class_count }
 import ./placement { Activity, OpenZone, Supply }
 import ./zones { Zones }
@@ -81,50 +84,79 @@ pub fn Pool.room(self, zones: Zones) -> Int {
   @open.sum(it => Int(it.room)) + (@empty.size - reserved_zones) * zones.geometry.zone_size
 }
 
+// Returns how many bytes fit in the open zone of this class, or 0 if there's none.
+pub fn Pool.room_of(self, class: Lifetime) -> Int {
+  @open.first_where(it => it.class == class)?.room else 0
+}
+
 // Returns the most extents that a write of this size can make, whichever zones are open by then.
 pub fn Pool.most_extents(self, size: Int, zones: Zones) -> Int {
   min(size, min(@max_open, class_count) + size.ceil_div(zones.geometry.zone_size))
 }
 
-// Returns the zone to reclaim before a write, or none once the write should go ahead. The write has
-// to fit in the pool's capacity, and then it fits in `room` when this returns none.
-pub fn Pool.next_victim(self, class: Lifetime, size: Int, layout: Layout, zones: Zones) -> ZoneId? {
+// Returns the zone to reclaim before `size` more bytes are written, or none once the write should
+// go ahead. The write has to fit in the pool's capacity, and then it fits in `room` when this
+// returns none.
+pub fn Pool.next_victim(
+  self,
+  class: Lifetime,
+  size: Int,
+  layout: Layout,
+  unsaved: [Extent],
+  zones: Zones,
+) -> ZoneId? {
   zone_size = zones.geometry.zone_size
-  own_room = @open.first_where(it => it.class == class)?.room else 0
-  if size <= own_room + (@empty.size - reserved_zones) * zone_size { return none }
+  if size <= @room_of(class) + (@empty.size - reserved_zones) * zone_size { return none }
 
   // If the write fits in other classes' zones, that's better than copying nearly a whole zone.
-  min_gain = if size <= @room(zones) { zone_size.ceil_div(8) } else { 1 }
+  needed = if size > @room(zones) { @best_victim(1, [], layout, unsaved, zones) } else { none }
+  if needed is some(zone) and not is_any_in(unsaved, zone) { return zone }
+
+  // The write's first bytes stay in the zone that they joined, if there's any good alternative.
+  @best_victim(zone_size.ceil_div(8), unsaved, layout, unsaved, zones) else needed
+}
+
+// Only looks at zones that would gain `min_gain` bytes, and that have none of `spared`.
+fn Pool.best_victim(
+  self,
+  min_gain: Int,
+  spared: [Extent],
+  layout: Layout,
+  unsaved: [Extent],
+  zones: Zones,
+) -> ZoneId? {
+  zone_size = zones.geometry.zone_size
   var victim: ZoneId? = none, best_score = 0.0
   for zone in @first_zone..ZoneId(zones.geometry.zone_count) {
-    gain = zone_size - zones.room(zone) - layout.live[zone]
-    if gain < min_gain { continue }
+    live = layout.live[zone] + unsaved.sum(it => if it.zone == zone { Int(it.size) } else { 0 })
+    gain = zone_size - zones.room(zone) - live
+    if gain < min_gain or is_any_in(spared, zone) { continue }
 
     // What's gained for each byte copied, weighted by age. A young zone's files are still being
     // deleted, so it may well empty itself, where an old one's would stay as they are.
     age = @counters.written - @written_at[zone] + zone_size
-    score = F64(gain) / F64(layout.live[zone] + 1) * F64(age)
+    score = F64(gain) / F64(live + 1) * F64(age)
     if score > best_score { (victim, best_score) = (zone, score) }
   }
 
   victim
 }
 
-// Writes the bytes that begin at `start` in a file of this class, and returns where they went.
+// Writes the bytes that begin at `start` in a file of this class, and adds where they went to
+// `unsaved`.
 pub fn Pool.write(
   edit self,
   class: Lifetime,
   start: Int,
   bytes: [u8],
   layout: Layout,
+  edit unsaved: List<Extent>,
   edit zones: Zones,
-) -> List<Extent> {
+) {
   require bytes.size <= @room(zones)
 
-  var extents = List<Extent>()
-  @place(:new_bytes, class, start, bytes, layout, edit extents, edit zones)
+  @place(:new_bytes, class, start, bytes, layout, edit unsaved, edit zones)
   @counters.written += bytes.size
-  extents
 }
 
 // Copies extents out of a closed zone, and returns where they went. One zone's always fit.
@@ -181,7 +213,7 @@ fn Pool.place(
       :replace(at) => {
         zone = @open[at].zone
         @close(zone, edit zones)
-        @release(zone, layout, edit zones)
+        @release(zone, layout, extents, edit zones)
         @counters.closed_early += 1
         @open_zone(class, zones)
       }
@@ -238,8 +270,10 @@ fn Pool.append(edit self, at: Size, start: Int, bytes: [u8], edit zones: Zones) 
 
 // Erases a zone that has just lost some bytes, if it's closed and they were its last. An open one
 // is left to fill, so that a run of small files doesn't cost an erase each.
-pub fn Pool.release(edit self, zone: ZoneId, layout: Layout, edit zones: Zones) {
-  if zones.states[zone].is_closed and layout.is_vacant(zone) { @recycle(zone, layout, edit zones) }
+pub fn Pool.release(edit self, zone: ZoneId, layout: Layout, unsaved: [Extent], edit zones: Zones) {
+  if zones.states[zone].is_closed and layout.is_vacant(zone) and not is_any_in(unsaved, zone) {
+    @recycle(zone, layout, edit zones)
+  }
 }
 
 fn Pool.recycle(edit self, zone: ZoneId, layout: Layout, edit zones: Zones) {

@@ -102,12 +102,12 @@ fn World.call(edit self, call: Call) {
   @plain = after
 
   // The bytes have to be on the drive just where the file's own class had got to. Only a write
-  // that doesn't fit there may reclaim space first, which can use that zone up.
+  // that doesn't fit in the open zones may then reclaim that zone.
   (:create(name, _, _) | :append(name, _)) = call else return
   if outcome is not none { return }
   class = @plain.files[path_of(name)].class_at(@now)
   own = open.first_where(it => class == it.class) else return
-  if bytes.size > own.room and @drive.erase_count > erase_count { return }
+  if bytes.size > open.sum(it => Int(it.room)) and @drive.erase_count > erase_count { return }
   var stored = List.filled(min(bytes.size, own.room), u8(0))
   with Drive = edit @drive {
     expect Drive.read(own.zone, zone_size - own.room, edit stored) is :done
