@@ -5,6 +5,7 @@ import zonefiles { Error, FileInfo, Lifetime, Volume }
 import zonefiles/drive { Drive, Geometry }
 import zonefiles/simulated { Progress, SimulatedDrive }
 import ./plain { PlainVolume }
+import ./watched { Turn, WatchedDrive, Write }
 
 const zone_size = 512
 const journal_zones = 16
@@ -28,7 +29,7 @@ const folders = ["raw/", "raw/run/", ""]
 fn path_of(name: Name) -> Text { "{folders[name % 3]}{name}" }
 
 unique type World {
-  drive: SimulatedDrive,
+  drive: WatchedDrive,
   volume: Volume,
   plain: PlainVolume,
   now: Moment = Moment.epoch(),
@@ -38,7 +39,8 @@ unique type World {
 
 fn World.new(max_open: OpenLimit, data_zones: u8) -> World {
   zone_count = 2 * journal_zones + data_zones
-  var drive = SimulatedDrive(Geometry { zone_count, zone_size, max_open })
+  inner = SimulatedDrive(Geometry { zone_count, zone_size, max_open })
+  var drive = WatchedDrive { inner, first_data_zone: 2 * journal_zones }
   volume = with Drive = edit drive { Volume.format(journal_zones) }
   World { drive, volume, plain: PlainVolume { capacity: (data_zones - 1) * zone_size } }
 }
@@ -47,7 +49,7 @@ fn World.run(edit self, step: Step) {
   match step {
     :call(call) => @call(call)
     :cut_off(call, changes, progress) => {
-      @drive.cut_power_after(changes % 12, progress)
+      @drive.inner.cut_power_after(changes % 12, progress)
       @call(call)
       @drive.restore_power()
     }
@@ -64,8 +66,9 @@ fn World.run(edit self, step: Step) {
 }
 
 fn World.compare(edit self) {
-  expect @drive.violations.is_empty()
+  expect @drive.inner.violations.is_empty()
   expect @contents() == @plain.contents()
+  expect @volume.open_zones().sorted_by(it => it.zone) == @drive.open.sorted_by(it => it.zone)
   expect @volume.usage().live == @plain.live()
   for path, file in @plain.files {
     expect @volume.info(path, @now) == FileInfo {
@@ -85,11 +88,12 @@ fn World.call(edit self, call: Call) {
 
   var after = copy @plain
   expected = apply_plainly(edit after, call, bytes, @now)
-  open = @volume.open_zones().map(it => it)
-  erase_count = @drive.erase_count
+  open = copy @drive.open
+  room = @drive.room()
+  @begin_turn(call, after)
   outcome = with Drive = edit @drive { apply_to(edit @volume, call, bytes, @now) }
 
-  if not @drive.has_power() {
+  if not @drive.inner.has_power() {
     expect outcome == :drive_failed
     @recover()
 
@@ -101,19 +105,35 @@ fn World.call(edit self, call: Call) {
   expect outcome == expected
   @plain = after
 
-  // The bytes have to be on the drive just where the file's own class had got to. Only a write
-  // that doesn't fit in the open zones may then reclaim that zone.
-  (:create(name, _, _) | :append(name, _)) = call else return
-  if outcome is not none { return }
-  class = @plain.files[path_of(name)].class_at(@now)
-  own = open.first_where(it => class == it.class) else return
-  if bytes.size > open.sum(it => Int(it.room)) and @drive.erase_count > erase_count { return }
+  // Before anything is copied, the bytes have to go just where the file's own class had got to.
+  turn = replace(edit @drive.turn, Turn {})
+  file = turn.file else return
+  if outcome is not none or bytes.is_empty() { return }
+  own = open.first_where(it => it.class == turn.classes[file]) else return
+  expect turn.writes[0]
+    == Write { zone: own.zone, offset: zone_size - own.room, size: min(bytes.size, own.room), file }
+
+  // They stay there, unless there was no room for the rest.
+  if turn.erased.has(own.zone) {
+    expect bytes.size > room
+    return
+  }
+
   var stored = List.filled(min(bytes.size, own.room), u8(0))
   with Drive = edit @drive {
     expect Drive.read(own.zone, zone_size - own.room, edit stored) is :done
   }
 
   expect bytes.starts_with(stored)
+}
+
+// Tells the drive which file the call writes, and the files' classes.
+fn World.begin_turn(edit self, call: Call, after: PlainVolume) {
+  @drive.turn = Turn {}
+  for _, file in after.files { @drive.turn.classes[file.number] = file.class_at(@now) }
+  if call is :create(name, _, _) | :append(name, _) {
+    @drive.turn.file = after.files.get(path_of(name))?.number
+  }
 }
 
 fn apply_plainly(edit volume: PlainVolume, call: Call, bytes: [u8], now: Moment) -> Error? {
@@ -138,7 +158,8 @@ fn apply_to(edit volume: Volume, call: Call, bytes: [u8], now: Moment) -> Error?
 
 // The power may fail again while the first mount is clearing up.
 fn World.recover(edit self) {
-  @drive.cut_power_after(@rng.below(3), Progress.all[@rng.below(3)])
+  @drive.turn = Turn {}
+  @drive.inner.cut_power_after(@rng.below(3), Progress.all[@rng.below(3)])
   @mount() catch :drive_failed {}
   @drive.restore_power()
   @mount()
@@ -229,14 +250,16 @@ test "the drive can lose any request or reply" {
 
   // This only fits once the deleted file's space has been reclaimed.
   bytes = world.rng.bytes(280)
+  call = Call.create(9, 280, :days)
+  var after = copy world.plain
+  expect apply_plainly(edit after, call, bytes, world.now) is none
+  world.begin_turn(call, after)
   outcome = with Drive = edit world.drive {
-    simulate(() => apply_to(edit world.volume, :create(9, 280, :days), bytes, world.now))
+    simulate(() => apply_to(edit world.volume, call, bytes, world.now))
   }
 
-  world.mount()
-  if outcome is none or world.contents() != world.plain.contents() {
-    expect world.plain.create(path_of(9), bytes, :days, world.now) is none
-  }
+  world.recover()
+  if outcome is none or world.contents() != world.plain.contents() { world.plain = after }
 
   expect outcome is none | some(:drive_failed)
   world.compare()
