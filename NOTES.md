@@ -40,9 +40,13 @@
 - A write goes in other classes' zones, if it fits, rather than copy a zone to gain under an eighth
   of it. On a drive that's all but full, a small write may have to copy nearly a whole zone.
 - The catalog may fill half of `journal_zones`, at 64 bytes and its path for each file, and 32 for
-  each separate piece of one. Beyond that, calls that would add to it fail with `catalog_full`.
-- Histories get a quarter of `journal_zones`. Those that don't fit at a checkpoint are forgotten,
-  starting with the one whose last deletion is the oldest.
+  each separate piece of one. A call fails with `catalog_full` if it could go beyond that. A write
+  is counted as a piece for each zone's worth of its bytes, and one for each zone that files may
+  have open.
+- Copying can split a piece, so a write that has to reclaim space needs more of the catalog, and may
+  be refused partway. The space that it has reclaimed by then stays reclaimed.
+- Histories get a quarter of `journal_zones`, at 96 bytes and its folder's name for each. Those that
+  don't fit at a checkpoint are forgotten, starting with the one whose last deletion is the oldest.
 - If the drive fails during a change, or the change is canceled, it may have happened. Every call but
   `counters` then fails with `drive_failed`, until the drive is mounted again. A failed `read` can
   just be tried again.

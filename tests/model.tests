@@ -1,14 +1,16 @@
 // Compares the package, as its users see it, with the plain version in plain.tests.
 
 import random
-import zonefiles { Error, FileInfo, Lifetime, Volume }
-import zonefiles/drive { Drive, Geometry }
+import zonefiles { Error, FileInfo, Lifetime, OpenZone, Volume }
+import zonefiles/drive { Drive, Geometry, ZoneId }
 import zonefiles/simulated { Progress, SimulatedDrive }
 import ./plain { PlainVolume }
 import ./watched { Turn, WatchedDrive, Write }
 
 const zone_size = 512
-const journal_zones = 16
+
+// A call is cut off after fewer changes to the drive than this.
+const most_changes = 24
 
 type Name = Int where 0 <= it < 24
 type Length = Int where 0 <= it <= 1200
@@ -18,6 +20,9 @@ type Call =
   | append(Name, Length)
   | rename(Name, Name)
   | delete(Name)
+  // These create and delete an empty file with a long path.
+  | pad(Length)
+  | unpad(Length)
 
 type Step = call(Call) | cut_off(Call, u8, Progress) | wait(Lifetime) | set_back(Lifetime) | mount
 
@@ -28,6 +33,8 @@ const folders = ["raw/", "raw/run/", ""]
 
 fn path_of(name: Name) -> Text { "{folders[name % 3]}{name}" }
 
+fn padding_path(length: Length) -> Text { "p".repeat(length + 1) }
+
 unique type World {
   drive: WatchedDrive,
   volume: Volume,
@@ -35,9 +42,10 @@ unique type World {
   now: Moment = Moment.epoch(),
   rng: random.Rng = random.new(1),
   copied: Int = 0,
+  refused_midway: Int = 0,
 }
 
-fn World.new(max_open: OpenLimit, data_zones: u8) -> World {
+fn World.new(max_open: OpenLimit, data_zones: u8, journal_zones: Size = 16) -> World {
   zone_count = 2 * journal_zones + data_zones
   inner = SimulatedDrive(Geometry { zone_count, zone_size, max_open })
   var drive = WatchedDrive { inner, first_data_zone: 2 * journal_zones }
@@ -49,7 +57,7 @@ fn World.run(edit self, step: Step) {
   match step {
     :call(call) => @call(call)
     :cut_off(call, changes, progress) => {
-      @drive.inner.cut_power_after(changes % 12, progress)
+      @drive.inner.cut_power_after(changes % most_changes, progress)
       @call(call)
       @drive.restore_power()
     }
@@ -69,7 +77,16 @@ fn World.compare(edit self) {
   expect @drive.inner.violations.is_empty()
   expect @contents() == @plain.contents()
   expect @volume.open_zones().sorted_by(it => it.zone) == @drive.open.sorted_by(it => it.zone)
+  expect @catalog_room() >= 0
   expect @volume.usage().live == @plain.live()
+
+  // A zone that's closed is erased once it has no file's bytes, even if a refused write filled it.
+  living = Set.of(@plain.files.map((_, file) => file.number))
+  for zone, owners in @drive.owners {
+    is_closed = not owners.is_empty() and not @drive.open.any(it => it.zone == zone)
+    expect not is_closed or owners.any(it => living.has(it))
+  }
+
   for path, file in @plain.files {
     expect @volume.info(path, @now) == FileInfo {
       size: file.bytes.size,
@@ -83,15 +100,15 @@ fn World.compare(edit self) {
 fn World.call(edit self, call: Call) {
   bytes = match call {
     :create(_, length, _) | :append(_, length) => @rng.bytes(length)
-    :rename(_, _) | :delete(_) => List<u8>()
+    else => List<u8>()
   }
 
   var after = copy @plain
   expected = apply_plainly(edit after, call, bytes, @now)
-  open = copy @drive.open
-  room = @drive.room()
+  before = @before()
   @begin_turn(call, after)
   outcome = with Drive = edit @drive { apply_to(edit @volume, call, bytes, @now) }
+  file = @drive.turn.file.take()
 
   if not @drive.inner.has_power() {
     expect outcome == :drive_failed
@@ -99,23 +116,90 @@ fn World.call(edit self, call: Call) {
 
     // Anything between the two fails in `compare`.
     if @contents() != @plain.contents() { @plain = after }
-    return
+  } else if expected is none {
+    @check_catalog_full(call, outcome, before)
+    if outcome is none {
+      @plain = after
+      if file is some(number) and not bytes.is_empty() { @check_joined(number, bytes, before) }
+    }
+  } else {
+    expect outcome == expected and @drive.inner.bytes_written == before.bytes_written
   }
 
-  expect outcome == expected
-  @plain = after
+  // A checkpoint ends by erasing the half of the journal that was in use.
+  if @drive.turn.erased.has(before.journal_start) { @plain.forget_beyond(@half_size() / 4) }
+  @drive.turn = Turn {}
 
+  // So no two deletions tie for the oldest.
+  if call is :delete(_) | :unpad(_) { @now += 1us }
+}
+
+// How things stood when a call began.
+data Before {
+  open: List<OpenZone>,
+  room: Int,
+  catalog_room: Int,
+  bytes_written: Int,
+  journal_start: ZoneId,
+}
+
+fn World.before(edit self) -> Before {
+  Before {
+    open: copy @drive.open,
+    room: @drive.room(),
+    catalog_room: @catalog_room(),
+    bytes_written: @drive.inner.bytes_written,
+    journal_start: if @drive.state(0).written > 0 { 0 } else { 1 },
+  }
+}
+
+fn World.half_size(self) -> Int { @drive.first_data_zone / 2 * zone_size }
+
+// Each separate piece of a file takes one read of the drive.
+fn World.catalog_room(edit self) -> Int {
+  reads = @drive.read_count
+  entries = @contents().keys().sum(path => 64 + path.size)
+  @half_size() / 2 - entries - 32 * (@drive.read_count - reads)
+}
+
+fn World.slots(self) -> Int { @drive.inner.shape.max_open - 1 }
+
+fn World.most_pieces(self, size: Int) -> Int { min(size, @slots() + size.ceil_div(zone_size)) }
+
+// Checks the outcome of a call that nothing but the catalog could refuse.
+fn World.check_catalog_full(edit self, call: Call, outcome: Error?, before: Before) {
+  (entry, size) = match call {
+    :create(name, length, _) => (64 + path_of(name).size, Int(length))
+    :append(_, length) => (0, Int(length))
+    :rename(from, to) => (path_of(to).size - path_of(from).size, 0)
+    :pad(length) => (64 + padding_path(length).size, 0)
+    :delete(_) | :unpad(_) => {
+      expect outcome is none
+      return
+    }
+  }
+
+  needed = entry + 32 * @most_pieces(size)
+  if needed > before.catalog_room {
+    expect outcome == :catalog_full and @drive.inner.bytes_written == before.bytes_written
+  } else if outcome is not none {
+    // Reclaiming may split the write's first piece at each open zone, and as many of other files'.
+    expect outcome == :catalog_full and size > before.room
+    expect needed + 32 * 2 * @slots() > @catalog_room()
+    if not @drive.turn.erased.is_empty() { @refused_midway += 1 }
+  }
+}
+
+fn World.check_joined(edit self, file: Int, bytes: [u8], before: Before) {
   // Before anything is copied, the bytes have to go just where the file's own class had got to.
-  turn = replace(edit @drive.turn, Turn {})
-  file = turn.file else return
-  if outcome is not none or bytes.is_empty() { return }
-  own = open.first_where(it => it.class == turn.classes[file]) else return
+  turn = @drive.turn
+  own = before.open.first_where(it => it.class == turn.classes[file]) else return
   expect turn.writes[0]
     == Write { zone: own.zone, offset: zone_size - own.room, size: min(bytes.size, own.room), file }
 
   // They stay there, unless there was no room for the rest.
   if turn.erased.has(own.zone) {
-    expect bytes.size > room
+    expect bytes.size > before.room
     return
   }
 
@@ -142,6 +226,8 @@ fn apply_plainly(edit volume: PlainVolume, call: Call, bytes: [u8], now: Moment)
     :append(name, _) => volume.append(path_of(name), bytes)
     :rename(from, to) => volume.rename(path_of(from), path_of(to))
     :delete(name) => volume.delete(path_of(name), now)
+    :pad(length) => volume.create(padding_path(length), "", :days, now)
+    :unpad(length) => volume.delete(padding_path(length), now)
   }
 }
 
@@ -151,6 +237,8 @@ fn apply_to(edit volume: Volume, call: Call, bytes: [u8], now: Moment) -> Error?
     :append(name, _) => volume.append(path_of(name), bytes, now) catch e { return e }
     :rename(from, to) => volume.rename(path_of(from), path_of(to)) catch e { return e }
     :delete(name) => volume.delete(path_of(name), now) catch e { return e }
+    :pad(length) => volume.create(padding_path(length), "", :days, now) catch e { return e }
+    :unpad(length) => volume.delete(padding_path(length), now) catch e { return e }
   }
 
   none
@@ -158,7 +246,6 @@ fn apply_to(edit volume: Volume, call: Call, bytes: [u8], now: Moment) -> Error?
 
 // The power may fail again while the first mount is clearing up.
 fn World.recover(edit self) {
-  @drive.turn = Turn {}
   @drive.inner.cut_power_after(@rng.below(3), Progress.all[@rng.below(3)])
   @mount() catch :drive_failed {}
   @drive.restore_power()
@@ -213,13 +300,62 @@ test "it behaves like a Map over a long run on a crowded drive" (max_open: OpenL
   expect world.copied > 0
 }
 
+// Fills the catalog until it only just lets a large write begin, and then tries that write.
+fn World.squeeze(edit self, edit rng: random.Rng) {
+  (name, length) = (rng.below(24), min(1200, @plain.capacity - @plain.live()))
+  needed = 64 + path_of(name).size + 32 * (@most_pieces(length) + @drive.open.size)
+  padding = Length.of(@catalog_room() - needed - 65) else return
+  call = Call.create(name, length, Lifetime.all[rng.below(6)])
+  @run(:call(:pad(padding)))
+  @run(
+    if rng.chance(0.3) {
+      :cut_off(call, u8(rng.below(most_changes)), Progress.all[rng.below(3)])
+    } else {
+      :call(call)
+    }
+  )
+  @run(:cut_off(:unpad(padding), u8(rng.below(4)), Progress.all[rng.below(3)]))
+  @run(:call(:unpad(padding)))
+}
+
+// Returns how many calls were refused after they had reclaimed a zone.
+fn run_with_small_catalog(max_open: OpenLimit, seed: u32) -> Int {
+  var rng = random.new(seed), world = World(max_open, u8(rng.between(3, 8)), rng.between(2, 10))
+  for _ in 0..400 {
+    if rng.chance(0.1) { world.squeeze(edit rng) } else { world.run(random_step(edit rng)) }
+  }
+
+  for name in 0..24 { world.run(:call(:delete(name))) }
+  world.run(:call(:create(0, 2 * zone_size, :days)))
+  expect world.plain.files.size == 1
+  world.refused_midway
+}
+
+test "it behaves like a Map when the catalog is as crowded as the drive" (
+  max_open: OpenLimit,
+  seed: u32,
+) {
+  set_time_limit(120s)
+  _ = run_with_small_catalog(max_open, seed)
+}
+
+test "those runs reach a refusal in the middle of reclaiming" {
+  set_time_limit(120s)
+  var refusals = 0
+  for seed in 0..8 { refusals += run_with_small_catalog(4, u32(seed)) }
+  expect refusals > 0
+}
+
 // With only two hints, histories grow long enough to fade. The pace changes now and then, so that
-// the counts keep passing the point where a hint is overruled.
+// the counts keep passing the point where a hint is overruled. The smaller journal forgets some.
 test "hints are corrected as the plain version's are, across renames, checkpoints and power cuts" (
   seed: u32,
 ) {
   set_time_limit(120s)
-  var rng = random.new(seed), world = World(3, 4), pace = Lifetime.minutes, overruled = 0
+  var rng = random.new(seed)
+  var world = World(3, 4, if rng.chance(0.5) { 16 } else { 4 })
+  var pace = Lifetime.minutes
+  var overruled = 0
   for _ in 0..2500 {
     if rng.chance(0.005) { pace = Lifetime.all[rng.below(6)] }
     name = rng.below(12)
@@ -258,6 +394,7 @@ test "the drive can lose any request or reply" {
     simulate(() => apply_to(edit world.volume, call, bytes, world.now))
   }
 
+  world.drive.turn = Turn {}
   world.recover()
   if outcome is none or world.contents() != world.plain.contents() { world.plain = after }
 

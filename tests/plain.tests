@@ -80,6 +80,15 @@ pub fn PlainVolume.delete(edit self, path: Str, now: Moment) -> Error? {
   none
 }
 
+// Keeps the histories with the latest deletions, as far as they fit.
+pub fn PlainVolume.forget_beyond(edit self, budget: Int) {
+  var left = budget
+  for entry in @histories.entry_list().sorted_by(it => -it.value.latest.micros()) {
+    size = 96 + entry.key.0.size
+    if size <= left { left -= size } else { _ = @histories.swap_remove(entry.key) }
+  }
+}
+
 pub fn PlainVolume.live(self) -> Int { @files.map((_, file) => file.bytes.size).sum() }
 
 pub fn PlainVolume.contents(self) -> Map<Text, List<u8>> {

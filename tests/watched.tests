@@ -3,7 +3,7 @@
 
 import sim
 import zonefiles { Lifetime, OpenZone }
-import zonefiles/drive { Drive, Geometry, ZoneBytes, ZoneId }
+import zonefiles/drive { Drive, Geometry, ZoneBytes, ZoneId, ZoneState }
 import zonefiles/simulated { SimulatedDrive }
 
 // `file` is the number that the plain version gives it.
@@ -26,6 +26,7 @@ pub data WatchedDrive {
   open: List<OpenZone> = [],
   // For each zone, the file that each of its bytes was written for.
   owners: Map<ZoneId, List<Int>> = Map(),
+  read_count: Int = 0,
   turn: Turn = Turn {},
 }
 
@@ -38,6 +39,7 @@ pub WatchedDrive is Drive {
 
   fn read(edit self, zone: ZoneId, offset: ZoneBytes, edit out: [u8]) -> Drive.read {
     if sim.should_fail("a read fails") { return :failed }
+    @read_count += 1
     if @turn.file is not none {
       @turn.copying.extend(@owners[zone][offset..offset + out.size])
     }
@@ -84,8 +86,13 @@ pub fn WatchedDrive.restore_power(edit self) {
   for zone in @owners.keys() { @follow(zone) }
 }
 
-fn WatchedDrive.follow(edit self, zone: ZoneId) {
+pub fn WatchedDrive.state(edit self, zone: ZoneId) -> ZoneState {
   :done(state) = (with Drive = edit @inner { Drive.report(zone) }) else panic("the power is on")
+  state
+}
+
+fn WatchedDrive.follow(edit self, zone: ZoneId) {
+  state = @state(zone)
   if edit @owners.get(zone) is some(owners) { owners.truncate(state.written) }
   if not state.is_open() { @open.retain(it => it.zone != zone) }
   for edit it in @open {

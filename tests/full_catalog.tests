@@ -1,0 +1,97 @@
+// Rule 7 where it's hardest to keep: the catalog is full, and the power may fail at any point.
+
+import zonefiles { Volume }
+import zonefiles/drive { Drive, Geometry }
+import zonefiles/simulated { Progress, SimulatedDrive }
+
+const now = Moment.epoch()
+const catalog_limit = 1024
+
+// The journal takes eight zones and one is in reserve, so files have four.
+with Drive = SimulatedDrive(Geometry { zone_count: 13, zone_size: 512, max_open: 2 })
+
+fn contents(volume: Volume) -> Map<Text, List<u8>> {
+  Map.of(volume.list(), path => (copy path, volume.read(path)))
+}
+
+// Each zone has 112 deleted bytes, and the last is open with 20 free. So 350 bytes only fit once
+// three zones are reclaimed, and the second of those splits a file. The catalog has room for "new"
+// and four pieces, which is enough until that split.
+fn crowded_volume() -> Volume {
+  var volume = Volume.format(4)
+  for i in 0..4 {
+    volume.create("gone", List.filled(112, 0), :days, now)
+    volume.create("{i}", List.filled(if i < 3 { 400 } else { 380 }, u8(i)), :days, now)
+    volume.delete("gone", now)
+  }
+
+  left = catalog_limit - 4 * (64 + 1 + 32) - (64 + 3 + 4 * 32)
+  volume.create("p".repeat(left - 64), "", :days, now)
+  volume
+}
+
+const new_bytes: List<u8> = List.filled(350, 9)
+
+test "a write that's refused in the middle of reclaiming changes no file, and a delete makes room" {
+  var volume = crowded_volume()
+  (files, usage) = (contents(volume), volume.usage())
+  expect volume.create("new", new_bytes, :days, now) fails :catalog_full
+  expect volume.counters().copied == 2 * 400
+
+  if each(false, true) { volume = Volume.mount() }
+  expect contents(volume) == files and volume.usage() == usage
+  volume.delete(volume.list()[each(0..5)], now)
+  volume.create("new", new_bytes, :days, now)
+  expect Volume.mount().read("new") == new_bytes and Drive.violations.is_empty()
+}
+
+test "a power cut at any point of that write changes no file either" {
+  var volume = crowded_volume()
+  files = contents(volume)
+
+  // It makes eight changes to the drive.
+  changes = each(0..=8)
+  Drive.cut_power_after(changes, each(Progress.all))
+  if changes < 8 {
+    expect volume.create("new", new_bytes, :days, now) fails :drive_failed
+  } else {
+    expect volume.create("new", new_bytes, :days, now) fails :catalog_full
+  }
+
+  Drive.restore_power()
+  volume = Volume.mount()
+  expect contents(volume) == files
+  volume.delete("0", now)
+  volume.create("new", new_bytes, :days, now)
+  expect Volume.mount().read("new") == new_bytes and Drive.violations.is_empty()
+}
+
+// A torn change is followed by a checkpoint. The long folder names fill the histories' share too.
+test "a file can be deleted from a full catalog, though the delete and then its checkpoint are cut off" {
+  var volume = Volume.format(4)
+  for i in 0..3 {
+    path = "{"{i}".repeat(160)}/old"
+    volume.create(path, "", :days, now)
+    volume.delete(path, now)
+  }
+
+  volume.create("a", "", :days, now)
+  volume.create("p".repeat(catalog_limit - 65 - 64), "", :days, now)
+  expect volume.rename("a", "ab") fails :catalog_full
+  files = contents(volume)
+
+  Drive.cut_power_after(0, :half)
+  expect volume.delete("a", now) fails :drive_failed
+  Drive.restore_power()
+  volume = Volume.mount()
+  expect contents(volume) == files
+
+  changes = each(0..12)
+  Drive.cut_power_after(changes, each(Progress.all))
+  volume.delete("a", now) catch :drive_failed { expect changes < 11 }
+  Drive.restore_power()
+  volume = Volume.mount()
+  if contents(volume) == files { volume.delete("a", now) }
+  expect Volume.mount().list() == files.keys()[1..] and Drive.violations.is_empty()
+  volume.create("b", "", :days, now)
+}
