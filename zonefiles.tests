@@ -321,3 +321,17 @@ test "a zone isn't taken for empty when its only live bytes are those of the wri
   volume.create("n", bytes, :days, start)
   expect Volume.mount().read("n") == bytes
 }
+
+test "a journal with stray bytes after its end is corrupt" {
+  _ = Volume.format(2)
+  expect Drive.write(2, 0, pattern(each(1, 4096))) is :done
+  expect Volume.mount() fails :corrupt
+}
+
+test "a journal that puts a file in one of its own zones is corrupt" {
+  var volume = Volume.format()
+  volume.create("a", "", :days, start)
+  extent = Extent { start: 0, zone: each(0, 1), offset: 0, size: 1, zone_class: :days }
+  volume.commit(:appended(0, [extent]))
+  expect Volume.mount() fails :corrupt
+}

@@ -10,7 +10,7 @@
 
 import bytes { Anywhere, Bytes }
 import crc { crc32c }
-import ../drive { Geometry, ZoneId }
+import ../drive { Geometry, ZoneId, ZoneState }
 import ../errors { Error }
 import ./catalog { Catalog, Change, Snapshot }
 import ./layout { Layout }
@@ -130,6 +130,7 @@ pub fn Journal.load(zones: Zones) -> (Journal, Catalog) {
   (found, snapshot) = newest else fail Error.not_formatted
   var journal = found, catalog = Catalog.restore(zones.geometry, snapshot)
   journal.replay(edit catalog, zones)
+  if not catalog.layout.is_vacant_below(journal.first_data_zone()) { fail Error.corrupt }
   (journal, catalog)
 }
 
@@ -147,6 +148,8 @@ fn read_checkpoint(half: Half, zones: Zones) -> (Journal, Snapshot)? {
 
 fn Journal.replay(edit self, edit catalog: Catalog, zones: Zones) {
   stored = stream_size(@half, @zones_per_half, zones)
+  if not @stops_in(stored / @geometry.zone_size, zones) { fail Error.corrupt }
+
   while @end is some(at) and at < stored {
     // Nothing can follow a frame that was cut short, so `end` is then none.
     @end = read_frame(@half, at, stored, zones, edit @frame)
@@ -157,6 +160,14 @@ fn Journal.replay(edit self, edit catalog: Catalog, zones: Zones) {
   // A checkpoint closes the old half before it starts, and may have got no further.
   if stored < @half_size() and zones.room(zone_of(@half, stored / @geometry.zone_size)) == 0 {
     @end = none
+  }
+}
+
+// Whether the half's zones before this one of them are closed, and those after it are empty.
+fn Journal.stops_in(self, index: Int, zones: Zones) -> Bool {
+  every other in 0..@zones_per_half {
+    state = zones.states[2 * other + @half]
+    if other < index { state.is_closed } else { other == index or state == ZoneState {} }
   }
 }
 

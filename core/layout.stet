@@ -81,6 +81,10 @@ pub fn Layout.is_vacant(self, zone: ZoneId) -> Bool {
   @residents[zone].is_empty()
 }
 
+pub fn Layout.is_vacant_below(self, limit: ZoneId) -> Bool {
+  every zone, ids in @residents { zone >= limit or ids.is_empty() }
+}
+
 fn Layout.stretches_of(self, id: FileId) -> [Stretch] {
   stretches = @stretches.get(id) else return []
   stretches
