@@ -25,6 +25,14 @@ pub type Counters = pool.Counters
 
 // A mounted file system. It can't be copied, since two would overwrite each other's work.
 pub unique type Volume { zones: Zones, journal: Journal, catalog: Catalog, pool: Pool }
+  // The journal and the pool share out the zones, and the drive's limit on open ones.
+  claim if not @zones.has_failed {
+    @journal.matches(@zones)
+      and @journal.is_clear_of(@catalog.layout)
+      and @pool.matches(@zones)
+      and @pool.first_zone == @journal.first_data_zone()
+      and @journal.others_open(@zones) <= @pool.open.size
+  }
 
 // `lifetime` is the class that the file's next bytes would be placed by.
 pub data FileInfo { size: Int, created: Moment, hint: Lifetime, lifetime: Lifetime }
@@ -52,7 +60,10 @@ pub fn Volume.mount() -> Volume fails Error uses Drive {
 }
 
 fn Volume.start(take zones: Zones, take log: Journal, take catalog: Catalog) -> Volume {
+  proved require log.half_matches(zones), log.is_clear_of(catalog.layout)
+
   log.erase_other_half(catalog.layout, edit zones)
+  proof journal.count_open(log, zones)
   data_zones = Pool.load(log.first_data_zone(), catalog.layout, edit zones)
   Volume { zones, journal: log, catalog, pool: data_zones }
 }
@@ -161,6 +172,12 @@ fn Volume.check_new_path(self, path: Str) {
 }
 
 fn Volume.commit(edit self, take change: Change) {
+  proved require every zone in 0..Int(@pool.first_zone) { not change.adds_to(zone) }
+  proved require not @zones.has_failed
+  claim if succeeds {
+    not @zones.has_failed and @zones.states.size == old @zones.states.size
+  }
+
   @journal.commit(change, edit @catalog, edit @zones)
 }
 
@@ -174,6 +191,9 @@ fn Volume.store(
   entry_size: Int,
   now: Moment,
 ) -> List<Extent> {
+  proved require not @zones.has_failed
+  claim if succeeds { not @zones.has_failed and @pool.has_all(result, @zones) }
+
   if bytes.size > @pool.capacity(@zones) - @catalog.layout.live_total { fail Error.full }
 
   // Copying splits an extent wherever an open zone fills.
@@ -196,6 +216,9 @@ fn Volume.store(
 }
 
 fn Volume.write(edit self, class: Lifetime, start: Int, bytes: [u8], edit unsaved: List<Extent>) {
+  proved require not @zones.has_failed, @pool.has_all(unsaved, @zones)
+  claim if succeeds { not @zones.has_failed and @pool.has_all(unsaved, @zones) }
+
   // allow(slow-guard): it adds up the room in at most six open zones.
   @pool.write(class, start, bytes, @catalog.layout, edit unsaved, edit @zones)
 }
@@ -209,6 +232,9 @@ fn Volume.make_room(
   edit unsaved: List<Extent>,
   now: Moment,
 ) {
+  proved require not @zones.has_failed, @pool.has_all(unsaved, @zones)
+  claim if succeeds { not @zones.has_failed and @pool.has_all(unsaved, @zones) }
+
   while @pool.next_victim(class, size, @catalog.layout, unsaved, @zones) is some(victim) {
     if not @can_save(
       entry_size,
@@ -225,6 +251,10 @@ fn Volume.make_room(
 
 // Erases those of the zones that are closed and hold nothing live, at the end of a call.
 fn Volume.release(edit self, used_zones: [ZoneId]) {
+  proved require not @zones.has_failed,
+    every zone in used_zones { @pool.first_zone <= zone < @zones.states.size }
+  claim if succeeds { not @zones.has_failed }
+
   for zone in used_zones { @pool.release(zone, @catalog.layout, [], edit @zones) }
 }
 
@@ -243,6 +273,11 @@ fn Volume.reclaim(
   edit unsaved: List<Extent>,
   now: Moment,
 ) {
+  proved require not @zones.has_failed,
+    @pool.has_all(unsaved, @zones),
+    @pool.first_zone <= victim < @zones.states.size
+  claim if succeeds { not @zones.has_failed and @pool.has_all(unsaved, @zones) }
+
   @pool.close(victim, edit @zones)
 
   // The write under way goes first, so that a zone which is opened now has its class.

@@ -30,6 +30,16 @@ pub type Change =
   | deleted(FileId, Moment)
   | moved(ZoneId, List<Move>)
 
+// Whether the change gives a file bytes in this zone.
+pub spec fn Change.adds_to(self, zone: Int) -> Bool {
+  match self {
+    :created(entry) => entry.extents.any(it => it.zone == zone)
+    :appended(_, extents) => extents.any(it => it.zone == zone)
+    :moved(_, moves) => moves.any(move => move.copies.any(it => it.zone == zone))
+    :renamed(_, _) | :deleted(_, _) => false
+  }
+}
+
 pub data Snapshot { entries: List<Entry>, memories: List<Memory> }
 
 pub Change is Bytes
@@ -70,6 +80,11 @@ pub fn Catalog.saved_size(self) -> Int {
 
 // Fails with `corrupt` if the change doesn't fit the catalog.
 pub fn Catalog.apply(edit self, take change: Change) {
+  claim @layout.residents.size == old @layout.residents.size
+  claim every zone in 0..@layout.residents.size {
+    (old change).adds_to(zone) or @layout.keeps_vacant(old @layout, zone)
+  }
+
   match take change {
     :created(entry) => @create(entry)
     :appended(id, extents) => @append(id, extents)
@@ -91,6 +106,11 @@ fn Catalog.create(edit self, take entry: Entry) {
 }
 
 fn Catalog.append(edit self, id: FileId, extents: [Extent]) {
+  claim @layout.residents.size == old @layout.residents.size
+  claim every zone in 0..@layout.residents.size {
+    extents.any(it => it.zone == zone) or @layout.keeps_vacant(old @layout, zone)
+  }
+
   if not @files.has(id) { fail Error.corrupt }
   for extent in extents {
     if not @can_hold(extent) or extent.start != @layout.size_of(id) { fail Error.corrupt }
@@ -124,6 +144,11 @@ fn Catalog.delete(edit self, id: FileId, now: Moment) {
 }
 
 fn Catalog.relocate(edit self, from: ZoneId, move: Move) {
+  claim @layout.residents.size == old @layout.residents.size
+  claim every zone in 0..@layout.residents.size {
+    move.copies.any(it => it.zone == zone) or @layout.keeps_vacant(old @layout, zone)
+  }
+
   is_resident = @layout.residents.get(from) is some(ids) and ids.has(move.id)
   if not is_resident or not move.copies.all(extent => extent.zone != from and @can_hold(extent)) {
     fail Error.corrupt
@@ -156,6 +181,8 @@ pub fn Catalog.take_snapshot(edit self, history_budget: Int) -> Snapshot {
 }
 
 pub fn Catalog.restore(geometry: Geometry, take snapshot: Snapshot) -> Catalog {
+  claim if succeeds { result.layout.residents.size == geometry.zone_count }
+
   var catalog = Catalog(geometry)
   for entry in take snapshot.entries { catalog.create(entry) }
   for memory in snapshot.memories { catalog.histories.restore(memory) }

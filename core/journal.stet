@@ -36,9 +36,52 @@ pub type Journal {
   zones_per_half: Size,
   half: Half,
   generation: Size,
-  // Where the next frame goes in the half, or none if it can't take another.
-  end: Int?,
+  // How many bytes the half holds. Once it's sealed, it can't take another frame.
+  end: Int,
+  is_sealed: Bool = false,
   frame: List<u8> = [],
+}
+  claim is_suitable(@geometry, @zones_per_half) and @end >= 0
+
+// Whether the journal's zones are as it believes, and one of the drive's open zones is left for it.
+pub spec fn Journal.matches(self, zones: Zones) -> Bool {
+  @half_matches(zones) and @is_other_half_empty(zones) and @others_open(zones) < @geometry.max_open
+}
+
+pub spec fn Journal.half_matches(self, zones: Zones) -> Bool {
+  index = @end / @geometry.zone_size
+  not zones.has_failed
+    and zones.geometry == @geometry
+    and @stops_in(index, zones)
+    and (@is_sealed
+      or index >= @zones_per_half
+      or zones.states[2 * index + @half] == ZoneState { written: @end % @geometry.zone_size })
+}
+
+pub spec fn Journal.is_other_half_empty(self, zones: Zones) -> Bool {
+  every index in 0..@zones_per_half { zones.states.get(2 * index + 1 - @half) == ZoneState {} }
+}
+
+// How many zones are open, apart from the one that the journal ends in.
+pub spec fn Journal.others_open(self, zones: Zones) -> Int {
+  index = @end / @geometry.zone_size
+  zones.open_count - Int(
+    index < @zones_per_half
+      and zones.states.get(2 * index + @half) is some(state)
+      and state.is_open()
+  )
+}
+
+// Whether the layout is of this drive, and has no file in the journal's zones.
+pub spec fn Journal.is_clear_of(self, layout: Layout) -> Bool {
+  layout.residents.size == @geometry.zone_count and layout.is_vacant_below(@first_data_zone())
+}
+
+// Whether it has left the files' zones alone, and has no more open than the one that it ends in.
+pub spec fn Journal.follows(self, zones: Zones, before: Journal, zones_before: Zones) -> Bool {
+  @zones_per_half == before.zones_per_half
+    and zones.follows(zones_before, 0, 2 * @zones_per_half)
+    and @others_open(zones) <= before.others_open(zones_before)
 }
 
 // The journal needs an open zone of its own, and the files need a zone to fill and one to copy to.
@@ -61,15 +104,15 @@ pub fn Journal.catalog_limit(self) -> Int { @half_size() / 2 }
 
 // Starts a journal on a drive that has been erased.
 pub fn Journal.create(zones_per_half: Size, edit catalog: Catalog, edit zones: Zones) -> Journal {
-  require is_suitable(zones.geometry, zones_per_half)
-
-  var journal = Journal {
-    geometry: zones.geometry,
-    zones_per_half,
-    half: 1,
-    generation: 0,
-    end: none,
+  proved require is_suitable(zones.geometry, zones_per_half), not zones.has_failed
+  proved require every state in zones.states { state == ZoneState {} }
+  proved require catalog.layout.residents.size == zones.states.size
+  proved require every ids in catalog.layout.residents { ids.is_empty() }
+  claim if succeeds {
+    result.half_matches(zones) and result.is_clear_of(catalog.layout)
   }
+
+  var journal = Journal { geometry: zones.geometry, zones_per_half, half: 1, generation: 0, end: 0 }
 
   journal.write_checkpoint(edit catalog, edit zones)
   journal
@@ -77,20 +120,39 @@ pub fn Journal.create(zones_per_half: Size, edit catalog: Catalog, edit zones: Z
 
 // Makes a change to the catalog, and saves it. If the drive fails, the catalog is ahead of it.
 pub fn Journal.commit(edit self, take change: Change, edit catalog: Catalog, edit zones: Zones) {
-  encode_frame(change, edit @frame)
+  proved require @matches(zones), @is_clear_of(catalog.layout)
+  proved require every zone in 0..Int(@first_data_zone()) { not change.adds_to(zone) }
+  claim if succeeds { @is_clear_of(catalog.layout) }
+  claim if succeeds {
+    @matches(zones) and @follows(zones, old self, old zones)
+  } else {
+    zones.has_failed
+  }
+
+  var frame = @frame.take()
+  encode_frame(change, edit frame)
   catalog.apply(change) catch _ {
     panic("a change is made from the catalog that it's applied to")
   }
 
-  if @end is some(end) and @frame.size <= @half_size() - end {
-    write_stream(@half, end, @frame, edit zones)
-    @end = end + @frame.size
+  if not @is_sealed and frame.size <= @half_size() - @end {
+    @write(frame, edit zones)
   } else {
     @write_checkpoint(edit catalog, edit zones)
   }
+
+  @frame = frame
 }
 
 fn Journal.write_checkpoint(edit self, edit catalog: Catalog, edit zones: Zones) {
+  proved require @matches(zones), @is_clear_of(catalog.layout)
+  claim identical(catalog.layout, old catalog.layout)
+  claim if succeeds {
+    @matches(zones) and @follows(zones, old self, old zones)
+  } else {
+    zones.has_failed
+  }
+
   snapshot = catalog.take_snapshot(@half_size() / 4)
   @generation += 1
   var frame = List<u8>()
@@ -105,23 +167,53 @@ fn Journal.write_checkpoint(edit self, edit catalog: Catalog, edit zones: Zones)
   )
   if frame.size >= @half_size() { panic("the catalog is kept within its limit") }
 
-  for index in 0..@zones_per_half { zones.close(zone_of(@half, index)) }
-  @half = 1 - @half
-  write_stream(@half, 0, frame, edit zones)
-  @end = frame.size
+  @switch_halves(edit zones)
+  @write(frame, edit zones)
   @erase_other_half(catalog.layout, edit zones)
+}
+
+fn Journal.switch_halves(edit self, edit zones: Zones) {
+  proved require @matches(zones)
+  claim if succeeds {
+    @half_matches(zones) and @follows(zones, old self, old zones) and @end == 0 and not @is_sealed
+  } else {
+    zones.has_failed
+  }
+
+  index = @end / @geometry.zone_size
+  if index < @zones_per_half { zones.close(zone_of(@half, index)) }
+  (@half, @end, @is_sealed) = (1 - @half, 0, false)
 }
 
 // An old half mustn't be left, since mounting it would bring back files whose zones are reused. The
 // first zone goes first, so that a half which is partly erased looks empty.
 pub fn Journal.erase_other_half(self, layout: Layout, edit zones: Zones) {
-  for index in 0..@zones_per_half { zones.erase(zone_of(1 - @half, index), layout) }
+  proved require @half_matches(zones), @is_clear_of(layout)
+  claim if succeeds {
+    @half_matches(zones) and @is_other_half_empty(zones) and @follows(zones, self, old zones)
+  } else {
+    zones.has_failed
+  }
+
+  for index in 0..@zones_per_half {
+    invariant @half_matches(zones) and @follows(zones, self, old zones)
+    invariant every done in 0..index { zones.states.get(2 * done + 1 - @half) == ZoneState {} }
+
+    zones.erase(zone_of(1 - @half, index), layout)
+  }
 }
 
 // Reads the newest checkpoint and the changes after it. It changes nothing on the drive.
 pub fn Journal.load(zones: Zones) -> (Journal, Catalog) {
+  proved require not zones.has_failed
+  claim if succeeds {
+    result.0.half_matches(zones) and result.0.is_clear_of(result.1.layout)
+  }
+
   var newest: (Journal, Snapshot)? = none
-  for half in 0..=1 {
+  for half in 0..2 {
+    invariant if newest is some((other, _)) { other.geometry == zones.geometry }
+
     (journal, snapshot) = read_checkpoint(half, zones) else continue
     if newest is some((other, _)) and other.generation > journal.generation { continue }
     newest = (journal, snapshot)
@@ -136,6 +228,8 @@ pub fn Journal.load(zones: Zones) -> (Journal, Catalog) {
 
 // Returns none if the half has no whole checkpoint.
 fn read_checkpoint(half: Half, zones: Zones) -> (Journal, Snapshot)? {
+  claim if succeeds and result is some((journal, _)) { journal.geometry == zones.geometry }
+
   // The checkpoint says how many zones a half has, and never fills them.
   stored = stream_size(half, zones.geometry.zone_count / 2, zones)
   var payload = List<u8>()
@@ -147,27 +241,32 @@ fn read_checkpoint(half: Half, zones: Zones) -> (Journal, Snapshot)? {
 }
 
 fn Journal.replay(edit self, edit catalog: Catalog, zones: Zones) {
+  proved require not zones.has_failed, zones.geometry == @geometry
+  claim if succeeds { @half_matches(zones) }
+  claim catalog.layout.residents.size == old catalog.layout.residents.size
+
   stored = stream_size(@half, @zones_per_half, zones)
-  if not @stops_in(stored / @geometry.zone_size, zones) { fail Error.corrupt }
+  index = stored / @geometry.zone_size
+  if not @stops_in(index, zones) { fail Error.corrupt }
 
-  while @end is some(at) and at < stored {
-    // Nothing can follow a frame that was cut short, so `end` is then none.
-    @end = read_frame(@half, at, stored, zones, edit @frame)
-    if @end is none { return }
+  var at = @end
+  while read_frame(@half, at, stored, zones, edit @frame) is some(next) {
     catalog.apply(bytes.try_decode<Change>(@frame) else fail Error.corrupt)
+    at = next
   }
 
-  // A checkpoint closes the old half before it starts, and may have got no further.
-  if stored < @half_size() and zones.room(zone_of(@half, stored / @geometry.zone_size)) == 0 {
-    @end = none
-  }
+  // Nothing can follow a frame that was cut short. And a checkpoint closes the old half before it
+  // starts, and may have got no further.
+  @is_sealed =
+    at < stored or (index < @zones_per_half and zones.states[zone_of(@half, index)].is_closed)
+  @end = stored
 }
 
 // Whether the half's zones before this one of them are closed, and those after it are empty.
 fn Journal.stops_in(self, index: Int, zones: Zones) -> Bool {
   every other in 0..@zones_per_half {
-    state = zones.states[2 * other + @half]
-    if other < index { state.is_closed } else { other == index or state == ZoneState {} }
+    zones.states.get(2 * other + @half) is some(state)
+      and if other < index { state.is_closed } else { other == index or state == ZoneState {} }
   }
 }
 
@@ -201,8 +300,16 @@ fn read_frame(half: Half, at: Int, stored: Int, zones: Zones, edit payload: List
 fn zone_of(half: Half, index: Int) -> ZoneId { ZoneId(2 * index + half) }
 
 fn stream_size(half: Half, zone_count: Size, zones: Zones) -> Int {
+  spec zone_size = zones.geometry.zone_size
+  claim result >= 0
+  claim if result / zone_size < zone_count {
+    zones.states.get(2 * (result / zone_size) + half)?.written == result % zone_size
+  }
+
   var size = 0
   for index in 0..zone_count {
+    invariant size == index * zone_size
+
     written = zones.states[zone_of(half, index)].written
     size += written
     if written < zones.geometry.zone_size { break }
@@ -211,13 +318,81 @@ fn stream_size(half: Half, zone_count: Size, zones: Zones) -> Int {
   size
 }
 
-fn write_stream(half: Half, at: Int, data: [u8], edit zones: Zones) {
+fn Journal.write(edit self, data: [u8], edit zones: Zones) {
+  proved require @half_matches(zones), @others_open(zones) < @geometry.max_open
+  proved require not @is_sealed, @end + data.size <= @half_size()
+  claim if succeeds {
+    @half_matches(zones) and @follows(zones, old self, old zones)
+  } else {
+    zones.has_failed
+  }
+
+  claim if succeeds and (old self).is_other_half_empty(old zones) { @is_other_half_empty(zones) }
+
   var done = 0
   while done < data.size {
-    zone = zone_of(half, (at + done) / zones.geometry.zone_size)
-    size = min(data.size - done, zones.room(zone))
-    _ = zones.append(zone, data[done..done + size])
-    done += size
+    invariant @half_matches(zones) and @follows(zones, old self, old zones)
+    invariant @end == old @end + done
+    invariant if (old self).is_other_half_empty(old zones) { @is_other_half_empty(zones) }
+
+    done += @write_some(data[done..], edit zones)
+  }
+}
+
+// Writes as many of the bytes as fit in the zone that the half ends in, and returns how many.
+fn Journal.write_some(edit self, data: [u8], edit zones: Zones) -> Int {
+  proved require @half_matches(zones), @others_open(zones) < @geometry.max_open
+  proved require not @is_sealed, @end < @half_size(), not data.is_empty()
+  claim if succeeds {
+    @half_matches(zones) and @follows(zones, old self, old zones)
+  } else {
+    zones.has_failed
+  }
+
+  claim if succeeds and (old self).is_other_half_empty(old zones) { @is_other_half_empty(zones) }
+  claim if succeeds { 0 < result <= data.size and @end == old @end + result }
+
+  zone = zone_of(@half, @end / @geometry.zone_size)
+  size = min(data.size, zones.room(zone))
+  proof advance(@end, size, @geometry.zone_size, @zones_per_half)
+  spec index = @end / @geometry.zone_size
+  _ = zones.append(zone, data[..size])
+  prove @stops_in(index, zones)
+  prove if zones.states[zone].is_closed { @stops_in(index + 1, zones) }
+  @end += size
+  size
+}
+
+// Of the journal's zones, only the one that it ends in can be open.
+pub proof fn count_open(journal: Journal, zones: Zones) {
+  require journal.half_matches(zones), journal.is_other_half_empty(zones)
+  claim zones.states[..journal.first_data_zone()].count(it => it.is_open())
+    == zones.open_count - journal.others_open(zones)
+
+  own = zones.states[..journal.first_data_zone()]
+  last = 2 * (journal.end / journal.geometry.zone_size) + journal.half
+  prove every zone, state in own { zone == last or not state.is_open() } by {
+    index = zone / 2
+    prove zones.states.get(2 * index + 1 - journal.half) == ZoneState {}
+    prove 2 * index + journal.half == last or not zones.states[2 * index + journal.half].is_open()
+  }
+
+  if last < own.size {
+    count_with(own, last, ZoneState {}, it => it.is_open())
+    count_range(own.with_item_at(last, ZoneState {}), it => it.is_open())
+  }
+}
+
+// A write that stays within a zone ends in it, or at the start of the next.
+proof fn advance(at: Int, size: Int, zone_size: Int, zone_count: Int) {
+  require 0 <= at < zone_count * zone_size, zone_size > 0
+  claim at / zone_size < zone_count
+  claim if 0 <= size and at % zone_size + size < zone_size {
+    (at + size) / zone_size == at / zone_size and (at + size) % zone_size == at % zone_size + size
+  }
+
+  claim if at % zone_size + size == zone_size {
+    (at + size) / zone_size == at / zone_size + 1 and (at + size) % zone_size == 0
   }
 }
 

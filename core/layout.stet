@@ -82,7 +82,13 @@ pub fn Layout.is_vacant(self, zone: ZoneId) -> Bool {
 }
 
 pub fn Layout.is_vacant_below(self, limit: ZoneId) -> Bool {
-  every zone, ids in @residents { zone >= limit or ids.is_empty() }
+  limit <= @residents.size and every zone in 0..Int(limit) { @residents[zone].is_empty() }
+}
+
+// Whether a zone that was vacant still is.
+pub spec fn Layout.keeps_vacant(self, before: Layout, zone: Int) -> Bool {
+  not (0 <= zone < before.residents.size and before.residents[zone].is_empty())
+    or (zone < @residents.size and @residents[zone].is_empty())
 }
 
 fn Layout.stretches_of(self, id: FileId) -> [Stretch] {
@@ -93,7 +99,11 @@ fn Layout.stretches_of(self, id: FileId) -> [Stretch] {
 pub fn Layout.size_of(self, id: FileId) -> Int { @stretches_of(id).last()?.end() else 0 }
 
 // A zone may be listed more than once.
-pub fn Layout.zones_of(self, id: FileId) -> List<ZoneId> { @stretches_of(id).map(it => it.zone) }
+pub fn Layout.zones_of(self, id: FileId) -> List<ZoneId> {
+  claim every zone in result { zone < @residents.size and @residents[zone].has(id) }
+
+  @stretches_of(id).map(it => it.zone)
+}
 
 pub fn Layout.extents_of(self, id: FileId) -> List<Extent> {
   @stretches_of(id).flat_map(it => it.extents())
@@ -120,6 +130,9 @@ pub fn Layout.each_extent<E>(self, visit: fn(Extent) fails E) fails E {
 
 // Adds an extent at the end of a file.
 pub fn Layout.append(edit self, id: FileId, extent: Extent) {
+  claim @residents.size == old @residents.size
+  claim every zone in 0..@residents.size { zone == extent.zone or @keeps_vacant(old self, zone) }
+
   @residents[extent.zone].add(id)
   @live[extent.zone] += extent.size
   @live_total += extent.size
@@ -128,6 +141,9 @@ pub fn Layout.append(edit self, id: FileId, extent: Extent) {
 }
 
 pub fn Layout.remove(edit self, id: FileId) {
+  claim @residents.size == old @residents.size
+  claim every zone in 0..@residents.size { @keeps_vacant(old self, zone) }
+
   stretches = @stretches.swap_remove(id) else return
   for stretch in stretches {
     size = stretch.end() - stretch.start()
@@ -140,6 +156,11 @@ pub fn Layout.remove(edit self, id: FileId) {
 
 // Puts `copies` in the place of all that the file has in one zone.
 pub fn Layout.relocate(edit self, id: FileId, from: ZoneId, copies: [Extent]) {
+  claim @residents.size == old @residents.size
+  claim every zone in 0..@residents.size {
+    copies.any(it => it.zone == zone) or @keeps_vacant(old self, zone)
+  }
+
   var stretches = @stretches.swap_remove(id) else return
   var count = @extent_count + copies.size
   count -= stretches.sum(it => if it.zone == from { it.spans.size } else { 0 })
@@ -168,10 +189,16 @@ fn add_resident(edit residents: [Set<FileId>], id: FileId, stretches: [Stretch])
     every other in ids { residents[zone].has(other) }
   }
 
+  claim every zone, ids in old residents {
+    stretches.any(it => it.zone == zone) or identical(residents[zone], ids)
+  }
+
   for stretch in stretches { residents[stretch.zone].add(id) }
 }
 
 fn joined(take stretches: List<Stretch>, edit extent_count: Int) -> List<Stretch> {
+  claim every stretch in result { (old stretches).any(it => it.zone == stretch.zone) }
+
   var out = List<Stretch>()
   for stretch in take stretches { push_joined(edit out, stretch, edit extent_count) }
   out

@@ -35,6 +35,7 @@ pub fn choose(class: Lifetime, open: [OpenZone], supply: Supply, activity: Activ
     result is some(:join(at)) and open[at].class == class
   }
 
+  claim if result is some(:join(at) | :share(at)) { at < open.size }
   claim if result is some(:open_new) { supply.free_slots > 0 and supply.has_empty_zone }
   claim if result is some(:replace(at)) {
     supply.has_empty_zone and open[at].room <= supply.spare_room

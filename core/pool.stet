@@ -3,7 +3,7 @@
 // `unsaved` is always the extents that the call under way has written for its file. They're live,
 // though the layout doesn't know of them yet.
 
-import ../drive { ZoneId }
+import ../drive { ZoneId, ZoneState }
 import ../errors { Error }
 import ./layout { Extent, Layout, is_any_in }
 import ./lifetime { Lifetime, class_count }
@@ -26,7 +26,7 @@ pub data Counters { written: Int = 0, copied: Int = 0, closed_early: Int = 0 }
 type Purpose = new_bytes | copied_bytes
 
 pub type Pool {
-  first_zone: ZoneId,
+  pub readonly first_zone: ZoneId,
   // One of the drive's open zones is left for the journal.
   max_open: Int,
   pub readonly open: List<OpenZone> = [],
@@ -39,8 +39,62 @@ pub type Pool {
   pub readonly counters: Counters = Counters {},
 }
 
+// Whether the pool's zones are as it believes, and the journal has at most one open.
+pub spec fn Pool.matches(self, zones: Zones) -> Bool {
+  @lists(zones.states.size, zones) and @open.size <= @max_open and @others_open(zones) <= 1
+}
+
+// Whether `open` has exactly the pool's open zones before `limit`, and `empty` only empty ones.
+spec fn Pool.lists(self, limit: Int, zones: Zones) -> Bool {
+  empty = @empty.items()
+  not zones.has_failed
+    and limit <= zones.states.size
+    and @max_open == zones.geometry.max_open - 1
+    and every it in @open {
+      @first_zone <= it.zone < limit
+        and zones.states[it.zone].is_open()
+        and it.room == zones.geometry.zone_size - zones.states[it.zone].written
+    }
+    and every zone in @first_zone..limit {
+      not zones.states[zone].is_open() or any it in @open { it.zone == zone }
+    }
+    and every i, a in @open {
+      every j, b in @open { i == j or a.zone != b.zone }
+    }
+    and every zone in empty {
+      @first_zone <= zone < limit and zones.states[zone] == ZoneState {}
+    }
+    and every i, a in empty {
+      every j, b in empty { i == j or a != b }
+    }
+}
+
+pub spec fn Pool.others_open(self, zones: Zones) -> Int { zones.open_count - @open.size }
+
+// Whether it still matches the zones, and has left the journal's alone.
+pub spec fn Pool.follows(self, zones: Zones, before: Pool, zones_before: Zones) -> Bool {
+  @matches(zones)
+    and @first_zone == before.first_zone
+    and zones.follows(zones_before, @first_zone, zones.states.size)
+    and @others_open(zones) == before.others_open(zones_before)
+}
+
+pub spec fn Pool.has_all(self, extents: [Extent], zones: Zones) -> Bool {
+  every it in extents { @first_zone <= it.zone < zones.states.size }
+}
+
 // Takes over the zones from `first_zone` on, and erases those that hold nothing live.
 pub fn Pool.load(first_zone: ZoneId, layout: Layout, edit zones: Zones) -> Pool {
+  spec journal_open = (old zones).states[..first_zone].count(it => it.is_open())
+  proved require not zones.has_failed, first_zone <= zones.states.size
+  claim if succeeds {
+    result.first_zone == first_zone
+      and zones.follows(old zones, first_zone, zones.states.size)
+      and result.others_open(zones) == journal_open
+  }
+
+  claim if succeeds and journal_open <= 1 { result.matches(zones) }
+
   var pool = Pool {
     first_zone,
     max_open: zones.geometry.max_open - 1,
@@ -49,12 +103,18 @@ pub fn Pool.load(first_zone: ZoneId, layout: Layout, edit zones: Zones) -> Pool 
 
   classes = zone_classes(first_zone, layout, zones)
   for zone in first_zone..ZoneId(zones.geometry.zone_count) {
-    match classes[zone] {
-      none => pool.recycle(zone, layout, edit zones)
-      some(class) => if zones.states[zone].is_open() {
-        pool.open.push(OpenZone { zone, class, room: zones.room(zone) })
-        pool.class_written_at[Int(class)] = 0
-      }
+    invariant pool.lists(zone, zones)
+      and zones.follows(old zones, first_zone, zone)
+      and pool.first_zone == first_zone
+    invariant pool.others_open(zones)
+      == journal_open + (old zones).states[zone..].count(it => it.is_open())
+
+    if layout.is_vacant(zone) {
+      pool.recycle(zone, layout, edit zones)
+    } else if zones.states[zone].is_open() {
+      class = classes[zone] else panic("a zone that isn't vacant has an extent")
+      pool.open.push(OpenZone { zone, class, room: zones.room(zone) })
+      pool.class_written_at[Int(class)] = 0
     }
   }
 
@@ -105,6 +165,8 @@ pub fn Pool.next_victim(
   unsaved: [Extent],
   zones: Zones,
 ) -> ZoneId? {
+  claim if result is some(zone) { @first_zone <= zone < zones.states.size }
+
   zone_size = zones.geometry.zone_size
   if size <= @room_of(class) + (@empty.size - reserved_zones) * zone_size { return none }
 
@@ -125,6 +187,8 @@ fn Pool.best_victim(
   unsaved: [Extent],
   zones: Zones,
 ) -> ZoneId? {
+  claim if result is some(zone) { @first_zone <= zone < zones.states.size }
+
   zone_size = zones.geometry.zone_size
   var victim: ZoneId? = none, best_score = 0.0
   for zone in @first_zone..ZoneId(zones.geometry.zone_count) {
@@ -154,6 +218,9 @@ pub fn Pool.write(
   edit zones: Zones,
 ) {
   require bytes.size <= @room(zones)
+  claim if succeeds and @has_all(old unsaved, zones) { @has_all(unsaved, zones) }
+  proved require @matches(zones)
+  claim if succeeds { @follows(zones, old self, old zones) } else { zones.has_failed }
 
   @place(:new_bytes, class, start, bytes, layout, edit unsaved, edit zones)
   @counters.written += bytes.size
@@ -167,9 +234,18 @@ pub fn Pool.copy_extents(
   layout: Layout,
   edit zones: Zones,
 ) -> List<Extent> {
+  proved require @matches(zones)
+  claim if succeeds { @follows(zones, old self, old zones) } else { zones.has_failed }
+  claim if succeeds { @has_all(result, zones) }
+
   var copies = List<Extent>(), buffer = @buffer.take()
   for extent in extents {
-    for done in 0..extent.size by copy_size {
+    invariant @follows(zones, old self, old zones)
+
+    var done = 0
+    while done < extent.size {
+      invariant @follows(zones, old self, old zones)
+
       size = min(copy_size, extent.size - done)
       buffer.grow_to(size, 0)
 
@@ -185,6 +261,7 @@ pub fn Pool.copy_extents(
         edit zones,
       )
       @counters.copied += size
+      done += size
     }
   }
 
@@ -202,24 +279,29 @@ fn Pool.place(
   edit extents: List<Extent>,
   edit zones: Zones,
 ) {
+  proved require @matches(zones)
+  claim if succeeds { @follows(zones, old self, old zones) } else { zones.has_failed }
+  claim if succeeds and @has_all(old extents, zones) { @has_all(extents, zones) }
+
   @class_written_at[Int(class)] = @counters.written
   var done = 0
   while done < bytes.size {
+    invariant @follows(zones, old self, old zones)
+
     supply = @supply(purpose, bytes.size - done, zones)
     choice = placement.choose(class, @open, supply, @activity(zones))
-    at = match choice else panic("room is made before a write") {
-      :join(at) | :share(at) => at
-      :open_new => @open_zone(class, zones)
+    extent = match choice else panic("room is made before a write") {
+      :join(at) | :share(at) => @continue_zone(at, start + done, bytes[done..], edit zones)
+      :open_new => @open_zone(class, start + done, bytes[done..], edit zones)
       :replace(at) => {
         zone = @open[at].zone
         @close(zone, edit zones)
         @release(zone, layout, extents, edit zones)
         @counters.closed_early += 1
-        @open_zone(class, zones)
+        @open_zone(class, start + done, bytes[done..], edit zones)
       }
     }
 
-    extent = @append(at, start + done, bytes[done..], edit zones)
     extents.push(extent)
     done += extent.size
   }
@@ -248,18 +330,45 @@ fn Pool.activity(self, zones: Zones) -> Activity {
 
 // Closes a zone if it's open.
 pub fn Pool.close(edit self, zone: ZoneId, edit zones: Zones) {
+  proved require @matches(zones), @first_zone <= zone < zones.states.size
+  claim if succeeds { @follows(zones, old self, old zones) } else { zones.has_failed }
+  claim if succeeds and any it in old @open { it.zone == zone } { @open.size < old @open.size }
+
   zones.close(zone)
-  @open.retain(it => it.zone != zone)
+  if @open.find_where(it => it.zone == zone) is some(at) { @open.remove(at) }
 }
 
-fn Pool.open_zone(edit self, class: Lifetime, zones: Zones) -> Size {
+fn Pool.open_zone(
+  edit self,
+  class: Lifetime,
+  start: Int,
+  bytes: [u8],
+  edit zones: Zones,
+) -> Extent {
+  proved require @matches(zones), @open.size < @max_open, not bytes.is_empty()
+  claim if succeeds { @follows(zones, old self, old zones) } else { zones.has_failed }
+  claim if succeeds { @first_zone <= result.zone < zones.states.size }
+
   zone = @empty.pop_front() else panic("a zone is only opened if one is empty")
   @open.push(OpenZone { zone, class, room: zones.geometry.zone_size })
-  @open.size - 1
+  @append(@open.size - 1, start, bytes, edit zones)
+}
+
+fn Pool.continue_zone(edit self, at: Size, start: Int, bytes: [u8], edit zones: Zones) -> Extent {
+  proved require @matches(zones), at < @open.size, not bytes.is_empty()
+  claim if succeeds { @follows(zones, old self, old zones) } else { zones.has_failed }
+  claim if succeeds { @first_zone <= result.zone < zones.states.size }
+
+  @append(at, start, bytes, edit zones)
 }
 
 // Writes as many of the bytes as fit in one of the open zones.
 fn Pool.append(edit self, at: Size, start: Int, bytes: [u8], edit zones: Zones) -> Extent {
+  proved require not zones.has_failed, not bytes.is_empty(), at < @open.size
+  proved require @open[at].zone < zones.states.size, @open[at].room == zones.room(@open[at].zone)
+  proved require zones.states[@open[at].zone].is_open()
+    or zones.open_count < zones.geometry.max_open
+
   OpenZone { zone, class, room } = @open[at]
   size = min(bytes.size, room)
   offset = zones.append(zone, bytes[..size])
@@ -271,12 +380,18 @@ fn Pool.append(edit self, at: Size, start: Int, bytes: [u8], edit zones: Zones) 
 // Erases a zone that has just lost some bytes, if it's closed and they were its last. An open one
 // is left to fill, so that a run of small files doesn't cost an erase each.
 pub fn Pool.release(edit self, zone: ZoneId, layout: Layout, unsaved: [Extent], edit zones: Zones) {
+  proved require @matches(zones), @first_zone <= zone < zones.states.size
+  claim if succeeds { @follows(zones, old self, old zones) } else { zones.has_failed }
+
   if zones.states[zone].is_closed and layout.is_vacant(zone) and not is_any_in(unsaved, zone) {
     @recycle(zone, layout, edit zones)
   }
 }
 
 fn Pool.recycle(edit self, zone: ZoneId, layout: Layout, edit zones: Zones) {
+  proved require not zones.has_failed, zone < zones.states.size, zone < layout.residents.size
+  proved require layout.is_vacant(zone)
+
   zones.erase(zone, layout)
   @empty.push_back(zone)
 }

@@ -1,5 +1,6 @@
 // The only module that changes the drive. It keeps a copy of each zone's state, and holds every
-// call to the drive's rules.
+// call to the drive's rules. Each `proved require` shows that the plain one below it never panics.
+// That stays, so that a build which skips the proofs still can't harm the drive.
 
 import ../drive { Drive, Geometry, ZoneBytes, ZoneId, ZoneState }
 import ../errors { Error }
@@ -12,10 +13,18 @@ pub type Zones {
   // A change that failed may have half happened, so `states` can't be trusted after one.
   pub readonly has_failed: Bool = false,
 }
+  claim @states.size == @geometry.zone_count
+  claim every state in @states { is_possible(state, @geometry) }
   claim @open_count == @states.count(state => state.is_open())
   claim @open_count <= @geometry.max_open
 
+spec fn is_possible(state: ZoneState, geometry: Geometry) -> Bool {
+  state.written < geometry.zone_size or (state.written == geometry.zone_size and state.is_closed)
+}
+
 pub fn Zones.load() -> Zones {
+  claim if succeeds { not result.has_failed }
+
   geometry = Drive.geometry()
   var states = List<ZoneState>()
   for zone in 0..geometry.zone_count {
@@ -39,10 +48,24 @@ pub fn Zones.room(self, zone: ZoneId) -> Int {
   if @states[zone].is_closed { 0 } else { @geometry.zone_size - @states[zone].written }
 }
 
+// Whether the drive still works, and only the zones from `from` up to `to` have changed.
+pub spec fn Zones.follows(self, before: Zones, from: Int, to: Int) -> Bool {
+  not @has_failed
+    and @geometry == before.geometry
+    and every zone in 0..@states.size { from <= zone < to or @states[zone] == before.states[zone] }
+}
+
+fn Zones.can_append(self, zone: ZoneId, size: Int) -> Bool {
+  not @has_failed
+    and zone < @states.size
+    and 0 < size <= @room(zone)
+    and (@states[zone].is_open() or @open_count < @geometry.max_open)
+}
+
 // Appends to a zone, and returns the offset where the bytes begin.
 pub fn Zones.append(edit self, zone: ZoneId, bytes: [u8]) -> ZoneBytes {
-  require not @has_failed, zone < @states.size, 0 < bytes.size <= @room(zone)
-  require @states[zone].is_open() or @open_count < @geometry.max_open
+  proved require @can_append(zone, bytes.size)
+  require @can_append(zone, bytes.size)
 
   claim before Drive.write(target, offset, sent) {
     target == zone
@@ -74,6 +97,7 @@ pub fn Zones.append(edit self, zone: ZoneId, bytes: [u8]) -> ZoneBytes {
 
 // Closes a zone if it's open.
 pub fn Zones.close(edit self, zone: ZoneId) {
+  proved require not @has_failed, zone < @states.size
   require not @has_failed
 
   if not @states[zone].is_open() { return }
@@ -83,6 +107,8 @@ pub fn Zones.close(edit self, zone: ZoneId) {
 
 // Erases a zone if it isn't empty.
 pub fn Zones.erase(edit self, zone: ZoneId, layout: Layout) {
+  proved require not @has_failed, zone < @states.size, zone < layout.residents.size
+  proved require layout.is_vacant(zone)
   require not @has_failed, layout.is_vacant(zone)
   claim before Drive.erase(target) { not layout.has_bytes_in(target) }
 
@@ -92,7 +118,7 @@ pub fn Zones.erase(edit self, zone: ZoneId, layout: Layout) {
 }
 
 fn Zones.set_state(edit self, zone: ZoneId, state: ZoneState) {
-  proved require zone < @states.size
+  proved require zone < @states.size, is_possible(state, @geometry)
   proved require not state.is_open() or @states[zone].is_open() or @open_count < @geometry.max_open
 
   @open_count += Int(state.is_open()) - Int(@states[zone].is_open())
