@@ -47,7 +47,7 @@ pub fn Volume.format(journal_zones: Size? = none) -> Volume fails Error uses Dri
   zones_per_half = journal_zones else journal.default_zones_per_half(zones.geometry)
   if not journal.is_suitable(zones.geometry, zones_per_half) { fail Error.unsuitable_drive }
 
-  for zone in 0..zones.geometry.zone_count { zones.erase(u32(zone), catalog.layout) }
+  for zone in 0..zones.geometry.zone_count { zones.erase(u32(zone), catalog.layout, []) }
   log = Journal.create(zones_per_half, edit catalog, edit zones)
   Volume.start(zones, log, catalog)
 }
@@ -173,10 +173,8 @@ fn Volume.check_new_path(self, path: Str) {
 
 fn Volume.commit(edit self, take change: Change) {
   proved require every zone in 0..Int(@pool.first_zone) { not change.adds_to(zone) }
-  proved require not @zones.has_failed
-  claim if succeeds {
-    not @zones.has_failed and @zones.states.size == old @zones.states.size
-  }
+  proved require not @zones.has_failed, change.is_held_by(@zones)
+  claim if succeeds { @zones.follows(old @zones, 0, @pool.first_zone) }
 
   @journal.commit(change, edit @catalog, edit @zones)
 }
@@ -281,7 +279,12 @@ fn Volume.reclaim(
   @pool.close(victim, edit @zones)
 
   // The write under way goes first, so that a zone which is opened now has its class.
-  for extent in unsaved.take() {
+  written = unsaved.take()
+  for extent in written {
+    invariant not @zones.has_failed
+      and @pool.has_all(written, @zones)
+      and @pool.has_all(unsaved, @zones)
+
     if extent.zone == victim {
       unsaved.append(@pool.copy_extents(class, [extent], @catalog.layout, edit @zones))
     } else {
@@ -291,6 +294,9 @@ fn Volume.reclaim(
 
   var moves = List<Move>()
   for id in @catalog.layout.residents[victim] {
+    invariant not @zones.has_failed and @pool.has_all(unsaved, @zones)
+    invariant every move in moves { @pool.has_all(move.copies, @zones) }
+
     extents = @catalog.layout.extents_in(id, victim)
     copies =
       @pool.copy_extents(@catalog.files[id].class_at(now), extents, @catalog.layout, edit @zones)

@@ -8,6 +8,7 @@ import ../errors { Error }
 import ./history { Birth, Histories, Memory, Source }
 import ./layout { Extent, FileId, Layout }
 import ./lifetime { Lifetime }
+import ./zones { Zones }
 
 // `lifetime` is the hint as it was corrected when the file was created.
 pub data File { path: Text, hint: Lifetime, lifetime: Lifetime, created: Moment }
@@ -37,6 +38,16 @@ pub spec fn Change.adds_to(self, zone: Int) -> Bool {
     :appended(_, extents) => extents.any(it => it.zone == zone)
     :moved(_, moves) => moves.any(move => move.copies.any(it => it.zone == zone))
     :renamed(_, _) | :deleted(_, _) => false
+  }
+}
+
+// Whether all the bytes that it gives to files are on the drive.
+pub spec fn Change.is_held_by(self, zones: Zones) -> Bool {
+  match self {
+    :created(entry) => entry.extents.all(it => zones.holds(it))
+    :appended(_, extents) => extents.all(it => zones.holds(it))
+    :moved(_, moves) => moves.all(move => move.copies.all(it => zones.holds(it)))
+    :renamed(_, _) | :deleted(_, _) => true
   }
 }
 

@@ -122,6 +122,10 @@ pub fn Journal.create(zones_per_half: Size, edit catalog: Catalog, edit zones: Z
 pub fn Journal.commit(edit self, take change: Change, edit catalog: Catalog, edit zones: Zones) {
   proved require @matches(zones), @is_clear_of(catalog.layout)
   proved require every zone in 0..Int(@first_data_zone()) { not change.adds_to(zone) }
+
+  // The call that wrote the change's bytes hasn't erased them.
+  proved require change.is_held_by(zones)
+
   claim if succeeds { @is_clear_of(catalog.layout) }
   claim if succeeds {
     @matches(zones) and @follows(zones, old self, old zones)
@@ -199,7 +203,7 @@ pub fn Journal.erase_other_half(self, layout: Layout, edit zones: Zones) {
     invariant @half_matches(zones) and @follows(zones, self, old zones)
     invariant every done in 0..index { zones.states.get(2 * done + 1 - @half) == ZoneState {} }
 
-    zones.erase(zone_of(1 - @half, index), layout)
+    zones.erase(zone_of(1 - @half, index), layout, [])
   }
 }
 

@@ -79,8 +79,13 @@ pub spec fn Pool.follows(self, zones: Zones, before: Pool, zones_before: Zones) 
     and @others_open(zones) == before.others_open(zones_before)
 }
 
+// Whether the extent was written to one of the pool's zones, and is still there.
+spec fn Pool.has(self, extent: Extent, zones: Zones) -> Bool {
+  @first_zone <= extent.zone < zones.states.size and zones.holds(extent)
+}
+
 pub spec fn Pool.has_all(self, extents: [Extent], zones: Zones) -> Bool {
-  every it in extents { @first_zone <= it.zone < zones.states.size }
+  every it in extents { @has(it, zones) }
 }
 
 // Takes over the zones from `first_zone` on, and erases those that hold nothing live.
@@ -110,7 +115,7 @@ pub fn Pool.load(first_zone: ZoneId, layout: Layout, edit zones: Zones) -> Pool 
       == journal_open + (old zones).states[zone..].count(it => it.is_open())
 
     if layout.is_vacant(zone) {
-      pool.recycle(zone, layout, edit zones)
+      pool.recycle(zone, layout, [], edit zones)
     } else if zones.states[zone].is_open() {
       class = classes[zone] else panic("a zone that isn't vacant has an extent")
       pool.open.push(OpenZone { zone, class, room: zones.room(zone) })
@@ -218,7 +223,7 @@ pub fn Pool.write(
   edit zones: Zones,
 ) {
   require bytes.size <= @room(zones)
-  claim if succeeds and @has_all(old unsaved, zones) { @has_all(unsaved, zones) }
+  claim if succeeds and @has_all(old unsaved, old zones) { @has_all(unsaved, zones) }
   proved require @matches(zones)
   claim if succeeds { @follows(zones, old self, old zones) } else { zones.has_failed }
 
@@ -236,7 +241,7 @@ pub fn Pool.copy_extents(
 ) -> List<Extent> {
   proved require @matches(zones)
   claim if succeeds { @follows(zones, old self, old zones) } else { zones.has_failed }
-  claim if succeeds { @has_all(result, zones) }
+  claim if succeeds { @has_all(result, zones) and zones.keeps(old zones) }
 
   var copies = List<Extent>(), buffer = @buffer.take()
   for extent in extents {
@@ -281,7 +286,8 @@ fn Pool.place(
 ) {
   proved require @matches(zones)
   claim if succeeds { @follows(zones, old self, old zones) } else { zones.has_failed }
-  claim if succeeds and @has_all(old extents, zones) { @has_all(extents, zones) }
+  claim if succeeds and @has_all(old extents, old zones) { @has_all(extents, zones) }
+  claim if succeeds and purpose is :copied_bytes { zones.keeps(old zones) }
 
   @class_written_at[Int(class)] = @counters.written
   var done = 0
@@ -333,6 +339,7 @@ pub fn Pool.close(edit self, zone: ZoneId, edit zones: Zones) {
   proved require @matches(zones), @first_zone <= zone < zones.states.size
   claim if succeeds { @follows(zones, old self, old zones) } else { zones.has_failed }
   claim if succeeds and any it in old @open { it.zone == zone } { @open.size < old @open.size }
+  claim if succeeds { zones.keeps(old zones) }
 
   zones.close(zone)
   if @open.find_where(it => it.zone == zone) is some(at) { @open.remove(at) }
@@ -347,7 +354,7 @@ fn Pool.open_zone(
 ) -> Extent {
   proved require @matches(zones), @open.size < @max_open, not bytes.is_empty()
   claim if succeeds { @follows(zones, old self, old zones) } else { zones.has_failed }
-  claim if succeeds { @first_zone <= result.zone < zones.states.size }
+  claim if succeeds { @has(result, zones) and zones.keeps(old zones) }
 
   zone = @empty.pop_front() else panic("a zone is only opened if one is empty")
   @open.push(OpenZone { zone, class, room: zones.geometry.zone_size })
@@ -357,7 +364,7 @@ fn Pool.open_zone(
 fn Pool.continue_zone(edit self, at: Size, start: Int, bytes: [u8], edit zones: Zones) -> Extent {
   proved require @matches(zones), at < @open.size, not bytes.is_empty()
   claim if succeeds { @follows(zones, old self, old zones) } else { zones.has_failed }
-  claim if succeeds { @first_zone <= result.zone < zones.states.size }
+  claim if succeeds { @has(result, zones) and zones.keeps(old zones) }
 
   @append(at, start, bytes, edit zones)
 }
@@ -382,16 +389,18 @@ fn Pool.append(edit self, at: Size, start: Int, bytes: [u8], edit zones: Zones) 
 pub fn Pool.release(edit self, zone: ZoneId, layout: Layout, unsaved: [Extent], edit zones: Zones) {
   proved require @matches(zones), @first_zone <= zone < zones.states.size
   claim if succeeds { @follows(zones, old self, old zones) } else { zones.has_failed }
+  claim if succeeds and @has_all(unsaved, old zones) { @has_all(unsaved, zones) }
 
   if zones.states[zone].is_closed and layout.is_vacant(zone) and not is_any_in(unsaved, zone) {
-    @recycle(zone, layout, edit zones)
+    @recycle(zone, layout, unsaved, edit zones)
   }
 }
 
-fn Pool.recycle(edit self, zone: ZoneId, layout: Layout, edit zones: Zones) {
+fn Pool.recycle(edit self, zone: ZoneId, layout: Layout, unsaved: [Extent], edit zones: Zones) {
   proved require not zones.has_failed, zone < zones.states.size, zone < layout.residents.size
-  proved require layout.is_vacant(zone)
+  proved require layout.is_vacant(zone), not is_any_in(unsaved, zone)
 
-  zones.erase(zone, layout)
+  // allow(slow-guard): it looks at one write's extents, for each zone that's erased.
+  zones.erase(zone, layout, unsaved)
   @empty.push_back(zone)
 }

@@ -4,7 +4,9 @@
 
 import ../drive { Drive, Geometry, ZoneBytes, ZoneId, ZoneState }
 import ../errors { Error }
-import ./layout { Layout }
+import ./layout { Extent, Layout, is_any_in }
+
+data Write { zone: ZoneId, offset: Int, size: Int }
 
 pub type Zones {
   pub readonly geometry: Geometry,
@@ -12,6 +14,8 @@ pub type Zones {
   pub readonly open_count: Size,
   // A change that failed may have half happened, so `states` can't be trusted after one.
   pub readonly has_failed: Bool = false,
+  // The writes since the mount whose zones haven't been erased since.
+  intact: ProofOnly<List<Write>> = proof_only([]),
 }
   claim @states.size == @geometry.zone_count
   claim every state in @states { is_possible(state, @geometry) }
@@ -48,10 +52,21 @@ pub fn Zones.room(self, zone: ZoneId) -> Int {
   if @states[zone].is_closed { 0 } else { @geometry.zone_size - @states[zone].written }
 }
 
+// Whether the extent was written, and its zone hasn't been erased since.
+pub spec fn Zones.holds(self, extent: Extent) -> Bool {
+  @intact.has(Write { zone: extent.zone, offset: extent.offset, size: extent.size })
+}
+
+// Whether nothing has been erased.
+pub spec fn Zones.keeps(self, before: Zones) -> Bool {
+  every write in before.intact { @intact.has(write) }
+}
+
 // Whether the drive still works, and only the zones from `from` up to `to` have changed.
 pub spec fn Zones.follows(self, before: Zones, from: Int, to: Int) -> Bool {
   not @has_failed
     and @geometry == before.geometry
+    and every write in before.intact { from <= write.zone < to or @intact.has(write) }
     and every zone in 0..@states.size { from <= zone < to or @states[zone] == before.states[zone] }
 }
 
@@ -90,6 +105,7 @@ pub fn Zones.append(edit self, zone: ZoneId, bytes: [u8]) -> ZoneBytes {
 
   offset = @states[zone].written
   if Drive.write(zone, offset, bytes) is not :done { @give_up() }
+  @intact = proof_only(@intact + [Write { zone, offset, size: bytes.size }])
   written = offset + bytes.size
   @set_state(zone, ZoneState { written, is_closed: written == @geometry.zone_size })
   offset
@@ -105,14 +121,17 @@ pub fn Zones.close(edit self, zone: ZoneId) {
   @set_state(zone, ZoneState { ..@states[zone], is_closed: true })
 }
 
-// Erases a zone if it isn't empty.
-pub fn Zones.erase(edit self, zone: ZoneId, layout: Layout) {
+// Erases a zone if it isn't empty. `unsaved` is what the call under way has yet to commit.
+pub fn Zones.erase(edit self, zone: ZoneId, layout: Layout, unsaved: [Extent]) {
   proved require not @has_failed, zone < @states.size, zone < layout.residents.size
-  proved require layout.is_vacant(zone)
-  require not @has_failed, layout.is_vacant(zone)
-  claim before Drive.erase(target) { not layout.has_bytes_in(target) }
+  proved require layout.is_vacant(zone), not is_any_in(unsaved, zone)
+  require not @has_failed, layout.is_vacant(zone), not is_any_in(unsaved, zone)
+  claim before Drive.erase(target) {
+    not layout.has_bytes_in(target) and every it in unsaved { it.zone != target }
+  }
 
   if @is_empty(zone) { return }
+  @intact = proof_only(@intact.filter(it => it.zone != zone))
   if Drive.erase(zone) is not :done { @give_up() }
   @set_state(zone, ZoneState {})
 }
