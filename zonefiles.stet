@@ -71,6 +71,14 @@ fn Volume.start(take zones: Zones, take log: Journal, take catalog: Catalog) -> 
 // Makes a file that starts with these bytes. `hint` is how long the caller expects it to live.
 pub fn Volume.create(edit self, path: Str, bytes: [u8], hint: Lifetime, now: Moment) fails Error
     uses Drive {
+  // The file joins its class's open zone, before any zone is closed or erased.
+  spec class = (old @catalog).lifetime_for(path, hint, now)
+  claim if succeeds { (old self).has_joined(class, bytes) }
+  claim before Drive.close(_) { Pool.join returned _ }
+  claim before Drive.erase(_) { Pool.join returned _ }
+  claim before Pool.write(class: used) { class == used }
+  claim never uses Drive.write except [Pool.append, Journal.write_some]
+
   @check_new_path(path)
   file = File { path, hint, lifetime: @catalog.lifetime_for(path, hint, now), created: now }
   extents = @store(file.lifetime, 0, bytes, saved_file_size + path.size, now)
@@ -78,6 +86,14 @@ pub fn Volume.create(edit self, path: Str, bytes: [u8], hint: Lifetime, now: Mom
 }
 
 pub fn Volume.append(edit self, path: Str, bytes: [u8], now: Moment) fails Error uses Drive {
+  // The file joins its class's open zone, before any zone is closed or erased.
+  spec class = (old @catalog).class_of(path, now)
+  claim if succeeds and not bytes.is_empty() { (old self).has_joined(class, bytes) }
+  claim before Drive.close(_) { Pool.join returned _ }
+  claim before Drive.erase(_) { Pool.join returned _ }
+  claim before Pool.write(class: used) { class == used }
+  claim never uses Drive.write except [Pool.append, Journal.write_some]
+
   id = @find(path) else fail Error.missing
   if bytes.is_empty() { return }
 
@@ -156,6 +172,10 @@ pub fn Volume.open_zones(self) -> [OpenZone] fails Error {
   @pool.open
 }
 
+spec fn Volume.has_joined(self, class: Lifetime?, bytes: [u8]) -> Bool {
+  class is some(known) and @pool.has_joined(known, bytes, @zones)
+}
+
 // After a change has failed, only mounting again can tell whether it happened.
 fn Volume.check_mounted(self) {
   if @zones.has_failed { fail Error.drive_failed }
@@ -191,6 +211,10 @@ fn Volume.store(
 ) -> List<Extent> {
   proved require not @zones.has_failed
   claim if succeeds { not @zones.has_failed and @pool.has_all(result, @zones) }
+  claim if succeeds { (old self).has_joined(class, bytes) and Pool.join returned _ }
+  claim before Drive.close(_) { Pool.join returned _ }
+  claim before Drive.erase(_) { Pool.join returned _ }
+  claim before Pool.write(class: used) { class == used }
 
   if bytes.size > @pool.capacity(@zones) - @catalog.layout.live_total { fail Error.full }
 
@@ -201,24 +225,18 @@ fn Volume.store(
   }
 
   // The file joins its own class's zone first, since reclaiming could close that or use it up.
-  var unsaved = List<Extent>()
-  joined = min(bytes.size, @pool.room_of(class))
-  if joined > 0 {
-    @write(class, start, bytes[..joined], edit unsaved)
+  var unsaved = List<Extent>(), joined = 0
+  if @pool.join(class, start, bytes, edit @zones) is some(extent) {
+    unsaved.push(extent)
+    joined = extent.size
     if joined == bytes.size { return unsaved }
   }
 
   @make_room(class, bytes.size - joined, entry_size, edit unsaved, now)
-  @write(class, start + joined, bytes[joined..], edit unsaved)
-  unsaved
-}
-
-fn Volume.write(edit self, class: Lifetime, start: Int, bytes: [u8], edit unsaved: List<Extent>) {
-  proved require not @zones.has_failed, @pool.has_all(unsaved, @zones)
-  claim if succeeds { not @zones.has_failed and @pool.has_all(unsaved, @zones) }
 
   // allow(slow-guard): it adds up the room in at most six open zones.
-  @pool.write(class, start, bytes, @catalog.layout, edit unsaved, edit @zones)
+  @pool.write(class, start + joined, bytes[joined..], @catalog.layout, edit unsaved, edit @zones)
+  unsaved
 }
 
 // Reclaims zones until `size` more bytes fit. If it's refused, the bytes in `unsaved` are given up.
@@ -275,6 +293,14 @@ fn Volume.reclaim(
     @pool.has_all(unsaved, @zones),
     @pool.first_zone <= victim < @zones.states.size
   claim if succeeds { not @zones.has_failed and @pool.has_all(unsaved, @zones) }
+
+  // Each copy is placed by the class that its own file has now.
+  claim before Pool.copy_extents(class: used, extents: copied) {
+    (used == class and copied.all(it => (old unsaved).has(it)))
+      or any id, file in (old @catalog).files {
+        used == file.class_at(now) and copied == (old @catalog).layout.extents_in(id, victim)
+      }
+  }
 
   @pool.close(victim, edit @zones)
 

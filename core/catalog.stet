@@ -15,6 +15,8 @@ pub data File { path: Text, hint: Lifetime, lifetime: Lifetime, created: Moment 
 
 // A file that has outlived its class belongs to the class of its age.
 pub fn File.class_at(self, now: Moment) -> Lifetime {
+  claim Int(result) == max(Int(@lifetime), Int(Lifetime.of(now - @created)))
+
   reached = Lifetime.of(now - @created)
   if Int(reached) > Int(@lifetime) { reached } else { @lifetime }
 }
@@ -82,6 +84,10 @@ fn source_of(path: Str, hint: Lifetime) -> Source {
 // Returns the class for a file that's created now.
 pub fn Catalog.lifetime_for(self, path: Str, hint: Lifetime, now: Moment) -> Lifetime {
   @histories.lifetime_for(source_of(path, hint), now)
+}
+
+pub spec fn Catalog.class_of(self, path: Str, now: Moment) -> Lifetime? {
+  @files.get(try @ids.get(path))?.class_at(now)
 }
 
 // Returns the most bytes that the entries take in a saved Snapshot.

@@ -3,7 +3,7 @@
 // `unsaved` is always the extents that the call under way has written for its file. They're live,
 // though the layout doesn't know of them yet.
 
-import ../drive { ZoneId, ZoneState }
+import ../drive { Drive, ZoneId, ZoneState }
 import ../errors { Error }
 import ./layout { Extent, Layout, is_any_in }
 import ./lifetime { Lifetime, class_count }
@@ -149,11 +149,6 @@ pub fn Pool.room(self, zones: Zones) -> Int {
   @open.sum(it => Int(it.room)) + (@empty.size - reserved_zones) * zones.geometry.zone_size
 }
 
-// Returns how many bytes fit in the open zone of this class, or 0 if there's none.
-pub fn Pool.room_of(self, class: Lifetime) -> Int {
-  @open.first_where(it => it.class == class)?.room else 0
-}
-
 // Returns the most extents that a write of this size can make, whichever zones are open by then.
 pub fn Pool.most_extents(self, size: Int, zones: Zones) -> Int {
   min(size, min(@max_open, class_count) + size.ceil_div(zones.geometry.zone_size))
@@ -173,7 +168,8 @@ pub fn Pool.next_victim(
   claim if result is some(zone) { @first_zone <= zone < zones.states.size }
 
   zone_size = zones.geometry.zone_size
-  if size <= @room_of(class) + (@empty.size - reserved_zones) * zone_size { return none }
+  own_room = @open.first_where(it => it.class == class)?.room else 0
+  if size <= own_room + (@empty.size - reserved_zones) * zone_size { return none }
 
   // If the write fits in other classes' zones, that's better than copying nearly a whole zone.
   needed = if size > @room(zones) { @best_victim(1, [], layout, unsaved, zones) } else { none }
@@ -211,6 +207,41 @@ fn Pool.best_victim(
   victim
 }
 
+// Whether as many of the bytes as fit have been written to this class's open zone, if it has one.
+pub spec fn Pool.has_joined(self, class: Lifetime, bytes: [u8], zones: Zones) -> Bool {
+  if not bytes.is_empty() and @open.any(it => it.class == class) {
+    any Drive.write(zone, offset, sent) returned :done {
+      any own in @open {
+        own.class == class
+          and zone == own.zone
+          and offset == zones.geometry.zone_size - own.room
+          and sent == bytes[..min(bytes.size, own.room)]
+      }
+    }
+  }
+}
+
+// Writes as many of the bytes as fit in this class's open zone, and returns where they went.
+pub fn Pool.join(
+  edit self,
+  class: Lifetime,
+  start: Int,
+  bytes: [u8],
+  edit zones: Zones,
+) -> Extent? {
+  proved require @matches(zones)
+  claim if succeeds { @follows(zones, old self, old zones) } else { zones.has_failed }
+  claim if succeeds and result is some(extent) { @has(extent, zones) }
+  claim if succeeds { (old self).has_joined(class, bytes, old zones) }
+
+  if bytes.is_empty() { return none }
+  at = try @open.find_where(it => it.class == class)
+  @class_written_at[Int(class)] = @counters.written
+  extent = @continue_zone(at, class, start, bytes, edit zones)
+  @counters.written += extent.size
+  extent
+}
+
 // Writes the bytes that begin at `start` in a file of this class, and adds where they went to
 // `unsaved`.
 pub fn Pool.write(
@@ -226,6 +257,7 @@ pub fn Pool.write(
   claim if succeeds and @has_all(old unsaved, old zones) { @has_all(unsaved, zones) }
   proved require @matches(zones)
   claim if succeeds { @follows(zones, old self, old zones) } else { zones.has_failed }
+  claim before Pool.append(class: used) { used == class }
 
   @place(:new_bytes, class, start, bytes, layout, edit unsaved, edit zones)
   @counters.written += bytes.size
@@ -242,6 +274,7 @@ pub fn Pool.copy_extents(
   proved require @matches(zones)
   claim if succeeds { @follows(zones, old self, old zones) } else { zones.has_failed }
   claim if succeeds { @has_all(result, zones) and zones.keeps(old zones) }
+  claim before Pool.append(class: used) { used == class }
 
   var copies = List<Extent>(), buffer = @buffer.take()
   for extent in extents {
@@ -297,7 +330,7 @@ fn Pool.place(
     supply = @supply(purpose, bytes.size - done, zones)
     choice = placement.choose(class, @open, supply, @activity(zones))
     extent = match choice else panic("room is made before a write") {
-      :join(at) | :share(at) => @continue_zone(at, start + done, bytes[done..], edit zones)
+      :join(at) | :share(at) => @continue_zone(at, class, start + done, bytes[done..], edit zones)
       :open_new => @open_zone(class, start + done, bytes[done..], edit zones)
       :replace(at) => {
         zone = @open[at].zone
@@ -340,6 +373,7 @@ pub fn Pool.close(edit self, zone: ZoneId, edit zones: Zones) {
   claim if succeeds { @follows(zones, old self, old zones) } else { zones.has_failed }
   claim if succeeds and any it in old @open { it.zone == zone } { @open.size < old @open.size }
   claim if succeeds { zones.keeps(old zones) }
+  claim every it in @open { (old @open).has(it) }
 
   zones.close(zone)
   if @open.find_where(it => it.zone == zone) is some(at) { @open.remove(at) }
@@ -353,35 +387,61 @@ fn Pool.open_zone(
   edit zones: Zones,
 ) -> Extent {
   proved require @matches(zones), @open.size < @max_open, not bytes.is_empty()
+  proved require not @open.any(it => it.class == class)
   claim if succeeds { @follows(zones, old self, old zones) } else { zones.has_failed }
   claim if succeeds { @has(result, zones) and zones.keeps(old zones) }
 
   zone = @empty.pop_front() else panic("a zone is only opened if one is empty")
   @open.push(OpenZone { zone, class, room: zones.geometry.zone_size })
-  @append(@open.size - 1, start, bytes, edit zones)
+  @append(@open.size - 1, class, start, bytes, edit zones)
 }
 
-fn Pool.continue_zone(edit self, at: Size, start: Int, bytes: [u8], edit zones: Zones) -> Extent {
+fn Pool.continue_zone(
+  edit self,
+  at: Size,
+  class: Lifetime,
+  start: Int,
+  bytes: [u8],
+  edit zones: Zones,
+) -> Extent {
   proved require @matches(zones), at < @open.size, not bytes.is_empty()
+  proved require @open[at].class == class or not @open.any(it => it.class == class)
   claim if succeeds { @follows(zones, old self, old zones) } else { zones.has_failed }
   claim if succeeds { @has(result, zones) and zones.keeps(old zones) }
 
-  @append(at, start, bytes, edit zones)
+  @append(at, class, start, bytes, edit zones)
 }
 
-// Writes as many of the bytes as fit in one of the open zones.
-fn Pool.append(edit self, at: Size, start: Int, bytes: [u8], edit zones: Zones) -> Extent {
+// Writes as many of the bytes as fit in one of the open zones. All of files' bytes go through here,
+// whether they're new or copied.
+fn Pool.append(
+  edit self,
+  at: Size,
+  class: Lifetime,
+  start: Int,
+  bytes: [u8],
+  edit zones: Zones,
+) -> Extent {
   proved require not zones.has_failed, not bytes.is_empty(), at < @open.size
   proved require @open[at].zone < zones.states.size, @open[at].room == zones.room(@open[at].zone)
   proved require zones.states[@open[at].zone].is_open()
     or zones.open_count < zones.geometry.max_open
 
-  OpenZone { zone, class, room } = @open[at]
+  // A file joins an open zone of its own class whenever there is one.
+  proved require if @open.any(
+    it => it.class == class and zones.states.get(it.zone)?.is_open() == true
+  ) {
+    @open[at].class == class and zones.states[@open[at].zone].is_open()
+  }
+
+  claim before Drive.write(target, _, _) { target == (old @open)[at].zone }
+
+  OpenZone { zone, class: zone_class, room } = @open[at]
   size = min(bytes.size, room)
   offset = zones.append(zone, bytes[..size])
   @written_at[zone] = @counters.written
   if size == room { @open.remove(at) } else { @open[at].room -= size }
-  Extent { start, zone, offset, size, zone_class: class }
+  Extent { start, zone, offset, size, zone_class }
 }
 
 // Erases a zone that has just lost some bytes, if it's closed and they were its last. An open one
@@ -390,6 +450,7 @@ pub fn Pool.release(edit self, zone: ZoneId, layout: Layout, unsaved: [Extent], 
   proved require @matches(zones), @first_zone <= zone < zones.states.size
   claim if succeeds { @follows(zones, old self, old zones) } else { zones.has_failed }
   claim if succeeds and @has_all(unsaved, old zones) { @has_all(unsaved, zones) }
+  claim @open == old @open
 
   if zones.states[zone].is_closed and layout.is_vacant(zone) and not is_any_in(unsaved, zone) {
     @recycle(zone, layout, unsaved, edit zones)
