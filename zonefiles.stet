@@ -112,6 +112,9 @@ pub fn Volume.rename(edit self, from: Str, to: Str) fails Error uses Drive {
 
 // Deletes a file, and erases each closed zone that it was the last to use.
 pub fn Volume.delete(edit self, path: Str, now: Moment) fails Error uses Drive {
+  // It's never refused for want of room.
+  claim if fails { @zones.has_failed or (old @catalog).ids.get(path) is none }
+
   id = @find(path) else fail Error.missing
   used_zones = @catalog.layout.zones_of(id)
   @commit(:deleted(id, now))
