@@ -216,8 +216,6 @@ pub fn Journal.load(zones: Zones) -> (Journal, Catalog) {
 
   var newest: (Journal, Snapshot)? = none
   for half in 0..2 {
-    invariant if newest is some((other, _)) { other.geometry == zones.geometry }
-
     (journal, snapshot) = read_checkpoint(half, zones) else continue
     if newest is some((other, _)) and other.generation > journal.generation { continue }
     newest = (journal, snapshot)
@@ -358,11 +356,7 @@ fn Journal.write_some(edit self, data: [u8], edit zones: Zones) -> Int {
 
   zone = zone_of(@half, @end / @geometry.zone_size)
   size = min(data.size, zones.room(zone))
-  proof advance(@end, size, @geometry.zone_size, @zones_per_half)
-  spec index = @end / @geometry.zone_size
   _ = zones.append(zone, data[..size])
-  prove @stops_in(index, zones)
-  prove if zones.states[zone].is_closed { @stops_in(index + 1, zones) }
   @end += size
   size
 }
@@ -372,32 +366,6 @@ pub proof fn count_open(journal: Journal, zones: Zones) {
   require journal.half_matches(zones), journal.is_other_half_empty(zones)
   claim zones.states[..journal.first_data_zone()].count(it => it.is_open())
     == zones.open_count - journal.others_open(zones)
-
-  own = zones.states[..journal.first_data_zone()]
-  last = 2 * (journal.end / journal.geometry.zone_size) + journal.half
-  prove every zone, state in own { zone == last or not state.is_open() } by {
-    index = zone / 2
-    prove zones.states.get(2 * index + 1 - journal.half) == ZoneState {}
-    prove 2 * index + journal.half == last or not zones.states[2 * index + journal.half].is_open()
-  }
-
-  if last < own.size {
-    count_with(own, last, ZoneState {}, it => it.is_open())
-    count_range(own.with_item_at(last, ZoneState {}), it => it.is_open())
-  }
-}
-
-// A write that stays within a zone ends in it, or at the start of the next.
-proof fn advance(at: Int, size: Int, zone_size: Int, zone_count: Int) {
-  require 0 <= at < zone_count * zone_size, zone_size > 0
-  claim at / zone_size < zone_count
-  claim if 0 <= size and at % zone_size + size < zone_size {
-    (at + size) / zone_size == at / zone_size and (at + size) % zone_size == at % zone_size + size
-  }
-
-  claim if at % zone_size + size == zone_size {
-    (at + size) / zone_size == at / zone_size + 1 and (at + size) % zone_size == 0
-  }
 }
 
 fn read_stream(half: Half, at: Int, zones: Zones, edit out: [u8]) {

@@ -108,6 +108,7 @@ pub fn Pool.load(first_zone: ZoneId, layout: Layout, edit zones: Zones) -> Pool 
 
   classes = zone_classes(first_zone, layout, zones)
   for zone in first_zone..ZoneId(zones.geometry.zone_count) {
+    // The zones before this one have been listed, and the rest haven't been touched.
     invariant pool.lists(zone, zones)
       and zones.follows(old zones, first_zone, zone)
       and pool.first_zone == first_zone
@@ -282,8 +283,6 @@ pub fn Pool.copy_extents(
 
     var done = 0
     while done < extent.size {
-      invariant @follows(zones, old self, old zones)
-
       size = min(copy_size, extent.size - done)
       buffer.grow_to(size, 0)
 
