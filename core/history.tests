@@ -81,6 +81,14 @@ test "a folder that changes its habits is followed, however long its history" {
   expect folder.verdict() == :days
 }
 
+test "a history's peak falls by a quarter when its deletions fade" {
+  var folder = Folder(:years)
+  folder.create_and_delete(100, 1m)
+  for _ in 0..365 { folder.create_and_delete(1, 1m) }
+  deletions = folder.histories.by_source[folder.source].deletions
+  expect deletions.peak == 75 and deletions.counts == [232, 0, 0, 0, 0, 0]
+}
+
 test "other folders and other hints have their own histories" {
   var folder = Folder(:years)
   folder.create_and_delete(10, 1m)

@@ -45,7 +45,16 @@ test "a write that's refused in the middle of reclaiming changes no file, and a 
   expect Volume.mount().read("new") == new_bytes and Drive.violations.is_empty()
 }
 
-test "a power cut at any point of that write changes no file either" {
+test "a zone that holds nothing but a refused write's bytes is erased" {
+  var volume = crowded_volume()
+  volume.delete("3", now)
+  volume.create("q".repeat(1 + 32), "", :days, now)  // This takes as much of the catalog.
+  expect volume.create("new", new_bytes, :days, now) fails :catalog_full
+  expect volume.counters().copied == 2 * 400
+  expect Drive.report(11) is :done(state) and state.written == 0
+}
+
+test "a power cut at any point of a write that would be refused changes no file" {
   var volume = crowded_volume()
   files = contents(volume)
 
