@@ -7,6 +7,12 @@
   have any length. A drive with blocks would need padding.
 - **What is a lifetime class?** SPEC.md doesn't say. There are six, from minutes to years, and a
   hint is one of them.
+- **Should a file join a zone that's about to be reclaimed?** SPEC.md says "whenever one has room",
+  so it does. If the rest of the write then needs that zone's deleted space, the bytes that joined
+  are copied out with the others. That costs under a zone of extra copying.
+- **Does rule 6 count deletions that have faded or been forgotten?** It doesn't. So if a checkpoint
+  forgets a folder's history, four files that have outlived their hint can overrule it, though the
+  forgotten ones bore it out.
 
 ## Rules that must always hold
 1. Every write lands exactly at its zone's next free position.

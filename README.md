@@ -54,7 +54,8 @@ A hint is one of six lifetime classes, by the age at which the file will be dele
 - **Closing early.** If a class has no zone of its group to share, the fullest zone that's idle, or
   whose group has another, is closed to let it open one.
 - **Reclaiming.** A closed zone is erased when its last file is deleted. Only when a write would run
-  out of empty zones are live bytes copied, from an old zone with much to gain.
+  out of empty zones are live bytes copied, from an old zone with much to gain. The write fills its
+  own class's zone first.
 
 The journal of names and positions takes one of the drive's open zones, and by default 1/64 of its
 space. One more zone is kept empty, for copying. Files can fill every other byte.
@@ -76,23 +77,37 @@ With a million files in one folder, and not counting the drive's time, a create 
 delete 1 µs and a mount 1 s. The whole benchmark takes a few minutes.
 
 ## What's proved, checked and tested
-**Proved**
-- Each write is sent to its zone's next free position, and fits in the zone, going by the package's
-  record of the zones. That the record matches the drive is only tested.
-- A zone that's listed as having no files has no file's bytes in it.
-- The choice of zone is an open one of the file's own class whenever there is one. That the bytes
-  then go there, and that the list of open zones is right, is only tested.
+**Proved.** These go by the package's record of the zones, which it reads from the drive at a mount.
+That the drive then does as it's told, so that the record stays right, is only tested.
+- Each write is sent to its zone's next free position, and fits in the zone.
+- No write opens a zone beyond the limit.
+- No zone is erased while a file in the catalog has bytes in it. Nor does a call give a file bytes
+  whose zone it has erased since writing them. This is the catalog in memory: that the journal has
+  the same files, and that a copy has the right bytes, is only tested.
+- No call panics on the checks for those three rules, whatever `mount` found on the drive.
+- If a file's class has an open zone, a `create` or an `append` that succeeds has written as many of
+  its first bytes there as fit, before it closed or erased any zone. The same call may then have to
+  reclaim that zone, and when it does is only tested.
+- Bytes that spill, and bytes that are copied, go in an open zone of their file's class whenever
+  there is one at that moment. The list of open zones has all of the files' open ones, and no others.
+  That a zone keeps the class that opened it, even across a mount, is only tested.
 - Given a folder's counts of deleted and living files, a hint is changed exactly when they show it
   to be wrong, and to the nearest class that they don't. The counting is only tested.
+- A `delete` only fails if the file is missing or the drive has failed. That leaves out a panic, such
+  as the second one below.
 
-**Checked on every call,** with a proof that the check comes before the drive is touched. A bug
-would panic rather than break these.
-- No write opens a zone beyond the limit.
-- No zone is erased while a file in the catalog has bytes in it.
+**Checked on every call.** A bug in these would panic. That none does is only tested, as it is for
+the other guards on indexes and sums.
+- Reclaiming has made room for a write that's within the capacity.
+- A checkpoint fits in its half of the journal.
+- A change fits the catalog, so a file's copies cover just the bytes that they replace.
 
-**Only tested**
+**Only tested.** tests/model.tests compares the package with a plain version, through drawn calls,
+mounts and power cuts. Its drive refuses any broken rule, and checks the class of each write.
 - Files read back as written, and a call that's cut off by a power cut happens whole or not at all.
-  The package is compared with a plain Map, on a simulated drive that refuses any broken rule.
-- The whole capacity can be used, a refused call changes no file, and deleting always has room.
+- Each file gets the class that its folder's history calls for, across renames, checkpoints and
+  power cuts, and as histories fade or are forgotten.
+- The whole capacity can be used, a refused call changes no file, and deleting makes room. That
+  includes a full catalog, a refusal in the middle of reclaiming, and power cuts during both.
 - Damage to the journal is reported. Files' own bytes have no checksum.
 - Which classes share, when a zone is closed early, and how little is copied.

@@ -255,10 +255,8 @@ fn Volume.make_room(
   claim if succeeds { not @zones.has_failed and @pool.has_all(unsaved, @zones) }
 
   while @pool.next_victim(class, size, @catalog.layout, unsaved, @zones) is some(victim) {
-    if not @can_save(
-      entry_size,
-      unsaved.size + @pool.most_extents(size, @zones) + @pool.open.size,
-    ) {
+    extent_count = unsaved.size + @pool.most_extents(size, @zones)
+    if not @can_save(entry_size, extent_count + @pool.open.size) {
       if size <= @pool.room(@zones) { return }
       @release(unsaved.map(it => it.zone))
       fail Error.catalog_full
