@@ -5,13 +5,17 @@ import zonefiles/drive { Drive, Geometry, ZoneBytes, ZoneId, ZoneState }
 
 pub type HollowDrive { shape: Geometry, states: List<ZoneState>, kept: List<List<u8>> }
 
-// It has 4,096 zones of 256 MiB, of which the journal takes 64 by default.
-pub fn HollowDrive.terabyte(max_open: Size) -> HollowDrive {
+// The journal takes 1/64 of the zones by default.
+pub fn HollowDrive.new(shape: Geometry) -> HollowDrive {
   HollowDrive {
-    shape: Geometry { zone_count: 4096, zone_size: 256 << 20, max_open },
-    states: List.filled(4096, ZoneState {}),
-    kept: List.filled(64, List<u8>()),
+    shape,
+    states: List.filled(shape.zone_count, ZoneState {}),
+    kept: List.filled(2 * shape.zone_count.ceil_div(128), List<u8>()),
   }
+}
+
+pub fn HollowDrive.terabyte(max_open: Size) -> HollowDrive {
+  HollowDrive(Geometry { zone_count: 4096, zone_size: 256 << 20, max_open })
 }
 
 pub HollowDrive is Drive {
