@@ -320,7 +320,7 @@ fn Volume.reclaim(
   }
 
   var moves = List<Move>()
-  for id in @catalog.layout.residents[victim] {
+  for id, _ in @catalog.layout.residents[victim] {
     invariant not @zones.has_failed and @pool.has_all(unsaved, @zones)
     invariant every move in moves { @pool.has_all(move.copies, @zones) }
 

@@ -131,7 +131,7 @@ fn Catalog.append(edit self, id: FileId, extents: [Extent]) {
   if not @files.has(id) { fail Error.corrupt }
   for extent in extents {
     if not @can_hold(extent) or extent.start != @layout.size_of(id) { fail Error.corrupt }
-    @layout.append(id, extent)
+    @layout.add(id, extent)
   }
 }
 

@@ -1,5 +1,6 @@
 // Where each file's bytes are, and which files each zone holds.
 
+import sorted { SortedMap }
 import ../drive { ZoneBytes, ZoneId }
 import ./lifetime { Lifetime }
 
@@ -27,52 +28,48 @@ data Span { start: FileOffset, offset: ZoneBytes, size: ZoneBytes }
 
 fn Span.end(self) -> Int { @start + @size }
 
-// Consecutive extents of a file that are all in one zone. Files that are appended to in turn have
-// millions of extents but few stretches, so reclaiming a zone needn't go through them all.
-data Stretch { zone: ZoneId, zone_class: Lifetime, spans: List<Span> }
+// All that one file has in one zone. The spans are in the file's order.
+pub type Holding { zone_class: Lifetime, spans: List<Span> = [] }
 
-fn Stretch.of(extent: Extent) -> Stretch {
-  Extent { start, zone, offset, size, zone_class } = extent
-  Stretch { zone, zone_class, spans: [Span { start, offset, size }] }
+fn Holding.size(self) -> Int { @spans.sum(it => Int(it.size)) }
+
+// Returns how many spans lie wholly before this position in the file.
+fn Holding.count_before(self, position: Int) -> Size {
+  @spans.partition_point(it => it.end() <= position)
 }
 
-fn Stretch.start(self) -> Int { @spans[0].start }
-fn Stretch.end(self) -> Int { @spans[@spans.size - 1].end() }
-
-fn Stretch.extent(self, span: Span) -> Extent {
+fn Holding.extent(self, zone: ZoneId, span: Span) -> Extent {
   Span { start, offset, size } = span
-  Extent { start, zone: @zone, offset, size, zone_class: @zone_class }
+  Extent { start, zone, offset, size, zone_class: @zone_class }
 }
 
-fn Stretch.extents(self) -> List<Extent> { @spans.map(span => @extent(span)) }
-
+// A file may have bytes in every zone, so reclaiming one mustn't look at what it has in the others.
 pub type Layout {
-  // Each file's stretches are in order, with no gaps. An empty file has no entry.
-  stretches: Map<FileId, List<Stretch>>,
   // For each zone, the files that have bytes in it, and how many bytes that is in all.
-  pub readonly residents: List<Set<FileId>>,
+  pub readonly residents: List<Map<FileId, Holding>>,
   pub readonly live: List<Int>,
+  // A stretch is consecutive bytes of a file that are all in one zone. This has the zone of each,
+  // by its file and its start. Files that are appended to in turn have many extents in a stretch.
+  stretches: SortedMap<(FileId, Int), ZoneId> = SortedMap.new(),
   pub readonly live_total: Int = 0,
   pub readonly extent_count: Int = 0,
 }
-  claim every id, stretches in @stretches {
-    every stretch in stretches {
-      stretch.zone < @residents.size and @residents[stretch.zone].has(id)
-    }
+  claim @stretches.is_valid()
+  claim every entry in @stretches.entries() {
+    entry.value < @residents.size
+      and @residents[entry.value].get(entry.key.0) is some(holding)
+      and holding.spans.any(it => it.start == entry.key.1)
   }
 
 pub fn Layout.new(zone_count: Size) -> Layout {
   Layout {
-    stretches: Map(),
-    residents: List.filled(zone_count, Set<FileId>()),
+    residents: List.filled(zone_count, Map<FileId, Holding>()),
     live: List.filled(zone_count, 0),
   }
 }
 
 pub spec fn Layout.has_bytes_in(self, zone: ZoneId) -> Bool {
-  any _, stretches in @stretches {
-    any stretch in stretches { stretch.zone == zone }
-  }
+  any entry in @stretches.entries() { entry.value == zone }
 }
 
 pub fn Layout.is_vacant(self, zone: ZoneId) -> Bool {
@@ -91,67 +88,81 @@ pub spec fn Layout.keeps_vacant(self, before: Layout, zone: Int) -> Bool {
     or (zone < @residents.size and @residents[zone].is_empty())
 }
 
-fn Layout.stretches_of(self, id: FileId) -> [Stretch] {
-  stretches = @stretches.get(id) else return []
-  stretches
+// Returns the stretches of a file that start at or before a position.
+fn Layout.stretches_of(
+  self,
+  id: FileId,
+  up_to: Int = Int.max_value(),
+) -> sorted.Iter<(FileId, Int), ZoneId> {
+  @stretches.iter().at_least((id, 0)).at_most((id, up_to))
 }
 
-pub fn Layout.size_of(self, id: FileId) -> Int { @stretches_of(id).last()?.end() else 0 }
+pub fn Layout.size_of(self, id: FileId) -> Int {
+  last = @stretches_of(id).descending().first() else return 0
+  spans = @residents[last.value][id].spans
+  spans[spans.size - 1].end()
+}
 
 // A zone may be listed more than once.
 pub fn Layout.zones_of(self, id: FileId) -> List<ZoneId> {
   claim every zone in result { zone < @residents.size and @residents[zone].has(id) }
 
-  @stretches_of(id).map(it => it.zone)
+  @stretches_of(id).map((_, zone) => zone)
 }
 
 pub fn Layout.extents_of(self, id: FileId) -> List<Extent> {
-  @stretches_of(id).flat_map(it => it.extents())
+  var extents = List<Extent>()
+  while @extent_at(id, extents.last()?.end() else 0) is some(next) { extents.push(next) }
+  extents
 }
 
 pub fn Layout.extents_in(self, id: FileId, zone: ZoneId) -> List<Extent> {
-  @stretches_of(id).flat_map(it => if it.zone == zone { it.extents() } else { List<Extent>() })
+  holding = @residents[zone].get(id) else return []
+  holding.spans.map(span => holding.extent(zone, span))
 }
 
 // Returns the extent that has a file's byte, or none if the file ends before it.
 pub fn Layout.extent_at(self, id: FileId, position: Int) -> Extent? {
-  stretches = @stretches_of(id)
-  stretch = try stretches.get(stretches.partition_point(it => it.end() <= position))
-  stretch.extent(stretch.spans[stretch.spans.partition_point(it => it.end() <= position)])
+  zone = (try @stretches_of(id, position).descending().first()).value
+  holding = @residents[zone][id]
+  holding.extent(zone, try holding.spans.get(holding.count_before(position)))
 }
 
 pub fn Layout.each_extent<E>(self, visit: fn(Extent) fails E) fails E {
-  for _, stretches in @stretches {
-    for stretch in stretches {
-      for span in stretch.spans { visit(stretch.extent(span)) }
+  for zone, holdings in @residents {
+    for _, holding in holdings {
+      for span in holding.spans { visit(holding.extent(ZoneId(zone), span)) }
     }
   }
 }
 
-// Adds an extent at the end of a file.
-pub fn Layout.append(edit self, id: FileId, extent: Extent) {
+// Gives a file bytes that it lacks. If they touch the extent before them, the two become one.
+pub fn Layout.add(edit self, id: FileId, extent: Extent) {
   claim @residents.size == old @residents.size
   claim every zone in 0..@residents.size { zone == extent.zone or @keeps_vacant(old self, zone) }
 
-  @residents[extent.zone].add(id)
-  @live[extent.zone] += extent.size
-  @live_total += extent.size
+  Extent { start, zone, offset, size, zone_class } = extent
+  @live[zone] += size
+  @live_total += size
+
+  edit holding = @residents[zone].get_or_insert_by(id, () => Holding { zone_class })
+  at = holding.count_before(start)
+  if at == 0 or holding.spans[at - 1].end() != start {
+    _ = @stretches.put((id, start), zone)
+  } else if holding.spans[at - 1].offset + holding.spans[at - 1].size == offset {
+    holding.spans[at - 1].size += size
+    return
+  }
+
+  holding.spans.insert(at, Span { start, offset, size })
   @extent_count += 1
-  push_joined(edit @stretches.get_or_insert(id, []), Stretch.of(extent), edit @extent_count)
 }
 
 pub fn Layout.remove(edit self, id: FileId) {
   claim @residents.size == old @residents.size
   claim every zone in 0..@residents.size { @keeps_vacant(old self, zone) }
 
-  stretches = @stretches.swap_remove(id) else return
-  for stretch in stretches {
-    size = stretch.end() - stretch.start()
-    @residents[stretch.zone].swap_remove(id)
-    @live[stretch.zone] -= size
-    @live_total -= size
-    @extent_count -= stretch.spans.size
-  }
+  for zone in @zones_of(id) { @evict(id, zone) }
 }
 
 // Puts `copies` in the place of all that the file has in one zone.
@@ -161,66 +172,24 @@ pub fn Layout.relocate(edit self, id: FileId, from: ZoneId, copies: [Extent]) {
     copies.any(it => it.zone == zone) or @keeps_vacant(old self, zone)
   }
 
-  var stretches = @stretches.swap_remove(id) else return
-  var count = @extent_count + copies.size
-  count -= stretches.sum(it => if it.zone == from { it.spans.size } else { 0 })
-  stretches.retain(it => it.zone != from)
-  stretches.append(copies.map(Stretch.of))
-  stretches.sort_by(it => it.start())
-  after = joined(stretches, edit count)
-
-  for copied in copies {
-    @live[copied.zone] += copied.size
-    @live[from] -= copied.size
-  }
-
-  @residents[from].swap_remove(id)
-  add_resident(edit @residents, id, after)
-  @stretches[id] = after
-  @extent_count = count
+  @evict(id, from)
+  for extent in copies { @add(id, extent) }
 }
 
-fn add_resident(edit residents: [Set<FileId>], id: FileId, stretches: [Stretch]) {
-  claim every stretch in stretches {
-    stretch.zone < residents.size and residents[stretch.zone].has(id)
-  }
-
-  claim every zone, ids in old residents {
-    every other in ids { residents[zone].has(other) }
-  }
-
-  claim every zone, ids in old residents {
-    stretches.any(it => it.zone == zone) or identical(residents[zone], ids)
-  }
-
-  for stretch in stretches { residents[stretch.zone].add(id) }
-}
-
-fn joined(take stretches: List<Stretch>, edit extent_count: Int) -> List<Stretch> {
-  claim every stretch in result { (old stretches).any(it => it.zone == stretch.zone) }
-
-  var out = List<Stretch>()
-  for stretch in take stretches { push_joined(edit out, stretch, edit extent_count) }
-  out
-}
-
-// Adds the stretch that comes next in a file. If two extents now touch, they become one.
-fn push_joined(edit stretches: List<Stretch>, take next: Stretch, edit extent_count: Int) {
-  claim every at, stretch in stretches {
-    stretch.zone
-      == if at < (old stretches).size { (old stretches)[at].zone } else { (old next).zone }
-  }
-
-  if edit stretches.last() is some(last) and last.zone == next.zone {
-    for span in next.spans {
-      if edit last.spans.last() is some(before) and before.offset + before.size == span.offset {
-        before.size += span.size
-        extent_count -= 1
-      } else {
-        last.spans.push(span)
-      }
+// Takes away all that the file has in one zone.
+fn Layout.evict(edit self, id: FileId, zone: ZoneId) {
+  holding = @residents[zone].swap_remove(id) else return
+  for done, span in holding.spans {
+    invariant @stretches.is_valid()
+    invariant every entry in @stretches.entries() {
+      (old @stretches).entries().has(entry)
+        and not holding.spans[..done].any(it => entry.key == (id, it.start))
     }
-  } else {
-    stretches.push(next)
+
+    _ = @stretches.remove((id, span.start))
   }
+
+  @live[zone] -= holding.size()
+  @live_total -= holding.size()
+  @extent_count -= holding.spans.size
 }

@@ -30,7 +30,7 @@ test "a write fills its class's zone, and spills into the next" {
 
 test "loading reopens the zones that hold live bytes, and erases the rest" {
   var zones = Zones.load(), layout = Layout(6), pool = Pool.load(2, layout, edit zones)
-  layout.append(0, pool.extents_of_write(:days, 0, "abc", layout, edit zones)[0])
+  layout.add(0, pool.extents_of_write(:days, 0, "abc", layout, edit zones)[0])
   _ = pool.extents_of_write(:years, 0, "x", layout, edit zones)
   expect Pool.load(2, layout, edit zones).open == [OpenZone { zone: 2, class: :days, room: 1 }]
   expect zones.is_empty(3)
@@ -38,6 +38,6 @@ test "loading reopens the zones that hold live bytes, and erases the rest" {
 
 test "a catalog that names bytes which the drive lacks is corrupt" {
   var zones = Zones.load(), layout = Layout(6)
-  layout.append(0, Extent { start: 0, zone: 3, offset: 0, size: 1, zone_class: :days })
+  layout.add(0, Extent { start: 0, zone: 3, offset: 0, size: 1, zone_class: :days })
   expect Pool.load(2, layout, edit zones) fails :corrupt
 }
