@@ -335,3 +335,16 @@ test "a journal that puts a file in one of its own zones is corrupt" {
   volume.commit(:appended(0, [extent]))
   expect Volume.mount() fails :corrupt
 }
+
+test "nothing is copied for a write that fits in the zone that its class shares" {
+  with Drive = SimulatedDrive(Geometry { zone_count: 8, zone_size: 1 << 16, max_open: 2 }) {
+    // The oldest file goes first, so each zone empties itself before it's needed again.
+    var volume = Volume.format()
+    for i in 0..1000 {
+      volume.create("{i}/run", pattern(1024), if i % 2 == 0 { :hours } else { :minutes }, start)
+      if i >= 250 { volume.delete("{i - 250}/run", start) }
+    }
+
+    expect volume.counters().copied == 0
+  }
+}
