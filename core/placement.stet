@@ -65,6 +65,27 @@ pub fn choose(class: Lifetime, open: [OpenZone], supply: Supply, activity: Activ
   :share(try open.find_min_by(it => mismatch(class, it.class)))
 }
 
+// Returns how many of a file's bytes would go in zones that are open now, even if there were empty
+// ones to spare. Those are its own class's zone, and any that it's meant to share.
+pub fn room_before_opening(
+  class: Lifetime,
+  open: [OpenZone],
+  slots: Int,
+  activity: Activity,
+) -> Int {
+  var unfilled = copy open, room = 0
+  loop {
+    plenty = Supply {
+      free_slots: slots - unfilled.size,
+      has_empty_zone: true,
+      spare_room: Int.max_value(),
+    }
+
+    some(:join(at) | :share(at)) = choose(class, unfilled, plenty, activity) else return room
+    room += unfilled.remove(at).room
+  }
+}
+
 fn grouping(busy: Activity, slots: Int) -> Groups {
   var groups: Groups = [0, 1, 2, 3, 4, 5]
   for merged in merge_order {

@@ -80,3 +80,11 @@ test "classes only mix when more are busy than there are slots, and closing earl
     }
   }
 }
+
+test "a file fills its own zone and its group's before it wants a new one" {
+  open = open_zones([:minutes, :months, :years])
+  expect room_before_opening(:years, open, 6, all_busy) == 50
+  expect room_before_opening(:weeks, open, 6, all_busy) == 0
+  expect room_before_opening(:hours, open, 3, all_busy) == 50
+  expect room_before_opening(:years, open, 3, all_busy) == 100
+}

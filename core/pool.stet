@@ -169,8 +169,8 @@ pub fn Pool.next_victim(
   claim if result is some(zone) { @first_zone <= zone < zones.states.size }
 
   zone_size = zones.geometry.zone_size
-  own_room = @open.first_where(it => it.class == class)?.room else 0
-  if size <= own_room + (@empty.size - reserved_zones) * zone_size { return none }
+  open_room = placement.room_before_opening(class, @open, @max_open, @activity(zones))
+  if size <= open_room + (@empty.size - reserved_zones) * zone_size { return none }
 
   // If the write fits in other classes' zones, that's better than copying nearly a whole zone.
   needed = if size > @room(zones) { @best_victim(1, [], layout, unsaved, zones) } else { none }

@@ -117,7 +117,7 @@ fn World.call(edit self, call: Call) {
     // Anything between the two fails in `compare`.
     if @contents() != @plain.contents() { @plain = after }
   } else if expected is none {
-    @check_catalog_full(call, outcome, before)
+    @check_catalog_full(call, file, outcome, before)
     if outcome is none {
       @plain = after
       if file is some(number) and not bytes.is_empty() { @check_joined(number, bytes, before) }
@@ -167,7 +167,7 @@ fn World.slots(self) -> Int { @drive.inner.shape.max_open - 1 }
 fn World.most_pieces(self, size: Int) -> Int { min(size, @slots() + size.ceil_div(zone_size)) }
 
 // Checks the outcome of a call that nothing but the catalog could refuse.
-fn World.check_catalog_full(edit self, call: Call, outcome: Error?, before: Before) {
+fn World.check_catalog_full(edit self, call: Call, file: Int?, outcome: Error?, before: Before) {
   (entry, size) = match call {
     :create(name, length, _) => (64 + path_of(name).size, Int(length))
     :append(_, length) => (0, Int(length))
@@ -183,9 +183,13 @@ fn World.check_catalog_full(edit self, call: Call, outcome: Error?, before: Befo
   if needed > before.catalog_room {
     expect outcome == :catalog_full and @drive.inner.bytes_written == before.bytes_written
   } else if outcome is not none {
-    // Reclaiming may split the write's first piece at each open zone, and as many of other files'.
     expect outcome == :catalog_full and size > before.room
-    expect needed + 32 * 2 * @slots() > @catalog_room()
+
+    // A piece that joined the write's own zone is one more, since reclaiming can open another in
+    // its place. Reclaiming may split that piece at each open zone, and as many of other files'.
+    class = @drive.turn.classes[file else panic("only a write reclaims")]
+    joined = before.open.count(it => it.class == class)
+    expect needed + 32 * (joined + 2 * @slots()) > @catalog_room()
     if not @drive.turn.erased.is_empty() { @refused_midway += 1 }
   }
 }
@@ -337,6 +341,10 @@ test "it behaves like a Map when the catalog is as crowded as the drive" (
 ) {
   set_time_limit(120s)
   _ = run_with_small_catalog(max_open, seed)
+}
+
+test "a write can be refused after the piece that joined its zone has been split" {
+  expect run_with_small_catalog(2, 4) > 0
 }
 
 test "those runs reach a refusal in the middle of reclaiming" {
