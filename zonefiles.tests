@@ -348,3 +348,23 @@ test "nothing is copied for a write that fits in the zone that its class shares"
     expect volume.counters().copied == 0
   }
 }
+
+test "deletions in other folders don't let a few leftover files overrule a hint" {
+  var volume = Volume.format()
+  for i in 0..4 { volume.create("scratch/left-{i}", "", :minutes, start) }
+  for _ in 0..1000 {
+    volume.create("scratch/run", "", :minutes, start)
+    volume.delete("scratch/run", start + 1m)
+  }
+
+  // There are more of these than a checkpoint has room to remember.
+  now = start + 1000h
+  for i in 0..100 {
+    volume.create("run-{i}/log", "", :minutes, now)
+    volume.delete("run-{i}/log", now)
+  }
+
+  if each(false, true) { volume = Volume.mount() }
+  volume.create("scratch/new", "", :minutes, now)
+  expect volume.info("scratch/new", now)?.lifetime == :minutes
+}
