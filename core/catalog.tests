@@ -85,3 +85,38 @@ test "the largest values fit in the sizes that are set aside for them" {
   memories = histories.trim_to(20_000)
   expect bytes.encode(Saved { snapshot: Snapshot { entries: [], memories } }).size <= 20_000
 }
+
+type Few = Int where 0 <= it <= 8
+
+// Its files were all created at the same moment, and some were deleted at the age of a class.
+data Folder { name_size: u8, hint: Lifetime, living: Few, deleted: Few, deleted_at: Lifetime }
+
+fn Folder.path(self, number: Int, name: Int) -> Text { "{number}{"f".repeat(@name_size)}/{name}" }
+
+test "what a checkpoint forgets may bring a hint back, but never overrules one" (
+  folders: List<Folder>,
+) {
+  var catalog = Catalog(geometry)
+  for number, folder in folders {
+    for name in 0..folder.living + folder.deleted {
+      id = catalog.next_id
+      path = folder.path(number, name)
+      file = File { path, hint: folder.hint, lifetime: folder.hint, created: Moment.epoch() }
+      catalog.apply(:created(Entry { id, file, extents: [] }))
+      if name >= folder.living {
+        catalog.apply(:deleted(id, Moment.epoch() + folder.deleted_at.starts_at))
+      }
+    }
+  }
+
+  // Histories get half as much of the journal as files do, so this is the least that they can have.
+  before = copy catalog
+  _ = catalog.take_snapshot(catalog.saved_size() / 2)
+  for number, folder in folders {
+    for age in Lifetime.all {
+      (path, now) = (folder.path(number, 0), Moment.epoch() + age.starts_at)
+      class = catalog.lifetime_for(path, folder.hint, now)
+      expect class == folder.hint or class == before.lifetime_for(path, folder.hint, now)
+    }
+  }
+}
