@@ -53,6 +53,7 @@
   be refused partway. The space that it has reclaimed by then stays reclaimed.
 - Histories get a quarter of `journal_zones`, at 96 bytes and its folder's name for each. Those that
   don't fit at a checkpoint are forgotten, starting with the one whose last deletion is the oldest.
+  One that has four living files or more is never forgotten.
 - If the drive fails during a change, or the change is canceled, it may have happened. Every call but
   `counters` then fails with `drive_failed`, until the drive is mounted again. A failed `read` can
   just be tried again.

@@ -139,11 +139,15 @@ const saved_memory_size = 96
 
 // Returns the most recently used histories that can be saved in `budget` bytes, and forgets the
 // deletions of the rest. Otherwise every folder that there ever was would take up room.
+//
+// Those with enough living files to overrule a hint come first, since without the deletions a few
+// leftovers would look typical. Each takes less than half as much room as its files do.
 pub fn Histories.trim_to(edit self, budget: Int) -> List<Memory> {
   var memories =
     @by_source.map((source, history) => Memory { source, deletions: history.deletions })
   memories.retain(memory => memory.deletions.latest is not none)
   memories.sort_by_int(memory => -(memory.deletions.latest?.micros() else 0))
+  memories.sort_by_int(memory => Int(@by_source[memory.source].births.size < min_witnesses))
 
   var kept = List<Memory>(), left = budget
   for memory in take memories {

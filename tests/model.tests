@@ -126,8 +126,15 @@ fn World.call(edit self, call: Call) {
     expect outcome == expected and @drive.inner.bytes_written == before.bytes_written
   }
 
-  // A checkpoint ends by erasing the half of the journal that was in use.
-  if @drive.turn.erased.has(before.journal_start) { @plain.forget_beyond(@half_size() / 4) }
+  // A checkpoint ends by erasing the half of the journal that was in use. One that comes before the
+  // last of a new file's bytes doesn't have that file.
+  if @drive.turn.erased.has(before.journal_start) {
+    for writes in @drive.turn.checkpoints {
+      is_early = call is :create(_, _, _) and writes < @drive.turn.writes.size
+      @plain.forget_beyond(@half_size() / 4, if is_early { file } else { none })
+    }
+  }
+
   @drive.turn = Turn {}
 
   // So no two deletions tie for the oldest.

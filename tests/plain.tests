@@ -80,12 +80,20 @@ pub fn PlainVolume.delete(edit self, path: Str, now: Moment) -> Error? {
   none
 }
 
-// Keeps the histories with the latest deletions, as far as they fit.
-pub fn PlainVolume.forget_beyond(edit self, budget: Int) {
-  var left = budget
+// Keeps every history that has four living files, and then those with the latest deletions, as far
+// as they fit. `unborn` is a file that was only created afterward.
+pub fn PlainVolume.forget_beyond(edit self, budget: Int, unborn: Int?) {
+  var left = budget, others = List<Source>()
   for entry in @histories.entry_list().sorted_by(it => -it.value.latest.micros()) {
-    size = 96 + entry.key.0.size
-    if size <= left { left -= size } else { _ = @histories.swap_remove(entry.key) }
+    living = @files.count(
+      (path, file) => file.number != unborn and source_of(path, file.hint) == entry.key
+    )
+    if living >= 4 { left -= 96 + entry.key.0.size } else { others.push(entry.key) }
+  }
+
+  for source in others {
+    size = 96 + source.0.size
+    if size <= left { left -= size } else { _ = @histories.swap_remove(source) }
   }
 }
 

@@ -18,6 +18,8 @@ pub data Turn {
   copying: List<Int> = [],
   writes: List<Write> = [],
   erased: List<ZoneId> = [],
+  // How many of the writes had been made each time that a half of the journal was erased.
+  checkpoints: List<Int> = [],
 }
 
 pub data WatchedDrive {
@@ -75,6 +77,7 @@ pub WatchedDrive is Drive {
   fn erase(edit self, zone: ZoneId) -> Drive.erase {
     answer = with Drive = edit @inner { Drive.erase(zone) }
     @turn.erased.push(zone)
+    if zone < 2 { @turn.checkpoints.push(@turn.writes.size) }
     if answer is :done { @follow(zone) }
     answer
   }
