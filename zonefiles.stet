@@ -3,6 +3,9 @@
 //
 // Calls go to the nearest provider of `Drive`, which has to be the drive that was mounted. Each
 // change is on the drive when its call returns.
+//
+// Each call names the helpers that it may erase a zone by. Their own claims keep them to the
+// journal's zones, or to those where the catalog has no file's bytes.
 
 pub module
 
@@ -54,6 +57,8 @@ pub fn Volume.format(journal_zones: Size? = none) -> Volume fails Error uses Dri
 
 // Opens the drive's file system, and clears up after a call that was cut off.
 pub fn Volume.mount() -> Volume fails Error uses Drive {
+  claim never uses Drive.erase except [Volume.start]
+
   zones = Zones.load()
   (log, catalog) = Journal.load(zones)
   Volume.start(zones, log, catalog)
@@ -61,6 +66,7 @@ pub fn Volume.mount() -> Volume fails Error uses Drive {
 
 fn Volume.start(take zones: Zones, take log: Journal, take catalog: Catalog) -> Volume {
   proved require log.half_matches(zones), log.is_clear_of(catalog.layout)
+  claim before Drive.erase(target) { not (old catalog).layout.has_bytes_in(target) }
 
   log.erase_other_half(catalog.layout, edit zones)
   proof journal.count_open(log, zones)
@@ -78,6 +84,12 @@ pub fn Volume.create(edit self, path: Str, bytes: [u8], hint: Lifetime, now: Mom
   claim before Drive.erase(_) { Pool.join returned _ }
   claim before Pool.write(class: used) { class == used }
   claim never uses Drive.write except [Pool.append, Journal.write_some]
+  claim never uses Drive.erase except [
+    Volume.release,
+    Volume.spill,
+    Pool.copy_extents,
+    Journal.erase_other_half,
+  ]
 
   @check_new_path(path)
   file = File { path, hint, lifetime: @catalog.lifetime_for(path, hint, now), created: now }
@@ -93,6 +105,12 @@ pub fn Volume.append(edit self, path: Str, bytes: [u8], now: Moment) fails Error
   claim before Drive.erase(_) { Pool.join returned _ }
   claim before Pool.write(class: used) { class == used }
   claim never uses Drive.write except [Pool.append, Journal.write_some]
+  claim never uses Drive.erase except [
+    Volume.release,
+    Volume.spill,
+    Pool.copy_extents,
+    Journal.erase_other_half,
+  ]
 
   id = @find(path) else fail Error.missing
   if bytes.is_empty() { return }
@@ -104,6 +122,8 @@ pub fn Volume.append(edit self, path: Str, bytes: [u8], now: Moment) fails Error
 // Gives a file a path that no file has. It keeps its class, and now counts in the new folder's
 // history.
 pub fn Volume.rename(edit self, from: Str, to: Str) fails Error uses Drive {
+  claim never uses Drive.erase except [Journal.erase_other_half]
+
   id = @find(from) else fail Error.missing
   @check_new_path(to)
   if to.size - from.size > @catalog_room() { fail Error.catalog_full }
@@ -114,11 +134,12 @@ pub fn Volume.rename(edit self, from: Str, to: Str) fails Error uses Drive {
 pub fn Volume.delete(edit self, path: Str, now: Moment) fails Error uses Drive {
   // It's never refused for want of room.
   claim if fails { @zones.has_failed or (old @catalog).ids.get(path) is none }
+  claim never uses Drive.erase except [Volume.release, Journal.erase_other_half]
 
   id = @find(path) else fail Error.missing
   used_zones = @catalog.layout.zones_of(id)
   @commit(:deleted(id, now))
-  @release(used_zones)
+  @release(used_zones, [])
 }
 
 pub fn Volume.read(self, path: Str) -> List<u8> fails Error uses Drive {
@@ -236,10 +257,20 @@ fn Volume.store(
   }
 
   @make_room(class, bytes.size - joined, entry_size, edit unsaved, now)
+  @spill(class, start + joined, bytes[joined..], edit unsaved)
+  unsaved
+}
+
+// Writes the bytes that didn't fit in the file's own zone. One that's closed early may be erased.
+fn Volume.spill(edit self, class: Lifetime, start: Int, bytes: [u8], edit unsaved: List<Extent>) {
+  proved require not @zones.has_failed, @pool.has_all(unsaved, @zones)
+  claim if succeeds { not @zones.has_failed and @pool.has_all(unsaved, @zones) }
+  claim before Drive.erase(target) { not (old @catalog).layout.has_bytes_in(target) }
+  claim before Drive.close(target) { target >= (old @pool).first_zone }
+  claim before Pool.write(class: used) { class == used }
 
   // allow(slow-guard): it adds up the room in at most six open zones.
-  @pool.write(class, start + joined, bytes[joined..], @catalog.layout, edit unsaved, edit @zones)
-  unsaved
+  @pool.write(class, start, bytes, @catalog.layout, edit unsaved, edit @zones)
 }
 
 // Reclaims zones until `size` more bytes fit. If it's refused, the bytes in `unsaved` are given up.
@@ -258,7 +289,7 @@ fn Volume.make_room(
     extent_count = unsaved.size + @pool.most_extents(size, @zones)
     if not @can_save(entry_size, extent_count + @pool.open.size) {
       if size <= @pool.room(@zones) { return }
-      @release(unsaved.map(it => it.zone))
+      @release(unsaved.map(it => it.zone), [])
       fail Error.catalog_full
     }
 
@@ -266,13 +297,15 @@ fn Volume.make_room(
   }
 }
 
-// Erases those of the zones that are closed and hold nothing live, at the end of a call.
-fn Volume.release(edit self, used_zones: [ZoneId]) {
+// Erases those of the zones that are closed and hold nothing live.
+fn Volume.release(edit self, used_zones: [ZoneId], unsaved: [Extent]) {
   proved require not @zones.has_failed,
     every zone in used_zones { @pool.first_zone <= zone < @zones.states.size }
-  claim if succeeds { not @zones.has_failed }
+  proved require @pool.has_all(unsaved, @zones)
+  claim if succeeds { not @zones.has_failed and @pool.has_all(unsaved, @zones) }
+  claim before Drive.erase(target) { not (old @catalog).layout.has_bytes_in(target) }
 
-  for zone in used_zones { @pool.release(zone, @catalog.layout, [], edit @zones) }
+  for zone in used_zones { @pool.release(zone, @catalog.layout, unsaved, edit @zones) }
 }
 
 fn Volume.can_save(self, entry_size: Int, extent_count: Int) -> Bool {
@@ -331,5 +364,5 @@ fn Volume.reclaim(
   }
 
   if not moves.is_empty() { @commit(:moved(victim, moves)) }
-  @pool.release(victim, @catalog.layout, unsaved, edit @zones)
+  @release([victim], unsaved)
 }

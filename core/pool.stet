@@ -259,6 +259,7 @@ pub fn Pool.write(
   proved require @matches(zones)
   claim if succeeds { @follows(zones, old self, old zones) } else { zones.has_failed }
   claim before Pool.append(class: used) { used == class }
+  claim before Drive.close(target) { target >= old @first_zone }
 
   @place(:new_bytes, class, start, bytes, layout, edit unsaved, edit zones)
   @counters.written += bytes.size
@@ -276,6 +277,7 @@ pub fn Pool.copy_extents(
   claim if succeeds { @follows(zones, old self, old zones) } else { zones.has_failed }
   claim if succeeds { @has_all(result, zones) and zones.keeps(old zones) }
   claim before Pool.append(class: used) { used == class }
+  claim Drive.erase never called
 
   var copies = List<Extent>(), buffer = @buffer.take()
   for extent in extents {

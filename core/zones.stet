@@ -96,6 +96,7 @@ pub fn Zones.append(edit self, zone: ZoneId, bytes: [u8]) -> ZoneBytes {
   }
 
   claim Drive.write.calls.size == 1
+  claim succeeds == (Drive.write returned :done)
   claim if succeeds {
     result == old @states[zone].written and @states[zone].written == result + bytes.size
   }
@@ -116,6 +117,10 @@ pub fn Zones.close(edit self, zone: ZoneId) {
   proved require not @has_failed, zone < @states.size
   require not @has_failed
 
+  // The record only says that a zone is closed once the drive has said so.
+  claim before Drive.close(target) { target == zone and (old @states)[zone].is_open() }
+  claim succeeds == (not (old @states)[zone].is_open() or Drive.close returned :done)
+
   if not @states[zone].is_open() { return }
   if Drive.close(zone) is not :done { @give_up() }
   @set_state(zone, ZoneState { ..@states[zone], is_closed: true })
@@ -129,6 +134,10 @@ pub fn Zones.erase(edit self, zone: ZoneId, layout: Layout, unsaved: [Extent]) {
   claim before Drive.erase(target) {
     not layout.has_bytes_in(target) and every it in unsaved { it.zone != target }
   }
+
+  // The record only says that a zone is empty once the drive has said so.
+  claim before Drive.erase(target) { target == zone }
+  claim succeeds == ((old self).is_empty(zone) or Drive.erase returned :done)
 
   if @is_empty(zone) { return }
   @intact = proof_only(@intact.filter(it => it.zone != zone))
