@@ -67,10 +67,10 @@ on workloads like this one, so yours may do worse.
 
 | Peak fill | Drive's open limit | No hints | Hints as given | Hints corrected |
 |-|-|-|-|-|
-| 67% | 3 | 13.8 | 11.8 | 2.6 |
-| 67% | 5 | 13.8 | 6.4 | 0.0 |
-| 82% | 3 | 28.3 | 20.4 | 6.2 |
-| 82% | 5 | 28.3 | 14.5 | 0.7 |
+| 67% | 3 | 13.8 | 12.4 | 2.7 |
+| 67% | 5 | 13.8 | 6.7 | 0.0 |
+| 82% | 3 | 28.3 | 21.4 | 6.4 |
+| 82% | 5 | 28.3 | 14.9 | 0.7 |
 | 82% | 7 | 28.3 | 2.0 | 0.1 |
 
 With a million files in one folder, and not counting the drive's time, a create took about 5 µs, a

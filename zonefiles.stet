@@ -285,6 +285,7 @@ fn Volume.make_room(
   proved require not @zones.has_failed, @pool.has_all(unsaved, @zones)
   claim if succeeds { not @zones.has_failed and @pool.has_all(unsaved, @zones) }
 
+  if not @pool.would_run_out(class, size, @zones) { return }
   while @pool.next_victim(class, size, @catalog.layout, unsaved, @zones) is some(victim) {
     extent_count = unsaved.size + @pool.most_extents(size, @zones)
     if not @can_save(entry_size, extent_count + @pool.open.size) {

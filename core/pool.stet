@@ -155,6 +155,12 @@ pub fn Pool.most_extents(self, size: Int, zones: Zones) -> Int {
   min(size, min(@max_open, class_count) + size.ceil_div(zones.geometry.zone_size))
 }
 
+// Whether a write would want more empty zones than there are.
+pub fn Pool.would_run_out(self, class: Lifetime, size: Int, zones: Zones) -> Bool {
+  open_room = placement.room_before_opening(class, @open, @max_open, @activity(zones))
+  size > open_room + (@empty.size - reserved_zones) * zones.geometry.zone_size
+}
+
 // Returns the zone to reclaim before `size` more bytes are written, or none once the write should
 // go ahead. The write has to fit in the pool's capacity, and then it fits in `room` when this
 // returns none.
@@ -169,8 +175,11 @@ pub fn Pool.next_victim(
   claim if result is some(zone) { @first_zone <= zone < zones.states.size }
 
   zone_size = zones.geometry.zone_size
-  open_room = placement.room_before_opening(class, @open, @max_open, @activity(zones))
-  if size <= open_room + (@empty.size - reserved_zones) * zone_size { return none }
+
+  // Reclaiming goes on past the room in zones that the write would share. Copies that are made
+  // together stay together, rather than among new files, and so are copied again less often.
+  own_room = @open.first_where(it => it.class == class)?.room else 0
+  if size <= own_room + (@empty.size - reserved_zones) * zone_size { return none }
 
   // If the write fits in other classes' zones, that's better than copying nearly a whole zone.
   needed = if size > @room(zones) { @best_victim(1, [], layout, unsaved, zones) } else { none }

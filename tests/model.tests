@@ -350,8 +350,17 @@ test "it behaves like a Map when the catalog is as crowded as the drive" (
   _ = run_with_small_catalog(max_open, seed)
 }
 
+// The write needs all three zones' deleted bytes. It joins the last zone, which is reclaimed
+// second.
 test "a write can be refused after the piece that joined its zone has been split" {
-  expect run_with_small_catalog(2, 4) > 0
+  var world = World(2, 4, 4)
+  for name, length in [431, 81, 506, 6, 306, 54] { world.run(:call(:create(name, length, :days))) }
+  for name in [1, 3, 5] { world.run(:call(:delete(name))) }
+
+  needed = 64 + path_of(6).size + 4 * 32
+  world.run(:call(:pad(world.catalog_room() - needed - 65)))
+  world.run(:call(:create(6, 293, :days)))
+  expect world.refused_midway == 1
 }
 
 test "those runs reach a refusal in the middle of reclaiming" {
