@@ -1,6 +1,19 @@
 # Notes
 
 ## Open questions
+- **Should a renamed file count for the folder that it was created in?** It counts only in its new
+  one. So if runs are written in `incoming/` and renamed to `archive/`, and one in a hundred fails
+  and is deleted, `incoming/` sees nothing but quick deletions. From the fourth on, its right hint is
+  overruled, and the archive is placed with scratch files. Counting a file where it was created would
+  mend that, but each file would have to save that folder too.
+- **Will detectors append small records in turn?** Each is a piece in the catalog. By default, two
+  files that take turns at 100 bytes get `catalog_full` when the drive is under 3% full. Gathering
+  them in the package would mean that a call could return before its bytes were saved.
+- **Can a drive lose bytes that it said were written?** It's taken that it can't. If the journal's
+  last zone is lost, `mount` gives an earlier state with no error, and erases the later files' zones.
+  If its first is, `mount` fails with `not_formatted`. Telling would take a second copy.
+- **Can a drive's open limit change?** It's taken that it can't, so `mount` fails with `corrupt` if
+  any of the geometry differs from what was formatted.
 - **Does a folder learn from its parent?** SPEC.md says "each folder's deletion history", so it
   doesn't: `raw/run-2` starts from its hints, whatever happened in `raw/run-1`.
 - **Do the drives have a block size?** SPEC.md speaks only of positions and bytes, so a write may
@@ -10,9 +23,9 @@
 - **Should a file join a zone that's about to be reclaimed?** SPEC.md says "whenever one has room",
   so it does. If the rest of the write then needs that zone's deleted space, the bytes that joined
   are copied out with the others. That costs under a zone of extra copying.
-- **Does rule 6 count deletions that have faded or been forgotten?** It doesn't. So if a checkpoint
-  forgets a folder's history, four files that have outlived their hint can overrule it, though the
-  forgotten ones bore it out.
+- **Does rule 6 count deletions that have faded or been forgotten?** It doesn't. Forgetting never
+  overrules a hint by itself, but later files may, though the forgotten ones bore it out. If three
+  were left behind, one more that outlives the hint is enough.
 
 ## Rules that must always hold
 1. Every write lands exactly at its zone's next free position.
@@ -27,7 +40,8 @@
 ## Other rules
 - A drive has to allow two open zones, and have four zones or more. Otherwise `format` fails with
   `unsuitable_drive`.
-- `format` erases live bytes, since that's what it's asked for. Nothing else does.
+- `format` erases live bytes, since that's what it's asked for. Nothing else does. If it's cut off,
+  the drive may be left `not_formatted`.
 - A path is names with `/` between them. Folders aren't made or removed: a file's folder is its path
   up to the last `/`. So `a` and `a/b` can both be files.
 - Files only grow. `create` and `rename` never replace one.

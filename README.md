@@ -58,7 +58,10 @@ A hint is one of six lifetime classes, by the age at which the file will be dele
   own class's zone first.
 
 The journal of names and positions takes one of the drive's open zones, and by default 1/64 of its
-space. One more zone is kept empty, for copying. Files can fill every other byte.
+space. One more zone is kept empty, for copying. Files can fill every other byte, unless they
+fill the journal's catalog first. By default it has room for one separate piece of a file for each
+8 KiB of the drive, and a file itself counts as about three. Files that are appended to in turn make
+a piece with each call, so gather small records first, or format with more `journal_zones`.
 
 ## How much it copies
 bench/main.stet makes up a laboratory's year on 4,096 zones of 256 MiB, with six folders, two of
@@ -73,17 +76,20 @@ on workloads like this one, so yours may do worse.
 | 82% | 5 | 28.3 | 14.9 | 0.7 |
 | 82% | 7 | 28.3 | 2.0 | 0.1 |
 
-With a million files in one folder, and not counting the drive's time, a create took about 5 µs, a
-delete 1 µs and a mount 1 s. The whole benchmark takes a few minutes.
+With a million files in one folder, and not counting the drive's time, a create took about 8 µs, a
+delete 1.5 µs and a mount 1 s. A mount replays every change since the journal's last checkpoint, so
+after 30 million appends it took 7 s. The whole benchmark takes a few minutes.
 
 ## What's proved, checked and tested
-**Proved.** These go by the package's record of the zones, which it reads from the drive at a mount.
-That the drive then does as it's told, so that the record stays right, is only tested.
+**Proved.** These go by the package's record of the zones. A write, a close or an erase only goes
+ahead in that record if the drive has answered `done`. That a mount reads the record correctly, and
+that the drive does as it says, is only tested.
 - Each write is sent to its zone's next free position, and fits in the zone.
 - No write opens a zone beyond the limit.
-- No zone is erased while a file in the catalog has bytes in it. Nor does a call give a file bytes
-  whose zone it has erased since writing them. This is the catalog in memory: that the journal has
-  the same files, and that a copy has the right bytes, is only tested.
+- Except by `format`, no zone is erased while a file in the catalog has bytes in it. Nor does a call
+  give a file bytes whose zone it has erased since writing them. This is the catalog in memory: that
+  it has all of each file's bytes, that the journal has the same files, and that a copy has the right
+  bytes, is only tested.
 - No call panics on the checks for those three rules, whatever `mount` found on the drive.
 - If a file's class has an open zone, a `create` or an `append` that succeeds has written as many of
   its first bytes there as fit, before it closed or erased any zone. The same call may then have to
@@ -109,5 +115,9 @@ mounts and power cuts. Its drive refuses any broken rule, and checks the class o
   power cuts, and as histories fade or are forgotten.
 - The whole capacity can be used, a refused call changes no file, and deleting makes room. That
   includes a full catalog, a refusal in the middle of reclaiming, and power cuts during both.
-- Damage to the journal is reported. Files' own bytes have no checksum.
-- Which classes share, when a zone is closed early, and how little is copied.
+- A changed byte in the journal is reported. A journal that has lost its end isn't, since that looks
+  like a power cut. Files' own bytes have no checksum.
+- Which classes share, when a zone is closed early, and how little is copied. Nothing is copied while
+  there are enough empty zones.
+- The time that calls and mounts take grows about in step with the work, on drives of up to 4,096
+  zones. Choosing a zone to reclaim looks at them all.
