@@ -48,6 +48,7 @@ A hint is one of six lifetime classes, by the age at which the file will be dele
 - **Correcting.** Each folder has a history for each hint. The hint stands until more than half of
   those files, and at least four, were deleted too soon for it or have lived too long for it. Files
   that still exist count too, so an archive isn't mistaken for scratch space. Old deletions fade.
+  A file that's renamed out of a folder stops counting there, so create files where they'll stay.
 - **Sharing.** A file joins its own class's open zone, or opens one. If more classes are busy than
   zones may be open, neighbors share: first months and years, then minutes and hours, and then
   weeks and days join the longest.
