@@ -6,26 +6,10 @@
   and is deleted, `incoming/` sees nothing but quick deletions. From the fourth on, its right hint is
   overruled, and the archive is placed with scratch files. Counting a file where it was created would
   mend that, but each file would have to save that folder too.
-- **Will detectors append small records in turn?** Each is a piece in the catalog. By default, two
-  files that take turns at 100 bytes get `catalog_full` when the drive is under 3% full. Gathering
-  them in the package would mean that a call could return before its bytes were saved.
-- **Can a drive lose bytes that it said were written?** It's taken that it can't. If the journal's
-  last zone is lost, `mount` gives an earlier state with no error, and erases the later files' zones.
-  If its first is, `mount` fails with `not_formatted`. Telling would take a second copy.
 - **Can a drive's open limit change?** It's taken that it can't, so `mount` fails with `corrupt` if
   any of the geometry differs from what was formatted.
 - **Does a folder learn from its parent?** SPEC.md says "each folder's deletion history", so it
   doesn't: `raw/run-2` starts from its hints, whatever happened in `raw/run-1`.
-- **Do the drives have a block size?** SPEC.md speaks only of positions and bytes, so a write may
-  have any length. A drive with blocks would need padding.
-- **What is a lifetime class?** SPEC.md doesn't say. There are six, from minutes to years, and a
-  hint is one of them.
-- **Should a file join a zone that's about to be reclaimed?** SPEC.md says "whenever one has room",
-  so it does. If the rest of the write then needs that zone's deleted space, the bytes that joined
-  are copied out with the others. That costs under a zone of extra copying.
-- **Does rule 6 count deletions that have faded or been forgotten?** It doesn't. Forgetting never
-  overrules a hint by itself, but later files may, though the forgotten ones bore it out. If three
-  were left behind, one more that outlives the hint is enough.
 
 ## Rules that must always hold
 1. Every write lands exactly at its zone's next free position.
@@ -34,7 +18,8 @@
 4. A file joins an open zone of its own lifetime class whenever one has room.
 5. A file reads back as it was written until I delete it, even after a power cut. A call that was
    cut off happened either whole or not at all.
-6. A hint is only overruled when most of that folder's files have shown it to be wrong.
+6. A hint is only overruled when most of that folder's remembered files have shown it to be wrong.
+   That leaves out deletions that have faded or been forgotten.
 7. A write that's refused changes no file, and I can always delete a file to make room.
 
 ## Other rules
@@ -42,20 +27,27 @@
   `unsuitable_drive`.
 - `format` erases live bytes, since that's what it's asked for. Nothing else does. If it's cut off,
   the drive may be left `not_formatted`.
+- A drive has no block size, so a write may have any length.
+- A drive is trusted to keep what it said was written. If it loses the journal's last zone, `mount`
+  gives an earlier state with no error, and erases the later files' zones. If it loses the first,
+  `mount` fails with `not_formatted`.
+- Each call is saved before it returns, so callers gather small records themselves. By default, two
+  files that take turns at 100 bytes get `catalog_full` when the drive is under 3% full.
+- There are six lifetime classes, and a hint is one of them.
 - A path is names with `/` between them. Folders aren't made or removed: a file's folder is its path
   up to the last `/`. So `a` and `a/b` can both be files.
 - Files only grow. `create` and `rename` never replace one.
 - A zone has the class of the file that opened it. It has room if it has a free byte. A write that
   doesn't fit fills it before any space is reclaimed, and then spills into another zone.
-- The zone that a write has just filled is only reclaimed in the same call if the rest of the write
-  fits nowhere, and no other zone would gain an eighth of its size.
+- A file joins its own class's zone even if the same call then reclaims it. That only happens if the
+  rest of the write fits nowhere, and no other zone would gain an eighth of its size.
 - A file's class is set when it's created. Once it has outlived that class, its appends and copies
   go with the class of its age.
 - A renamed file keeps its class, and counts in the history of its new folder alone.
 - The caller gives the time. If it goes backward, files count as young, and only placement suffers.
-- A history counts files, not bytes. Once it has more deletions than 64 and four times its peak, each
-  class's count is halved and the peak falls by a quarter. The peak is the most files that have been
-  alive at once since its first deletion.
+- A history counts files, not bytes. It fades once it has more deletions than 64 plus four times its
+  peak: each class's count is halved, and the peak falls by a quarter. The peak is the most files
+  that have been alive at once since its first deletion.
 - A class is idle once 64 zones' worth has been written since its last write.
 - A write goes in other classes' zones, if it fits, rather than copy a zone to gain under an eighth
   of it. On a drive that's all but full, a small write may have to copy nearly a whole zone.
@@ -67,7 +59,8 @@
   be refused partway. The space that it has reclaimed by then stays reclaimed.
 - Histories get a quarter of `journal_zones`, at 96 bytes and its folder's name for each. Those that
   don't fit at a checkpoint are forgotten, starting with the one whose last deletion is the oldest.
-  One that has four living files or more is never forgotten.
+  One that has four living files or more is never forgotten. So forgetting never overrules a hint by
+  itself, though later files may.
 - If the drive fails during a change, or the change is canceled, it may have happened. Every call but
   `counters` then fails with `drive_failed`, until the drive is mounted again. A failed `read` can
   just be tried again.
