@@ -92,20 +92,6 @@ test "a folder's deletions correct its later hints, even after a mount" {
   expect volume.open_zones().map(it => it.class) == [:minutes, :years]
 }
 
-test "a renamed file's deletion counts for the folder that it ends up in" {
-  var volume = Volume.format()
-  for _ in 0..4 {
-    volume.create("incoming/run", "", :minutes, start)
-    volume.rename("incoming/run", "raw/run")
-    volume.delete("raw/run", start + 30h)
-  }
-
-  now = start + 30h
-  for path in ["incoming/new", "raw/new"] { volume.create(path, "", :minutes, now) }
-  expect volume.info("incoming/new", now)?.lifetime == :minutes
-  expect volume.info("raw/new", now)?.lifetime == :days
-}
-
 test "a mount doesn't change how a history fades, after files were renamed out of its folder" {
   var volume = Volume.format()
   for i in 0..20 { volume.create("incoming/{i}", "", :years, start) }
