@@ -102,6 +102,11 @@ pub fn Catalog.apply(edit self, take change: Change) {
     (old change).adds_to(zone) or @layout.keeps_vacant(old @layout, zone)
   }
 
+  // No history changes because of where a file or its bytes go.
+  claim if (old change) is :renamed(_, _) | :appended(_, _) | :moved(_, _) {
+    identical(@histories, old @histories)
+  }
+
   match take change {
     :created(entry) => @create(entry)
     :appended(id, extents) => @append(id, extents)

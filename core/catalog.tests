@@ -88,8 +88,16 @@ test "the largest values fit in the sizes that are set aside for them" {
 
 type Few = Int where 0 <= it <= 8
 
-// Its files were all created at the same moment, and some were deleted at the age of a class.
-data Folder { name_size: u8, hint: Lifetime, living: Few, deleted: Few, deleted_at: Lifetime }
+// Its files were all created at the same moment. Some were renamed to the shortest of paths, and
+// some were deleted at the age of a class.
+data Folder {
+  name_size: u8,
+  hint: Lifetime,
+  living: Few,
+  renamed: Few,
+  deleted: Few,
+  deleted_at: Lifetime,
+}
 
 fn Folder.path(self, number: Int, name: Int) -> Text { "{number}{"f".repeat(@name_size)}/{name}" }
 
@@ -103,6 +111,7 @@ test "what a checkpoint forgets may bring a hint back, but never overrules one" 
       path = folder.path(number, name)
       file = File { path, hint: folder.hint, lifetime: folder.hint, created: Moment.epoch() }
       catalog.apply(:created(Entry { id, file, extents: [] }))
+      if name < folder.renamed { catalog.apply(:renamed(id, "{id}")) }
       if name >= folder.living {
         catalog.apply(:deleted(id, Moment.epoch() + folder.deleted_at.starts_at))
       }

@@ -165,7 +165,7 @@ fn World.half_size(self) -> Int { @drive.first_data_zone / 2 * zone_size }
 // Each separate piece of a file takes one read of the drive.
 fn World.catalog_room(edit self) -> Int {
   reads = @drive.read_count
-  entries = @contents().keys().sum(path => 64 + path.size)
+  entries = @contents().keys().sum(path => @plain.files[path].entry_size(path))
   @half_size() / 2 - entries - 32 * (@drive.read_count - reads)
 }
 
@@ -178,7 +178,10 @@ fn World.check_catalog_full(edit self, call: Call, file: Int?, outcome: Error?, 
   (entry, size) = match call {
     :create(name, length, _) => (64 + path_of(name).size, Int(length))
     :append(_, length) => (0, Int(length))
-    :rename(from, to) => (path_of(to).size - path_of(from).size, 0)
+    :rename(from, to) => {
+      renamed = @plain.files[path_of(from)]
+      (renamed.entry_size(path_of(to)) - renamed.entry_size(path_of(from)), 0)
+    }
     :pad(length) => (64 + padding_path(length).size, 0)
     :delete(_) | :unpad(_) => {
       expect outcome is none
@@ -368,6 +371,26 @@ test "those runs reach a refusal in the middle of reclaiming" {
   var refusals = 0
   for seed in 0..8 { refusals += run_with_small_catalog(4, u32(seed)) }
   expect refusals > 0
+}
+
+// The padding leaves about as much room as a folder's name takes.
+test "a rename is refused just when it would overfill the catalog, and any file can be deleted" (
+  seed: u32,
+) {
+  var rng = random.new(seed), world = World(3, 4, 4)
+  for name in 0..6 { world.run(:call(:create(name, rng.below(20), :days))) }
+  world.run(:call(:pad(world.catalog_room() - 65 - rng.below(16))))
+  for _ in 0..100 {
+    call = Call.rename(rng.below(12), rng.below(12))
+    world.run(match rng.below(8) {
+      0 => :mount
+      1 | 2 => :cut_off(call, u8(rng.below(3)), Progress.all[rng.below(3)])
+      else => :call(call)
+    })
+  }
+
+  for name in 0..12 { world.run(:call(:delete(name))) }
+  expect world.plain.files.size == 1
 }
 
 // With only two hints, histories grow long enough to fade. The pace changes now and then, so that

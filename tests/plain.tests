@@ -3,8 +3,15 @@
 
 import zonefiles { Error, Lifetime }
 
-// `number` stays with a file when it's renamed.
-pub data File { number: Int, bytes: List<u8>, hint: Lifetime, class: Lifetime, created: Moment }
+// `number` stays with a file when it's renamed, and so does `created_in`.
+pub data File {
+  number: Int,
+  bytes: List<u8>,
+  hint: Lifetime,
+  class: Lifetime,
+  created: Moment,
+  created_in: Text,
+}
 
 fn class_of(age: Duration) -> Lifetime {
   Lifetime.all[[1h, 24h, 24h * 7, 24h * 30, 24h * 365].count(limit => age >= limit)]
@@ -20,9 +27,16 @@ pub data History { deleted: List<Lifetime>, peak: Int, latest: Moment }
 // A folder and a hint.
 pub type Source = (Text, Lifetime)
 
-fn source_of(path: Str, hint: Lifetime) -> Source {
+fn File.source(self) -> Source { (@created_in, @hint) }
+
+fn folder_of(path: Str) -> Str {
   (folder, name) = path.cut_last('/')
-  (if name is none { "" } else { folder }, hint)
+  if name is none { "" } else { folder }
+}
+
+// Returns how much of the catalog the file takes when it has this path, apart from its pieces.
+pub fn File.entry_size(self, path: Str) -> Int {
+  64 + path.size + if folder_of(path) == @created_in { 0 } else { @created_in.size }
 }
 
 pub data PlainVolume {
@@ -42,9 +56,21 @@ pub fn PlainVolume.create(
 ) -> Error? {
   if @files.has(path) { return :exists }
   if @live() + bytes.size > @capacity { return :full }
-  class = @class_for(source_of(path, hint), now)
-  @add(path, File { number: @next_number, bytes, hint, class, created: now })
+  source: Source = (folder_of(path), hint)
+  class = @class_for(source, now)
+  @files[path] = File {
+    number: @next_number,
+    bytes,
+    hint,
+    class,
+    created: now,
+    created_in: source.0,
+  }
+
   @next_number += 1
+
+  count = @living(source).size
+  if edit @histories.get(source) is some(history) { history.peak = max(history.peak, count) }
   none
 }
 
@@ -58,13 +84,13 @@ pub fn PlainVolume.append(edit self, path: Str, bytes: [u8]) -> Error? {
 pub fn PlainVolume.rename(edit self, from: Str, to: Str) -> Error? {
   if not @files.has(from) { return :missing }
   if @files.has(to) { return :exists }
-  if @files.swap_remove(from) is some(file) { @add(to, file) }
+  if @files.swap_remove(from) is some(file) { @files[to] = file }
   none
 }
 
 pub fn PlainVolume.delete(edit self, path: Str, now: Moment) -> Error? {
   file = @files.swap_remove(path) else return :missing
-  source = source_of(path, file.hint)
+  source = file.source()
   left = @living(source).size
   edit history =
     @histories.get_or_insert(source, History { deleted: [], peak: left + 1, latest: now })
@@ -85,9 +111,7 @@ pub fn PlainVolume.delete(edit self, path: Str, now: Moment) -> Error? {
 pub fn PlainVolume.forget_beyond(edit self, budget: Int, unborn: Int?) {
   var left = budget, others = List<Source>()
   for entry in @histories.entry_list().sorted_by(it => -it.value.latest.micros()) {
-    living = @files.count(
-      (path, file) => file.number != unborn and source_of(path, file.hint) == entry.key
-    )
+    living = @files.count((_, file) => file.number != unborn and file.source() == entry.key)
     if living >= 4 { left -= 96 + entry.key.0.size } else { others.push(entry.key) }
   }
 
@@ -103,20 +127,9 @@ pub fn PlainVolume.contents(self) -> Map<Text, List<u8>> {
   Map.of_pairs(@files.map((path, file) => (copy path, copy file.bytes)))
 }
 
-fn PlainVolume.add(edit self, path: Str, take file: File) {
-  source = source_of(path, file.hint)
-  @files[path] = file
-  count = @living(source).size
-  if edit @histories.get(source) is some(history) { history.peak = max(history.peak, count) }
-}
-
 // Returns when each of the files was created.
 fn PlainVolume.living(self, source: Source) -> List<Moment> {
-  @files.filter_map((path, file) => if source_of(path, file.hint) == source {
-    file.created
-  } else {
-    none
-  })
+  @files.filter_map((_, file) => if file.source() == source { file.created } else { none })
 }
 
 // Returns the class nearest to the hint that the folder's files haven't shown to be wrong.
