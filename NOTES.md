@@ -1,11 +1,6 @@
 # Notes
 
 ## Open questions
-- **Should a renamed file count for the folder that it was created in?** It counts only in its new
-  one. So if runs are written in `incoming/` and renamed to `archive/`, and one in a hundred fails
-  and is deleted, `incoming/` sees nothing but quick deletions. From the fourth on, its right hint is
-  overruled, and the archive is placed with scratch files. Counting a file where it was created would
-  mend that, but each file would have to save that folder too.
 - **Can a drive's open limit change?** It's taken that it can't, so `mount` fails with `corrupt` if
   any of the geometry differs from what was formatted.
 - **Does a folder learn from its parent?** SPEC.md says "each folder's deletion history", so it
@@ -18,9 +13,11 @@
 4. A file joins an open zone of its own lifetime class whenever one has room.
 5. A file reads back as it was written until I delete it, even after a power cut. A call that was
    cut off happened either whole or not at all.
-6. A hint is only overruled when most of that folder's remembered files have shown it to be wrong.
-   That leaves out deletions that have faded or been forgotten.
-7. A write that's refused changes no file, and I can always delete a file to make room.
+6. A hint is only overruled when most of the remembered files that were created in that folder, with
+   that hint, have shown it to be wrong, wherever they are now. That leaves out deletions that have
+   faded or been forgotten.
+7. A write that's refused changes no file, and I can always delete a file to make room, whatever has
+   been renamed, on a new drive or an old one.
 
 ## Other rules
 - A drive has to allow two open zones, and have four zones or more. Otherwise `format` fails with
@@ -43,7 +40,11 @@
   rest of the write fits nowhere, and no other zone would gain an eighth of its size.
 - A file's class is set when it's created. Once it has outlived that class, its appends and copies
   go with the class of its age.
-- A renamed file keeps its class, and counts in the history of its new folder alone.
+- A renamed file keeps its bytes, hint, class and creation time. A rename changes no history, though
+  like any change it may bring on a checkpoint.
+- Drives from the version that didn't save where files were created still mount. A file which that
+  version renamed counts as created in the folder where that version left it. Once this version has
+  written to a drive, that one may call it `corrupt`.
 - The caller gives the time. If it goes backward, files count as young, and only placement suffers.
 - A history counts files, not bytes. It fades once it has more deletions than 64 plus four times its
   peak: each class's count is halved, and the peak falls by a quarter. The peak is the most files
@@ -55,7 +56,9 @@
   each separate piece of one. A call fails with `catalog_full` if it could go beyond that. A write
   is counted as a piece for each zone's worth of its bytes, and one for each zone that files may
   have open.
-- Copying can split a piece, so a write that has to reclaim space needs more of the catalog, and may
+- While a file is outside the folder that it was created in, it also takes that folder's name in the
+  catalog, with no final `/`. So even a rename to a shorter path can fail with `catalog_full`.
+ a piece, so a write that has to reclaim space needs more of the catalog, and may
   be refused partway. The space that it has reclaimed by then stays reclaimed.
 - Histories get a quarter of `journal_zones`, at 96 bytes and its folder's name for each. Those that
   don't fit at a checkpoint are forgotten, starting with the one whose last deletion is the oldest.

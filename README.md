@@ -48,7 +48,8 @@ A hint is one of six lifetime classes, by the age at which the file will be dele
 - **Correcting.** Each folder has a history for each hint. The hint stands until more than half of
   those files, and at least four, were deleted too soon for it or have lived too long for it. Files
   that still exist count too, so an archive isn't mistaken for scratch space. Old deletions fade.
-  A file that's renamed out of a folder stops counting there, so create files where they'll stay.
+  A file counts in the folder that it was created in, and no other, however often it's renamed. So
+  files that are created in one folder with one hint share a history, wherever they go later.
 - **Sharing.** A file joins its own class's open zone, or opens one. If more classes are busy than
   zones may be open, neighbors share: first months and years, then minutes and hours, and then
   weeks and days join the longest.
@@ -100,6 +101,8 @@ that the drive does as it says, is only tested.
   That a zone keeps the class that opened it, even across a mount, is only tested.
 - Given a folder's counts of deleted and living files, a hint is changed exactly when they show it
   to be wrong, and to the nearest class that they don't. The counting is only tested.
+- Applying a rename to the catalog in memory changes no history, nor the hint and first folder that
+  any file has on record. That checkpoints, mounts and deletions go by that record is only tested.
 - A `delete` only fails if the file is missing or the drive has failed. That leaves out a panic, such
   as the second one below.
 
@@ -116,6 +119,7 @@ mounts and power cuts. Its drive refuses any broken rule, and checks the class o
   power cuts, and as histories fade or are forgotten.
 - The whole capacity can be used, a refused call changes no file, and deleting makes room. That
   includes a full catalog, a refusal in the middle of reclaiming, and power cuts during both.
+- Drives from before files kept their first folder still mount, even with a full catalog.
 - A changed byte in the journal is reported. A journal that has lost its end isn't, since that looks
   like a power cut. Files' own bytes have no checksum.
 - Which classes share, when a zone is closed early, and how little is copied. Nothing is copied while

@@ -119,15 +119,16 @@ pub fn Volume.append(edit self, path: Str, bytes: [u8], now: Moment) fails Error
   @commit(:appended(id, extents))
 }
 
-// Gives a file a path that no file has. It keeps its class, and now counts in the new folder's
-// history.
+// Gives a file a path that no file has. It keeps its class, and still counts in the history of the
+// folder that it was created in.
 pub fn Volume.rename(edit self, from: Str, to: Str) fails Error uses Drive {
   claim never uses Drive.erase except [Journal.erase_other_half]
 
   id = @find(from) else fail Error.missing
   @check_new_path(to)
-  if to.size - from.size > @catalog_room() { fail Error.catalog_full }
-  @commit(:renamed(id, to))
+  file = @catalog.files[id]
+  if file.renamed(to).name_size() - file.name_size() > @catalog_room() { fail Error.catalog_full }
+  @commit(:path_changed(id, to))
 }
 
 // Deletes a file, and erases each closed zone that it was the last to use.
@@ -217,7 +218,7 @@ fn Volume.check_new_path(self, path: Str) {
 
 fn Volume.commit(edit self, take change: Change) {
   proved require every zone in 0..Int(@pool.first_zone) { not change.adds_to(zone) }
-  proved require not @zones.has_failed, change.is_held_by(@zones)
+  proved require not @zones.has_failed, change.is_held_by(@zones), change is not :rehomed(_, _)
   claim if succeeds { @zones.follows(old @zones, 0, @pool.first_zone) }
 
   @journal.commit(change, edit @catalog, edit @zones)

@@ -95,7 +95,14 @@ test "a folder's deletions correct its later hints, even after a mount" {
 test "a mount doesn't change how a history fades, after files were renamed out of its folder" {
   var volume = Volume.format()
   for i in 0..20 { volume.create("incoming/{i}", "", :years, start) }
-  for i in 1..20 { volume.rename("incoming/{i}", "raw/{i}") }
+  is_old_version = each(false, true)
+  for i in 1..20 {
+    if is_old_version {
+      volume.commit(:rehomed(i, "raw/{i}"))
+    } else {
+      volume.rename("incoming/{i}", "raw/{i}")
+    }
+  }
 
   // These fill the journal, so that it takes a checkpoint.
   for _ in 0..100 {

@@ -10,8 +10,33 @@ import ./layout { Extent, FileId, Layout }
 import ./lifetime { Lifetime }
 import ./zones { Zones }
 
-// `lifetime` is the hint as it was corrected when the file was created.
-pub data File { path: Text, hint: Lifetime, lifetime: Lifetime, created: Moment }
+pub data File {
+  path: Text,
+  hint: Lifetime,
+  // The hint as it was corrected when the file was created.
+  lifetime: Lifetime,
+  created: Moment,
+  // The folder that it was created in, while it's in another.
+  origin: Text? = none,
+}
+
+fn File.created_in(self) -> Str {
+  if @origin is some(folder) { folder } else { folder_of(@path) }
+}
+
+// The history that the file counts in.
+fn File.source(self) -> Source { Source { folder: @created_in(), hint: @hint } }
+
+pub fn File.renamed(self, take path: Text) -> File {
+  claim result.source() == @source()
+
+  created_in = @created_in()
+  origin: Text? = if folder_of(path) == created_in { none } else { created_in }
+  File { ..self, path, origin }
+}
+
+// Returns how much of the catalog the file's names take.
+pub fn File.name_size(self) -> Int { @path.size + (@origin?.size else 0) }
 
 // A file that has outlived its class belongs to the class of its age.
 pub fn File.class_at(self, now: Moment) -> Lifetime {
@@ -29,9 +54,11 @@ pub data Move { id: FileId, copies: List<Extent> }
 pub type Change =
   | created(Entry)
   | appended(FileId, List<Extent>)
-  | renamed(FileId, Text)
+  | path_changed(FileId, Text)
   | deleted(FileId, Moment)
   | moved(ZoneId, List<Move>)
+  // A rename by an earlier version, after which the file counts as created in its new folder.
+  | rehomed(FileId, Text)
 
 // Whether the change gives a file bytes in this zone.
 pub spec fn Change.adds_to(self, zone: Int) -> Bool {
@@ -39,7 +66,7 @@ pub spec fn Change.adds_to(self, zone: Int) -> Bool {
     :created(entry) => entry.extents.any(it => it.zone == zone)
     :appended(_, extents) => extents.any(it => it.zone == zone)
     :moved(_, moves) => moves.any(move => move.copies.any(it => it.zone == zone))
-    :renamed(_, _) | :deleted(_, _) => false
+    :path_changed(_, _) | :rehomed(_, _) | :deleted(_, _) => false
   }
 }
 
@@ -49,15 +76,15 @@ pub spec fn Change.is_held_by(self, zones: Zones) -> Bool {
     :created(entry) => entry.extents.all(it => zones.holds(it))
     :appended(_, extents) => extents.all(it => zones.holds(it))
     :moved(_, moves) => moves.all(move => move.copies.all(it => zones.holds(it)))
-    :renamed(_, _) | :deleted(_, _) => true
+    :path_changed(_, _) | :rehomed(_, _) | :deleted(_, _) => true
   }
 }
 
 pub data Snapshot { entries: List<Entry>, memories: List<Memory> }
 
-pub Change is Bytes
+pub Change is Bytes { rehomed as "renamed" }
 
-// The most bytes that these take in a saved Snapshot, apart from a file's path.
+// The most bytes that these take in a saved Snapshot, apart from a file's names.
 pub const saved_file_size = 64
 pub const saved_extent_size = 32
 
@@ -68,7 +95,7 @@ pub type Catalog {
   pub readonly layout: Layout,
   histories: Histories = Histories.new(),
   pub readonly next_id: FileId = 0,
-  path_bytes: Int = 0,
+  name_bytes: Int = 0,
 }
 
 pub fn Catalog.new(geometry: Geometry) -> Catalog {
@@ -77,13 +104,11 @@ pub fn Catalog.new(geometry: Geometry) -> Catalog {
 
 pub fn is_path(path: Str) -> Bool { path.split('/').all(name => name is not "" | "." | "..") }
 
-fn source_of(path: Str, hint: Lifetime) -> Source {
-  Source { folder: path[..path.find_last('/') else 0], hint }
-}
+fn folder_of(path: Str) -> Str { path[..path.find_last('/') else 0] }
 
 // Returns the class for a file that's created now.
 pub fn Catalog.lifetime_for(self, path: Str, hint: Lifetime, now: Moment) -> Lifetime {
-  @histories.lifetime_for(source_of(path, hint), now)
+  @histories.lifetime_for(Source { folder: folder_of(path), hint }, now)
 }
 
 pub spec fn Catalog.class_of(self, path: Str, now: Moment) -> Lifetime? {
@@ -92,7 +117,7 @@ pub spec fn Catalog.class_of(self, path: Str, now: Moment) -> Lifetime? {
 
 // Returns the most bytes that the entries take in a saved Snapshot.
 pub fn Catalog.saved_size(self) -> Int {
-  @files.size * saved_file_size + @path_bytes + @layout.extent_count * saved_extent_size
+  @files.size * saved_file_size + @name_bytes + @layout.extent_count * saved_extent_size
 }
 
 // Fails with `corrupt` if the change doesn't fit the catalog.
@@ -103,16 +128,22 @@ pub fn Catalog.apply(edit self, take change: Change) {
   }
 
   // No history changes because of where a file or its bytes go.
-  claim if (old change) is :renamed(_, _) | :appended(_, _) | :moved(_, _) {
+  claim if (old change) is :path_changed(_, _) | :appended(_, _) | :moved(_, _) {
     identical(@histories, old @histories)
+  }
+
+  // Each file still counts in the same history after a rename.
+  claim if succeeds and (old change) is :path_changed(_, _) {
+    every id, file in old @files { @files.get(id)?.source() == file.source() }
   }
 
   match take change {
     :created(entry) => @create(entry)
     :appended(id, extents) => @append(id, extents)
-    :renamed(id, path) => @rename(id, path)
+    :path_changed(id, path) => @rename(id, path)
     :deleted(id, now) => @delete(id, now)
     :moved(from, moves) => for move in moves { @relocate(from, move) }
+    :rehomed(id, path) => @rehome(id, path)
   }
 }
 
@@ -121,8 +152,8 @@ fn Catalog.create(edit self, take entry: Entry) {
   following_id = id.checked_add(1) else fail Error.corrupt
   if @files.has(id) or @ids.put(file.path, id) is not none { fail Error.corrupt }
   @next_id = max(@next_id, following_id)
-  @path_bytes += file.path.size
-  @histories.note_created(source_of(file.path, file.hint), Birth { at: file.created, id })
+  @name_bytes += file.name_size()
+  @histories.note_created(file.source(), Birth { at: file.created, id })
   @files[id] = file
   @append(id, extents)
 }
@@ -150,19 +181,26 @@ fn Catalog.rename(edit self, id: FileId, take path: Text) {
   edit file = @files.get(id) else fail Error.corrupt
   if @ids.put(path, id) is not none { fail Error.corrupt }
   _ = @ids.remove(file.path)
-  @path_bytes += path.size - file.path.size
+  renamed = file.renamed(path)
+  @name_bytes += renamed.name_size() - file.name_size()
+  file = renamed
+}
+
+fn Catalog.rehome(edit self, id: FileId, take path: Text) {
+  @rename(id, path)
+  edit file = @files[id]
   birth = Birth { at: file.created, id }
-  @histories.note_left(source_of(file.path, file.hint), birth)
-  @histories.note_created(source_of(path, file.hint), birth)
-  file.path = path
+  @histories.note_left(file.source(), birth)
+  if file.origin.take() is some(folder) { @name_bytes -= folder.size }
+  @histories.note_created(file.source(), birth)
 }
 
 fn Catalog.delete(edit self, id: FileId, now: Moment) {
   file = @files.swap_remove(id) else fail Error.corrupt
   _ = @ids.remove(file.path)
-  @path_bytes -= file.path.size
+  @name_bytes -= file.name_size()
   @layout.remove(id)
-  @histories.note_deleted(source_of(file.path, file.hint), Birth { at: file.created, id }, now)
+  @histories.note_deleted(file.source(), Birth { at: file.created, id }, now)
 }
 
 fn Catalog.relocate(edit self, from: ZoneId, move: Move) {

@@ -47,8 +47,10 @@ test "a change that doesn't fit is corrupt" {
     created(1, "b", [extent(0, 2, 41)]),
     Change.appended(0, [extent(61, 3, 1)]),
     Change.appended(1, []),
-    Change.renamed(1, "b"),
-    Change.renamed(0, "a"),
+    Change.path_changed(1, "b"),
+    Change.path_changed(0, "a"),
+    Change.rehomed(1, "b"),
+    Change.rehomed(0, "a"),
     Change.deleted(1, Moment.epoch()),
     Change.moved(1, [Move { id: 0, copies: [extent(0, 3, 60)] }]),
     Change.moved(2, [Move { id: 0, copies: [extent(0, 3, 59)] }]),
@@ -70,7 +72,11 @@ test "the largest values fit in the sizes that are set aside for them" {
     zone_class: :years,
   }
 
-  file = File { path: "p", hint: :years, lifetime: :years, created: far }
+  // A longer name takes more bytes to give its length.
+  path = "p".repeat(each(1, 70_000))
+  origin: Text? = each(none, some(""), some(copy path))
+  names = path.size + (origin?.size else 0)
+  file = File { path, hint: :years, lifetime: :years, created: far, origin }
   extent_count = each(0, 1, 300)
   entry = Entry { id: Int.max_value(), file, extents: List.filled(extent_count, largest) }
   var histories = Histories.new()
@@ -81,7 +87,7 @@ test "the largest values fit in the sizes that are set aside for them" {
 
   snapshot = Snapshot { entries: List.filled(100, entry), memories: [] }
   expect bytes.encode(Saved { snapshot }).size
-    <= 100 * (saved_file_size + 1 + extent_count * saved_extent_size)
+    <= 100 * (saved_file_size + names + extent_count * saved_extent_size)
   memories = histories.trim_to(20_000)
   expect bytes.encode(Saved { snapshot: Snapshot { entries: [], memories } }).size <= 20_000
 }
@@ -111,7 +117,7 @@ test "what a checkpoint forgets may bring a hint back, but never overrules one" 
       path = folder.path(number, name)
       file = File { path, hint: folder.hint, lifetime: folder.hint, created: Moment.epoch() }
       catalog.apply(:created(Entry { id, file, extents: [] }))
-      if name < folder.renamed { catalog.apply(:renamed(id, "{id}")) }
+      if name < folder.renamed { catalog.apply(:path_changed(id, "{id}")) }
       if name >= folder.living {
         catalog.apply(:deleted(id, Moment.epoch() + folder.deleted_at.starts_at))
       }

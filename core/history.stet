@@ -103,7 +103,7 @@ pub fn Histories.note_deleted(edit self, source: Source, birth: Birth, now: Mome
   }
 }
 
-// A file that leaves by being renamed says nothing about how long the folder's files live.
+// Takes a file out of a history. It's only for replaying an earlier version's renames.
 pub fn Histories.note_left(edit self, source: Source, birth: Birth) {
   edit history = @by_source.get(source) else panic("a renamed file was noted when it was created")
   _ = history.births.remove(birth.key())

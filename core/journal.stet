@@ -126,6 +126,9 @@ pub fn Journal.commit(edit self, take change: Change, edit catalog: Catalog, edi
   // The call that wrote the change's bytes hasn't erased them.
   proved require change.is_held_by(zones)
 
+  // This kind of change is only ever read, from old journals.
+  proved require change is not :rehomed(_, _)
+
   claim if succeeds { @is_clear_of(catalog.layout) }
   claim if succeeds {
     @matches(zones) and @follows(zones, old self, old zones)
