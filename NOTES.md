@@ -1,8 +1,6 @@
 # Notes
 
 ## Open questions
-- **Can a drive's open limit change?** It's taken that it can't, so `mount` fails with `corrupt` if
-  any of the geometry differs from what was formatted.
 - **Does a folder learn from its parent?** SPEC.md says "each folder's deletion history", so it
   doesn't: `raw/run-2` starts from its hints, whatever happened in `raw/run-1`.
 
@@ -22,6 +20,11 @@
 ## Other rules
 - A drive has to allow two open zones, and have four zones or more. Otherwise `format` fails with
   `unsuitable_drive`.
+- If only the drive's open limit differs from what was formatted, `mount` fails with
+  `unsuitable_drive` and changes nothing, however many zones are open. If the number or size of its
+  zones differs, or the journal is damaged too, it fails with `corrupt`.
+- Apart from that `unsuitable_drive`, `mount` and `format` fail with `drive_failed` if more zones are
+  open than the drive allows.
 - `format` erases live bytes, since that's what it's asked for. Nothing else does. If it's cut off,
   the drive may be left `not_formatted`.
 - A drive has no block size, so a write may have any length.

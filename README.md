@@ -36,7 +36,8 @@ To use a drive of your own, provide the `Drive` port in drive.stet.
 | `usage()`, `counters()`, `open_zones()` | Say how full the drive is, how much has been copied, and which zones are open. |
 
 Calls fail with the errors in errors.stet. Use a Volume only with the drive that it came from, and
-mount a drive only once at a time.
+mount a drive only once at a time. If its open limit has changed since it was formatted, `mount`
+fails with `unsuitable_drive` until the limit is put back.
 
 ## How files are placed
 A hint is one of six lifetime classes, by the age at which the file will be deleted.
@@ -103,6 +104,8 @@ that the drive does as it says, is only tested.
   to be wrong, and to the nearest class that they don't. The counting is only tested.
 - Applying a rename to the catalog in memory changes no history, nor the hint and first folder that
   any file has on record. That checkpoints, mounts and deletions go by that record is only tested.
+- A `mount` that fails with `unsuitable_drive` has sent no write, close or erase. That it fails so
+  just when the open limit has changed and the journal is sound is only tested.
 - A `delete` only fails if the file is missing or the drive has failed. That leaves out a panic, such
   as the second one below.
 

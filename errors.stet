@@ -8,7 +8,7 @@ pub table Error    | message: Str {
   bad_path         | "a path is one or more names with / between them, and none can be empty, . or .."
   full             | "the drive has no room for those bytes"
   catalog_full     | "the catalog has no room, so delete files or format with more journal_zones"
-  unsuitable_drive | "the drive has too few zones, allows too few open ones, or they're too small"
+  unsuitable_drive | "the drive's zones are too few or too small, or its open limit is too low or isn't the one that it was formatted with"
   not_formatted    | "the drive holds no file system"
   corrupt          | "the file system's journal is damaged"
   drive_failed     | "the drive failed, and if that was during a change, it has to be mounted again"

@@ -16,7 +16,7 @@ import ./core/layout { Extent, FileId }
 import ./core/lifetime
 import ./core/placement
 import ./core/pool { Pool }
-import ./core/zones { Zones }
+import ./core/zones { Survey, Zones }
 import ./drive { Drive, ZoneId }
 import ./errors
 
@@ -55,13 +55,25 @@ pub fn Volume.format(journal_zones: Size? = none) -> Volume fails Error uses Dri
   Volume.start(zones, log, catalog)
 }
 
-// Opens the drive's file system, and clears up after a call that was cut off.
+// Opens the drive's file system, and clears up after a call that was cut off. It fails with
+// `unsuitable_drive` if the drive's open limit has changed since it was formatted.
 pub fn Volume.mount() -> Volume fails Error uses Drive {
   claim never uses Drive.erase except [Volume.start]
 
-  zones = Zones.load()
-  (log, catalog) = Journal.load(zones)
-  Volume.start(zones, log, catalog)
+  // A drive that's refused as unsuitable is left as it was.
+  claim if fails Error.unsuitable_drive {
+    Drive.write never called and Drive.close never called and Drive.erase never called
+  }
+
+  // The journal is read first, since only it can tell whether too many zones are open because the
+  // limit was lowered. If that isn't why, the drive's reports can't be trusted.
+  survey = Survey.load()
+  (log, catalog) = Journal.load(survey) catch e {
+    if e is not :unsuitable_drive and survey.has_too_many_open() { fail Error.drive_failed }
+    fail e
+  }
+
+  Volume.start(Zones(survey), log, catalog)
 }
 
 fn Volume.start(take zones: Zones, take log: Journal, take catalog: Catalog) -> Volume {

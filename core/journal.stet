@@ -14,7 +14,7 @@ import ../drive { Geometry, ZoneId, ZoneState }
 import ../errors { Error }
 import ./catalog { Catalog, Change, Snapshot }
 import ./layout { Layout }
-import ./zones { Zones }
+import ./zones { Survey, Zones }
 
 const header_size = 16
 
@@ -49,13 +49,16 @@ pub spec fn Journal.matches(self, zones: Zones) -> Bool {
 }
 
 pub spec fn Journal.half_matches(self, zones: Zones) -> Bool {
+  not zones.has_failed and zones.geometry == @geometry and @end_matches(zones.states)
+}
+
+// Whether the half in use ends where the journal believes.
+pub spec fn Journal.end_matches(self, states: List<ZoneState>) -> Bool {
   index = @end / @geometry.zone_size
-  not zones.has_failed
-    and zones.geometry == @geometry
-    and @stops_in(index, zones)
+  @stops_in(index, states)
     and (@is_sealed
       or index >= @zones_per_half
-      or zones.states[2 * index + @half] == ZoneState { written: @end % @geometry.zone_size })
+      or states[2 * index + @half] == ZoneState { written: @end % @geometry.zone_size })
 }
 
 pub spec fn Journal.is_other_half_empty(self, zones: Zones) -> Bool {
@@ -211,51 +214,64 @@ pub fn Journal.erase_other_half(self, layout: Layout, edit zones: Zones) {
 }
 
 // Reads the newest checkpoint and the changes after it. It changes nothing on the drive.
-pub fn Journal.load(zones: Zones) -> (Journal, Catalog) {
-  proved require not zones.has_failed
+pub fn Journal.load(survey: Survey) -> (Journal, Catalog) {
   claim if succeeds {
-    result.0.half_matches(zones) and result.0.is_clear_of(result.1.layout)
+    result.0.geometry == survey.geometry
+      and result.0.end_matches(survey.states)
+      and result.0.is_clear_of(result.1.layout)
   }
 
   var newest: (Journal, Snapshot)? = none
   for half in 0..2 {
-    (journal, snapshot) = read_checkpoint(half, zones) else continue
+    (journal, snapshot) = read_checkpoint(half, survey) else continue
     if newest is some((other, _)) and other.generation > journal.generation { continue }
     newest = (journal, snapshot)
   }
 
   (found, snapshot) = newest else fail Error.not_formatted
-  var journal = found, catalog = Catalog.restore(zones.geometry, snapshot)
-  journal.replay(edit catalog, zones)
+  var journal = found, catalog = Catalog.restore(survey.geometry, snapshot)
+  journal.replay(edit catalog, survey)
   if not catalog.layout.is_vacant_below(journal.first_data_zone()) { fail Error.corrupt }
+
+  // The journal is sound, so all that can be wrong is the drive's open limit.
+  if journal.geometry.max_open != survey.geometry.max_open { fail Error.unsuitable_drive }
   (journal, catalog)
 }
 
+fn has_same_zones(a: Geometry, b: Geometry) -> Bool {
+  a.zone_count == b.zone_count and a.zone_size == b.zone_size
+}
+
 // Returns none if the half has no whole checkpoint.
-fn read_checkpoint(half: Half, zones: Zones) -> (Journal, Snapshot)? {
-  claim if succeeds and result is some((journal, _)) { journal.geometry == zones.geometry }
+fn read_checkpoint(half: Half, survey: Survey) -> (Journal, Snapshot)? {
+  claim if succeeds and result is some((journal, _)) {
+    has_same_zones(journal.geometry, survey.geometry)
+  }
 
   // The checkpoint says how many zones a half has, and never fills them.
-  stored = stream_size(half, zones.geometry.zone_count / 2, zones)
+  stored = stream_size(half, survey.geometry.zone_count / 2, survey)
   var payload = List<u8>()
-  end = try read_frame(half, 0, stored, zones, edit payload)
+  end = try read_frame(half, 0, stored, survey, edit payload)
   Checkpoint { generation, geometry, zones_per_half, snapshot } =
     bytes.try_decode<Checkpoint>(payload) else fail Error.corrupt
-  if geometry != zones.geometry or not is_suitable(geometry, zones_per_half) { fail Error.corrupt }
+  if not has_same_zones(geometry, survey.geometry) or not is_suitable(geometry, zones_per_half) {
+    fail Error.corrupt
+  }
+
   (Journal { geometry, zones_per_half, half, generation, end }, snapshot)
 }
 
-fn Journal.replay(edit self, edit catalog: Catalog, zones: Zones) {
-  proved require not zones.has_failed, zones.geometry == @geometry
-  claim if succeeds { @half_matches(zones) }
+fn Journal.replay(edit self, edit catalog: Catalog, survey: Survey) {
+  proved require has_same_zones(@geometry, survey.geometry)
+  claim if succeeds { @end_matches(survey.states) }
   claim catalog.layout.residents.size == old catalog.layout.residents.size
 
-  stored = stream_size(@half, @zones_per_half, zones)
+  stored = stream_size(@half, @zones_per_half, survey)
   index = stored / @geometry.zone_size
-  if not @stops_in(index, zones) { fail Error.corrupt }
+  if not @stops_in(index, survey.states) { fail Error.corrupt }
 
   var at = @end
-  while read_frame(@half, at, stored, zones, edit @frame) is some(next) {
+  while read_frame(@half, at, stored, survey, edit @frame) is some(next) {
     catalog.apply(bytes.try_decode<Change>(@frame) else fail Error.corrupt)
     at = next
   }
@@ -263,14 +279,14 @@ fn Journal.replay(edit self, edit catalog: Catalog, zones: Zones) {
   // Nothing can follow a frame that was cut short. And a checkpoint closes the old half before it
   // starts, and may have got no further.
   @is_sealed =
-    at < stored or (index < @zones_per_half and zones.states[zone_of(@half, index)].is_closed)
+    at < stored or (index < @zones_per_half and survey.states[zone_of(@half, index)].is_closed)
   @end = stored
 }
 
 // Whether the half's zones before this one of them are closed, and those after it are empty.
-fn Journal.stops_in(self, index: Int, zones: Zones) -> Bool {
+fn Journal.stops_in(self, index: Int, states: [ZoneState]) -> Bool {
   every other in 0..@zones_per_half {
-    zones.states.get(2 * other + @half) is some(state)
+    states.get(2 * other + @half) is some(state)
       and if other < index { state.is_closed } else { other == index or state == ZoneState {} }
   }
 }
@@ -285,17 +301,17 @@ fn encode_frame<T: Bytes<Anywhere>>(value: T, edit frame: List<u8>) {
 }
 
 // Reads the frame at `at`, and returns where it ends, or none if it goes past the bytes stored.
-fn read_frame(half: Half, at: Int, stored: Int, zones: Zones, edit payload: List<u8>) -> Int? {
+fn read_frame(half: Half, at: Int, stored: Int, survey: Survey, edit payload: List<u8>) -> Int? {
   if stored - at < header_size { return none }
   var header = [u8(0); header_size]
-  read_stream(half, at, zones, edit header)
+  read_stream(half, at, survey, edit header)
   if header.load_le32(8) != crc32c(0, header[..8]) { fail Error.corrupt }
   size = Size.of(header.load_le64(0)) else fail Error.corrupt
   if size > stored - at - header_size { return none }
 
   payload.clear()
   payload.grow_by(size, 0)
-  read_stream(half, at + header_size, zones, edit payload)
+  read_stream(half, at + header_size, survey, edit payload)
   if header.load_le32(12) != crc32c(0, payload) { fail Error.corrupt }
   at + header_size + size
 }
@@ -304,20 +320,20 @@ fn read_frame(half: Half, at: Int, stored: Int, zones: Zones, edit payload: List
 
 fn zone_of(half: Half, index: Int) -> ZoneId { ZoneId(2 * index + half) }
 
-fn stream_size(half: Half, zone_count: Size, zones: Zones) -> Int {
-  spec zone_size = zones.geometry.zone_size
+fn stream_size(half: Half, zone_count: Size, survey: Survey) -> Int {
+  spec zone_size = survey.geometry.zone_size
   claim result >= 0
   claim if result / zone_size < zone_count {
-    zones.states.get(2 * (result / zone_size) + half)?.written == result % zone_size
+    survey.states.get(2 * (result / zone_size) + half)?.written == result % zone_size
   }
 
   var size = 0
   for index in 0..zone_count {
     invariant size == index * zone_size
 
-    written = zones.states[zone_of(half, index)].written
+    written = survey.states[zone_of(half, index)].written
     size += written
-    if written < zones.geometry.zone_size { break }
+    if written < survey.geometry.zone_size { break }
   }
 
   size
@@ -371,13 +387,13 @@ pub proof fn count_open(journal: Journal, zones: Zones) {
     == zones.open_count - journal.others_open(zones)
 }
 
-fn read_stream(half: Half, at: Int, zones: Zones, edit out: [u8]) {
-  zone_size = zones.geometry.zone_size
+fn read_stream(half: Half, at: Int, survey: Survey, edit out: [u8]) {
+  zone_size = survey.geometry.zone_size
   var done = 0
   while done < out.size {
     offset = (at + done) % zone_size
     size = min(out.size - done, zone_size - offset)
-    zones.read(zone_of(half, (at + done) / zone_size), offset, edit out[done..done + size])
+    survey.read(zone_of(half, (at + done) / zone_size), offset, edit out[done..done + size])
     done += size
   }
 }

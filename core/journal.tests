@@ -23,7 +23,7 @@ fn nth_change(n: Int) -> Change {
 // Mounts, makes the changes from `next` up to `to`, and counts in `next` those that were saved.
 fn commit_up_to(edit next: Int, to: Int) {
   var zones = Zones.load()
-  var (journal, catalog) = Journal.load(zones)
+  var (journal, catalog) = Journal.load(Survey.load())
   journal.erase_other_half(catalog.layout, edit zones)
   while next < to {
     journal.commit(nth_change(next), edit catalog, edit zones)
@@ -32,7 +32,7 @@ fn commit_up_to(edit next: Int, to: Int) {
   }
 }
 
-fn saved_paths() -> List<Text> { Journal.load(Zones.load()).1.ids.keys() }
+fn saved_paths() -> List<Text> { Journal.load(Survey.load()).1.ids.keys() }
 
 fn paths_after(count: Int) -> List<Text> {
   var catalog = Catalog(small_drive().shape)
@@ -49,7 +49,7 @@ test "changes are read back, through several checkpoints" with Drive = small_dri
     expect saved_paths() == paths_after(count)
   }
 
-  expect Journal.load(Zones.load()).0.generation > 4 and Drive.violations.is_empty()
+  expect Journal.load(Survey.load()).0.generation > 4 and Drive.violations.is_empty()
 }
 
 test "a power cut at any point loses at most the change that it cuts off" {

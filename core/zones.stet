@@ -26,9 +26,12 @@ spec fn is_possible(state: ZoneState, geometry: Geometry) -> Bool {
   state.written < geometry.zone_size or (state.written == geometry.zone_size and state.is_closed)
 }
 
-pub fn Zones.load() -> Zones {
-  claim if succeeds { not result.has_failed }
+// What the drive reports of its zones. That's enough to read it, even if too many are open.
+pub type Survey { pub readonly geometry: Geometry, pub readonly states: List<ZoneState> }
+  claim @states.size == @geometry.zone_count
+  claim every state in @states { is_possible(state, @geometry) }
 
+pub fn Survey.load() -> Survey {
   geometry = Drive.geometry()
   var states = List<ZoneState>()
   for zone in 0..geometry.zone_count {
@@ -40,9 +43,22 @@ pub fn Zones.load() -> Zones {
     })
   }
 
-  open_count = states.count(state => state.is_open())
-  if open_count > geometry.max_open { fail Error.drive_failed }
-  Zones { geometry, states, open_count }
+  Survey { geometry, states }
+}
+
+fn Survey.open_count(self) -> Size { @states.count(state => state.is_open()) }
+
+pub fn Survey.has_too_many_open(self) -> Bool { @open_count() > @geometry.max_open }
+
+pub fn Zones.new(survey: Survey) -> Zones {
+  if survey.has_too_many_open() { fail Error.drive_failed }
+  Zones { geometry: survey.geometry, states: survey.states, open_count: survey.open_count() }
+}
+
+pub fn Zones.load() -> Zones {
+  claim if succeeds { not result.has_failed }
+
+  Zones(Survey.load())
 }
 
 pub fn Zones.is_empty(self, zone: ZoneId) -> Bool { @states[zone] == ZoneState {} }
@@ -160,7 +176,15 @@ pub fn Zones.give_up(edit self) {
 }
 
 pub fn Zones.read(self, zone: ZoneId, offset: ZoneBytes, edit out: [u8]) {
-  require offset + out.size <= @states[zone].written
+  read_written(@states, zone, offset, edit out)
+}
+
+pub fn Survey.read(self, zone: ZoneId, offset: ZoneBytes, edit out: [u8]) {
+  read_written(@states, zone, offset, edit out)
+}
+
+fn read_written(states: [ZoneState], zone: ZoneId, offset: ZoneBytes, edit out: [u8]) {
+  require offset + out.size <= states[zone].written
 
   if Drive.read(zone, offset, edit out) is not :done { fail Error.drive_failed }
 }
