@@ -61,7 +61,7 @@
   have open.
 - While a file is outside the folder that it was created in, it also takes that folder's name in the
   catalog, with no final `/`. So even a rename to a shorter path can fail with `catalog_full`.
- a piece, so a write that has to reclaim space needs more of the catalog, and may
+- Copying can split a piece, so a write that has to reclaim space needs more of the catalog, and may
   be refused partway. The space that it has reclaimed by then stays reclaimed.
 - Histories get a quarter of `journal_zones`, at 96 bytes and its folder's name for each. Those that
   don't fit at a checkpoint are forgotten, starting with the one whose last deletion is the oldest.
