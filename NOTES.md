@@ -1,8 +1,13 @@
 # Notes
 
 ## Open questions
-- **Does a folder learn from its parent?** SPEC.md says "each folder's deletion history", so it
-  doesn't: `raw/run-2` starts from its hints, whatever happened in `raw/run-1`.
+- **May a short name outlast a longer, newer one?** The ticket forgets histories "starting with the
+  oldest last deletion". As before series, one that doesn't fit beside the newer ones is passed over,
+  and an older one that still fits is kept, so one very long name doesn't cost all the rest. But no
+  numbered folder's is kept that way once a series' or another folder's has been forgotten.
+- **What peak does a series start with on an old drive?** That wasn't saved. It takes the highest of
+  its folders' peaks, or its living files if they're more, and fades at once until it's within that
+  peak's limit.
 
 ## Rules that must always hold
 1. Every write lands exactly at its zone's next free position.
@@ -11,11 +16,13 @@
 4. A file joins an open zone of its own lifetime class whenever one has room.
 5. A file reads back as it was written until I delete it, even after a power cut. A call that was
    cut off happened either whole or not at all.
-6. A hint is only overruled when most of the remembered files that were created in that folder, with
-   that hint, have shown it to be wrong, wherever they are now. That leaves out deletions that have
-   faded or been forgotten.
+6. A hint is only overruled when most of the remembered files that were created with it, in that
+   folder or in its series, have shown it to be wrong, wherever they are now. That leaves out
+   deletions that have faded or been forgotten.
 7. A write that's refused changes no file, and I can always delete a file to make room, whatever has
    been renamed, on a new drive or an old one.
+8. No file is created with a class that its own folder's history, for its hint, shows to be wrong.
+9. `explain` gives exactly the class that a create would give at that moment, and changes nothing.
 
 ## Other rules
 - A drive has to allow two open zones, and have four zones or more. Otherwise `format` fails with
@@ -48,6 +55,14 @@
 - Drives from the version that didn't save where files were created still mount. A file which that
   version renamed counts as created in the folder where that version left it. Once this version has
   written to a drive, that one may call it `corrupt`.
+- A folder with any of the digits 0 to 9 in its path is numbered. Its series is that path with each
+  stretch of digits replaced by one `0`. A file counts in the folder that it was created in and in
+  that folder's series, whose history is apart from any folder's. No folder learns from its parent.
+- A new file gets what its series' history makes of its hint. If its folder's history shows that class
+  to be wrong, it gets what that history alone makes of the hint.
+- On a drive from before series, a series starts with its living files and the deletions that its
+  folders remember, less any that fade. The first change there brings on a checkpoint, after which
+  earlier versions call the drive `corrupt`.
 - The caller gives the time. If it goes backward, files count as young, and only placement suffers.
 - A history counts files, not bytes. It fades once it has more deletions than 64 plus four times its
   peak: each class's count is halved, and the peak falls by a quarter. The peak is the most files
@@ -63,10 +78,12 @@
   catalog, with no final `/`. So even a rename to a shorter path can fail with `catalog_full`.
 - Copying can split a piece, so a write that has to reclaim space needs more of the catalog, and may
   be refused partway. The space that it has reclaimed by then stays reclaimed.
-- Histories get a quarter of `journal_zones`, at 96 bytes and its folder's name for each. Those that
-  don't fit at a checkpoint are forgotten, starting with the one whose last deletion is the oldest.
-  One that has four living files or more is never forgotten. So forgetting never overrules a hint by
-  itself, though later files may.
+- Histories get a quarter of `journal_zones`, at 96 bytes and its folder's or series' name for each
+  that has a deletion. One that has four living files or more is never forgotten, even if those go
+  beyond the quarter. The rest share what's left, and those that don't fit at a checkpoint are
+  forgotten: first numbered folders', and then all others, each starting with the one whose last
+  deletion is the oldest. A folder that's forgotten follows its series, which loses nothing. In no
+  other way does forgetting overrule a hint by itself, though later files may.
 - If the drive fails during a change, or the change is canceled, it may have happened. Every call but
   `counters` then fails with `drive_failed`, until the drive is mounted again. A failed `read` can
   just be tried again.
