@@ -10,6 +10,11 @@ fn pattern(size: Size, seed: Int = 0) -> List<u8> {
   List.filled_by(size, at => u8((at + seed) % 251))
 }
 
+// Spells a number without digits, for a folder that mustn't be in a series.
+fn in_letters(number: Int) -> Text {
+  "{number}".bytes.map(digit => digit - '0' + 'a').utf8_lossy()
+}
+
 test "files are created, appended to, listed and deleted, and are there after a mount" {
   var volume = Volume.format()
   volume.create("raw/b", "beam", :years, start)
@@ -334,8 +339,9 @@ test "nothing is copied for a write that fits in the zone that its class shares"
     // The oldest file goes first, so each zone empties itself before it's needed again.
     var volume = Volume.format()
     for i in 0..1000 {
-      volume.create("{i}/run", pattern(1024), if i % 2 == 0 { :hours } else { :minutes }, start)
-      if i >= 250 { volume.delete("{i - 250}/run", start) }
+      hint: Lifetime = if i % 2 == 0 { :hours } else { :minutes }
+      volume.create("{in_letters(i)}/run", pattern(1024), hint, start)
+      if i >= 250 { volume.delete("{in_letters(i - 250)}/run", start) }
     }
 
     expect volume.counters().copied == 0
@@ -353,8 +359,8 @@ test "deletions in other folders don't let a few leftover files overrule a hint"
   // There are more of these than a checkpoint has room to remember.
   now = start + 1000h
   for i in 0..100 {
-    volume.create("run-{i}/log", "", :minutes, now)
-    volume.delete("run-{i}/log", now)
+    volume.create("run-{in_letters(i)}/log", "", :minutes, now)
+    volume.delete("run-{in_letters(i)}/log", now)
   }
 
   if each(false, true) { volume = Volume.mount() }

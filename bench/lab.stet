@@ -18,7 +18,7 @@ table Folder  | hint: Lifetime | youngest: Duration | rate: F64 | needs_beam: Bo
 // About the most files that are alive at once, at the scale of 1.
 const peak_files = 6000
 
-// What the file system is told. A folder that has only one file has no history to learn from.
+// What the file system is told. A folder with one file and no digits has nothing to learn from.
 pub type Advice = no_hints | raw_hints | corrected_hints
 
 // `fill` is roughly the share of the drive that's live at the peak.
@@ -62,7 +62,14 @@ pub fn run(edit volume: Volume, plan: Plan) -> Outcome {
 }
 
 fn path_for(folder: Folder, number: Int, advice: Advice) -> Text {
-  if advice is :corrected_hints { "{folder.name}/{number}" } else { "{number}/{folder.name}" }
+  if advice is :corrected_hints { return "{folder.name}/{number}" }
+  "{in_letters(number)}/{folder.name}"
+}
+
+fn in_letters(number: Int) -> Text {
+  var letters = ""
+  for digit in "{number}".bytes { letters.push(digit - '0' + 'a') }
+  letters
 }
 
 fn random_age(folder: Folder, edit rng: random.Rng) -> Duration {

@@ -31,7 +31,7 @@ fn run(max_open: OpenLimit, seed: u32, data_zones: Size) -> Outcome {
     var volume = Volume.format(journal_zones), rng = random.new(seed), zones_needed = 0
     (file_count, largest) = (rng.between(2, 12), rng.between(1, 2 * zone_size))
     for _ in 0..rng.between(1, 100) {
-      path = "{rng.below(file_count)}/run"
+      path = "{Char('a' + u8(rng.below(file_count)))}/run"
       bytes = rng.bytes(rng.below(largest))
       before = zones_in_use()
       if volume.list(path).is_empty() {

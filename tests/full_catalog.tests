@@ -78,8 +78,8 @@ test "a power cut at any point of a write that would be refused changes no file"
 // A torn change is followed by a checkpoint. The long folder names fill the histories' share too.
 test "a file can be deleted from a full catalog, though the delete and then its checkpoint are cut off" {
   var volume = Volume.format(4)
-  for i in 0..3 {
-    path = "{"{i}".repeat(160)}/old"
+  for letter in ["x", "y", "z"] {
+    path = "{letter.repeat(160)}/old"
     volume.create(path, "", :days, now)
     volume.delete(path, now)
   }
