@@ -5,7 +5,8 @@ import bytes { Bytes }
 import sorted { SortedMap }
 import ../drive { Geometry, ZoneId }
 import ../errors { Error }
-import ./history { Birth, Histories, Memory, Source }
+import ./births { Birth }
+import ./history { Histories, Memory, Source }
 import ./layout { Extent, FileId, Layout }
 import ./lifetime { Lifetime }
 import ./zones { Zones }

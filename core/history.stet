@@ -3,7 +3,7 @@
 // Deletions alone would mislead: a folder that keeps nine files in ten for good would look like
 // scratch space. So the files that are still there count too, with the ages that they've reached.
 
-import sorted { SortedMap }
+import ./births { Birth, Births }
 import ./lifetime { Lifetime, class_count }
 
 // Fewer files than this could be chance.
@@ -65,32 +65,24 @@ spec fn is_proved_wrong(class: Lifetime, evidence: Evidence) -> Bool {
 // Each hint has its own history in a folder, so that one wrong hint doesn't spoil a right one.
 pub data Source { folder: Text, hint: Lifetime }
 
-// When a file was created. The id tells apart files that were created at the same moment.
-pub data Birth { at: Moment, id: Int }
-
 // `peak` is the most files that have lately been alive at once.
 pub data Deletions { counts: Counts = [0; class_count], peak: Size = 0, latest: Moment? = none }
 
-type History {
-  deletions: Deletions = Deletions {},
-  births: SortedMap<(Int, Int), ()> = SortedMap.new(),
-}
+type History { deletions: Deletions = Deletions {}, births: Births = Births.new() }
 
 pub type Histories { by_source: Map<Source, History> = Map() }
 
 pub fn Histories.new() -> Histories { Histories {} }
 
-fn Birth.key(self) -> (Int, Int) { (@at.micros(), @id) }
-
 pub fn Histories.note_created(edit self, source: Source, birth: Birth) {
   edit history = @by_source.get_or_insert_by(source, () => History {})
-  _ = history.births.put(birth.key(), ())
+  history.births.add(birth)
   history.deletions.peak = max(history.deletions.peak, history.births.size)
 }
 
 pub fn Histories.note_deleted(edit self, source: Source, birth: Birth, now: Moment) {
   edit history = @by_source.get(source) else panic("a deleted file was noted when it was created")
-  _ = history.births.remove(birth.key())
+  history.births.remove(birth)
   edit deletions = history.deletions
   deletions.counts[Int(Lifetime.of(now - birth.at))] += 1
   deletions.latest = now
@@ -106,7 +98,7 @@ pub fn Histories.note_deleted(edit self, source: Source, birth: Birth, now: Mome
 // Takes a file out of a history. It's only for replaying an earlier version's renames.
 pub fn Histories.note_left(edit self, source: Source, birth: Birth) {
   edit history = @by_source.get(source) else panic("a renamed file was noted when it was created")
-  _ = history.births.remove(birth.key())
+  history.births.remove(birth)
 
   // A history isn't saved until it has a deletion, so this is the peak that a mount would find.
   if history.deletions.latest is none { history.deletions.peak = history.births.size }
@@ -122,7 +114,7 @@ fn History.ages(self, now: Moment) -> Counts {
   var counts: Counts = [0; class_count], older = 0
   for class in reverse 1..class_count {
     born_by = now.micros() - Lifetime.all[class].starts_at.micros()
-    this_old = @births.iter().at_most((born_by, Int.max_value())).count()
+    this_old = @births.count_by(born_by)
     counts[class] = this_old - older
     older = this_old
   }
