@@ -82,7 +82,8 @@ test "the largest values fit in the sizes that are set aside for them" {
   var histories = Histories.new()
   for i in 0..1000 {
     deletions = Deletions { counts: [1 << 56; 6], peak: 1 << 56, latest: far }
-    histories.restore(Memory { source: Source { folder: "{i}", hint: :years }, deletions })
+    source = Source { folder: "{i}", hint: :years, is_series: i % 2 == 0 }
+    histories.restore(Memory { source, deletions })
   }
 
   snapshot = Snapshot { entries: List.filled(100, entry), memories: [] }
@@ -98,6 +99,7 @@ type Few = Int where 0 <= it <= 8
 // some were deleted at the age of a class.
 data Folder {
   name_size: u8,
+  series: Few?,
   hint: Lifetime,
   living: Few,
   renamed: Few,
@@ -105,9 +107,16 @@ data Folder {
   deleted_at: Lifetime,
 }
 
-fn Folder.path(self, number: Int, name: Int) -> Text { "{number}{"f".repeat(@name_size)}/{name}" }
+fn Folder.path(self, number: Int, name: Int) -> Text {
+  if @series is some(size) {
+    return "{"s".repeat(size)}{"0".repeat(@name_size)}{number}/{name}"
+  }
 
-test "what a checkpoint forgets may bring a hint back, but never overrules one" (
+  letters = "{number}".bytes.map(digit => digit - '0' + 'A').utf8_lossy()
+  "{letters}{"f".repeat(@name_size)}/{name}"
+}
+
+test "what a checkpoint forgets may leave a folder to its series or its hint, and nothing else" (
   folders: List<Folder>,
 ) {
   var catalog = Catalog(geometry)
@@ -131,7 +140,11 @@ test "what a checkpoint forgets may bring a hint back, but never overrules one" 
     for age in Lifetime.all {
       (path, now) = (folder.path(number, 0), Moment.epoch() + age.starts_at)
       class = catalog.lifetime_for(path, folder.hint, now)
-      expect class == folder.hint or class == before.lifetime_for(path, folder.hint, now)
+      if class == before.lifetime_for(path, folder.hint, now) { continue }
+
+      expect folder.living < 4
+      expect class == folder.hint
+        or class == before.lifetime_for(folder.path(folders.size, 0), folder.hint, now)
     }
   }
 }

@@ -1,4 +1,4 @@
-// Corrects lifetime hints from what became of a folder's earlier files.
+// Corrects lifetime hints from what became of the earlier files of a folder, and of its series.
 //
 // Deletions alone would mislead: a folder that keeps nine files in ten for good would look like
 // scratch space. So the files that are still there count too, with the ages that they've reached.
@@ -16,7 +16,7 @@ const min_memory = 64
 pub type Counts = [Size; class_count]
 
 // Deleted files are counted by their age when they were deleted, and living ones by their age now.
-pub data Evidence { deleted: Counts, living: Counts }
+pub data Evidence { deleted: Counts = [0; class_count], living: Counts = [0; class_count] }
 
 fn total(counts: Counts, from: Int, to: Int) -> Int {
   var sum = 0
@@ -62,8 +62,36 @@ spec fn is_proved_wrong(class: Lifetime, evidence: Evidence) -> Bool {
   (too_soon >= 4 and 2 * too_soon > everyone) or (too_long >= 4 and 2 * too_long > everyone)
 }
 
+// The series corrects the hint, and that stands unless the folder's own files have proved it wrong.
+fn decide(hint: Lifetime, in_series: Evidence, in_folder: Evidence) -> Lifetime {
+  by_series = corrected(hint, in_series)
+  if corrected(by_series, in_folder) == by_series { by_series } else { corrected(hint, in_folder) }
+}
+
 // Each hint has its own history in a folder, so that one wrong hint doesn't spoil a right one.
-pub data Source { folder: Text, hint: Lifetime }
+// For a series' history, `folder` is the series' name.
+pub data Source { folder: Text, hint: Lifetime, is_series: Bool = false }
+
+const digits = ascii_set("0123456789")
+
+fn Source.is_numbered_folder(self) -> Bool {
+  not @is_series and @folder.find_in(digits) is not none
+}
+
+// A numbered folder's series is its path, with one 0 for each stretch of digits.
+fn Source.series(self) -> Source? {
+  if not @is_numbered_folder() { return none }
+
+  var name = "", rest = @folder[..]
+  while rest.find_in(digits) is some(at) {
+    name.add(rest[..at])
+    name.push('0')
+    rest = rest[rest.skip(at, digits)..]
+  }
+
+  name.add(rest)
+  Source { folder: name, hint: @hint, is_series: true }
+}
 
 // `peak` is the most files that have lately been alive at once.
 pub data Deletions { counts: Counts = [0; class_count], peak: Size = 0, latest: Moment? = none }
@@ -74,13 +102,16 @@ pub type Histories { by_source: Map<Source, History> = Map() }
 
 pub fn Histories.new() -> Histories { Histories {} }
 
+// This and the other notes count a file in its folder's series too.
 pub fn Histories.note_created(edit self, source: Source, birth: Birth) {
+  if source.series() is some(series) { @note_created(series, birth) }
   edit history = @by_source.get_or_insert_by(source, () => History {})
   history.births.add(birth)
   history.deletions.peak = max(history.deletions.peak, history.births.size)
 }
 
 pub fn Histories.note_deleted(edit self, source: Source, birth: Birth, now: Moment) {
+  if source.series() is some(series) { @note_deleted(series, birth, now) }
   edit history = @by_source.get(source) else panic("a deleted file was noted when it was created")
   history.births.remove(birth)
   edit deletions = history.deletions
@@ -97,6 +128,7 @@ pub fn Histories.note_deleted(edit self, source: Source, birth: Birth, now: Mome
 
 // Takes a file out of a history. It's only for replaying an earlier version's renames.
 pub fn Histories.note_left(edit self, source: Source, birth: Birth) {
+  if source.series() is some(series) { @note_left(series, birth) }
   edit history = @by_source.get(source) else panic("a renamed file was noted when it was created")
   history.births.remove(birth)
 
@@ -106,8 +138,13 @@ pub fn Histories.note_left(edit self, source: Source, birth: Birth) {
 
 // Returns the class for a file that's created now.
 pub fn Histories.lifetime_for(self, source: Source, now: Moment) -> Lifetime {
-  history = @by_source.get(source) else return source.hint
-  corrected(source.hint, Evidence { deleted: history.deletions.counts, living: history.ages(now) })
+  in_series = if source.series() is some(series) { @evidence(series, now) } else { Evidence {} }
+  decide(source.hint, in_series, @evidence(source, now))
+}
+
+fn Histories.evidence(self, source: Source, now: Moment) -> Evidence {
+  history = @by_source.get(source) else return Evidence {}
+  Evidence { deleted: history.deletions.counts, living: history.ages(now) }
 }
 
 fn History.ages(self, now: Moment) -> Counts {
@@ -129,25 +166,43 @@ pub data Memory { source: Source, deletions: Deletions }
 // The most bytes that a Memory takes when it's saved, apart from its folder's name.
 const saved_memory_size = 96
 
-// Returns the most recently used histories that can be saved in `budget` bytes, and forgets the
-// deletions of the rest. Otherwise every folder that there ever was would take up room.
+// Who gets room in a checkpoint first. A history with enough living files to overrule a hint is
+// always kept, since without its deletions a few leftovers would look typical.
+type Priority = always_kept | ordinary | numbered_folder
+
+fn Histories.priority(self, source: Source) -> Priority {
+  if @by_source[source].births.size >= min_witnesses { return :always_kept }
+  if source.is_numbered_folder() { :numbered_folder } else { :ordinary }
+}
+
+// Returns the histories that can be saved in `budget` bytes, by priority and then the most recently
+// used, and forgets the deletions of the rest. Otherwise every folder that there ever was would
+// take up room.
 //
-// Those with enough living files to overrule a hint come first, since without the deletions a few
-// leftovers would look typical. Each takes less than half as much room as its files do.
+// Those that are always kept may go beyond the budget. But a file counts in two at most, so they
+// take under three quarters as much room as their files do.
 pub fn Histories.trim_to(edit self, budget: Int) -> List<Memory> {
   var memories =
     @by_source.map((source, history) => Memory { source, deletions: history.deletions })
   memories.retain(memory => memory.deletions.latest is not none)
   memories.sort_by_int(memory => -(memory.deletions.latest?.micros() else 0))
-  memories.sort_by_int(memory => Int(@by_source[memory.source].births.size < min_witnesses))
+  memories.sort_by_int(memory => Int(@priority(memory.source)))
 
-  var kept = List<Memory>(), left = budget
+  var kept = List<Memory>(), left = budget, has_lost_ordinary = false
   for memory in take memories {
     size = saved_memory_size + memory.source.folder.size
-    if size <= left {
+    priority = @priority(memory.source)
+    is_kept = match priority {
+      :always_kept => true
+      :ordinary => size <= left
+      :numbered_folder => size <= left and not has_lost_ordinary
+    }
+
+    if is_kept {
       left -= size
       kept.push(memory)
     } else {
+      if priority is :ordinary { has_lost_ordinary = true }
       edit history = @by_source[memory.source]
       history.deletions = Deletions { peak: history.births.size }
     }

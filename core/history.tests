@@ -118,3 +118,72 @@ test "trimming keeps the folders that deleted a file most recently" {
   folder.histories.restore(kept[0])
   expect folder.verdict() == :minutes
 }
+
+fn series_of(folder: Str) -> Text? { Source { folder, hint: :days }.series()?.folder }
+
+test series_of {
+  "raw/run-7"       => "raw/run-0"
+  "raw/run-0012"    => "raw/run-0"
+  "data/run-17/raw" => "data/run-0/raw"
+  "2027/01/v1.25"   => "0/0/v0.0"
+  "0"               => "0"
+  "é9é"             => "é0é"
+  "run-٣"           => none
+  "raw/run:"        => none
+  ""                => none
+}
+
+test "a series fades by its own counts and peak" {
+  var folder = Folder(:years)
+  for run in 1..=2 {
+    folder.source.folder = "run-{run}"
+    _ = folder.create(10)
+  }
+
+  // The series' peak is 21, and no folder has more than one deletion.
+  series = Source { folder: "run-0", hint: :years, is_series: true }
+  for count in 1..=149 {
+    folder.source.folder = "run-{count + 2}"
+    folder.create_and_delete(1, 1m)
+    expect folder.histories.evidence(series, folder.now).deleted[0]
+      == if count < 149 { count } else { 74 }
+  }
+}
+
+// Each folder deletes a file in turn. Returns those that are kept, with a * after a series.
+fn kept_of(names: Str, budget: Int) -> Text {
+  var folder = Folder(:years)
+  for name in names.words() {
+    folder.source.folder = name
+    folder.create_and_delete(1, 1m)
+  }
+
+  kept = folder.histories.trim_to(budget)
+  kept.map(it => "{it.source.folder}{if it.source.is_series { "*" } else { "" }}").join(" ")
+}
+
+test "numbered folders are forgotten first, and then series and other folders alike" {
+  expect kept_of("aa r1 r2 bb", 5 * 98) == "bb r0* aa r2 r1"
+  expect kept_of("aa r1 r2 bb", 5 * 98 - 1) == "bb r0* aa r2"
+  expect kept_of("aa r1 r2 bb", 3 * 98) == "bb r0* aa"
+  expect kept_of("aa r1 r2 bb", 2 * 98) == "bb r0*"
+  expect kept_of("aa r1 r2 bb", 2 * 98 - 1) == "bb"
+}
+
+test "a name that doesn't fit is passed over, but not in favor of a numbered folder" {
+  expect kept_of("aa longer r1", 2 * 98) == "r0* aa"
+  expect kept_of("longer r1", 2 * 98) == "r0*"
+}
+
+test "a series with four living files is kept, though none of its folders has four" {
+  var folder = Folder(:years)
+  for run in 1..=4 {
+    expect folder.histories.trim_to(0).is_empty()
+    folder.source.folder = "run-{run}"
+    _ = folder.create(1)
+    folder.create_and_delete(1, 1m)
+  }
+
+  expect folder.histories.trim_to(0).map(it => it.source)
+    == [Source { folder: "run-0", hint: :years, is_series: true }]
+}

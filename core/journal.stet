@@ -18,8 +18,8 @@ import ./zones { Survey, Zones }
 
 const header_size = 16
 
-// A checkpoint gets up to half of this for files and a quarter for histories, and the last quarter
-// has to hold its other fields.
+// A checkpoint gets up to half of this for files and a quarter for histories, or three eighths if
+// they can't be forgotten. The last eighth has to hold its other fields.
 const min_half_size = 1024
 
 data Checkpoint is Bytes {

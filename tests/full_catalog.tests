@@ -104,3 +104,27 @@ test "a file can be deleted from a full catalog, though the delete and then its 
   expect Volume.mount().list() == files.keys()[1..] and Drive.violations.is_empty()
   volume.create("b", "", :days, now)
 }
+
+// Short names give the most histories for the catalog's size, and far times take the most bytes.
+test "a file can be deleted when the histories that can't be forgotten are as large as can be" {
+  var volume = Volume.format(each(2, 4)), count = 0
+  (padding, far) = ("f".repeat(each(0, 1, 20, 61)), Moment.from_seconds(576_460_752_303))
+  loop {
+    folder = "{padding}{"s".repeat(count / 4)}1"
+    volume.create("{folder}/x", "", :minutes, far) catch :catalog_full { break }
+    volume.delete("{folder}/x", far)
+    volume.create("{folder}/{count % 4}", "", :minutes, far)
+    count += 1
+  }
+
+  // These bring on checkpoints while the catalog is full.
+  (path, other) = ("{padding}1/0", "{padding}1/x")
+  for _ in 0..100 {
+    volume.rename(path, other)
+    volume.rename(other, path)
+  }
+
+  volume = Volume.mount()
+  for living in volume.list() { volume.delete(living, far) }
+  expect count >= 4 and Volume.mount().list().is_empty()
+}

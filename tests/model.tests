@@ -29,9 +29,10 @@ type Step = call(Call) | cut_off(Call, u8, Progress) | wait(Lifetime) | set_back
 // With 2 there's one open zone for all the classes, and with 7 there's one for each.
 type OpenLimit = Int where 2 <= it <= 7
 
-const folders = ["raw/", "raw/run/", ""]
+// Names from 12 up are in numbered folders. Two of those share a series, which has one's name.
+const folders = [["raw/", "raw/run/", ""], ["run-0/", "run-17/", "run-17/2/"]]
 
-fn path_of(name: Name) -> Text { "{folders[name % 3]}{name}" }
+fn path_of(name: Name) -> Text { "{folders[name / 12][name % 3]}{name}" }
 
 fn padding_path(length: Length) -> Text { "p".repeat(length + 1) }
 
@@ -395,20 +396,17 @@ test "a rename is refused just when it would overfill the catalog, and any file 
 
 // With only two hints, histories grow long enough to fade. The pace changes now and then, so that
 // the counts keep passing the point where a hint is overruled. The smaller journal forgets some.
-test "hints are corrected as the plain version's are, across renames, checkpoints and power cuts" (
-  seed: u32,
-) {
-  set_time_limit(120s)
+fn run_with_changing_pace(seed: u32, first: Name, last: Name) {
   var rng = random.new(seed)
   var world = World(3, 4, if rng.chance(0.5) { 16 } else { 4 })
   var pace = Lifetime.minutes
   var overruled = 0
   for _ in 0..2500 {
     if rng.chance(0.005) { pace = Lifetime.all[rng.below(6)] }
-    name = rng.below(12)
+    name = rng.between(first, last)
     call: Call = match rng.below(5) {
       0 | 1 => :create(name, 0, if rng.chance(0.9) { :days } else { :minutes })
-      2 => :rename(name, rng.below(12))
+      2 => :rename(name, rng.between(first, last))
       else => :delete(name)
     }
 
@@ -424,6 +422,18 @@ test "hints are corrected as the plain version's are, across renames, checkpoint
   }
 
   expect overruled > 0
+}
+
+test "hints are corrected as the plain version's are, across renames, checkpoints and power cuts" (
+  seed: u32,
+) {
+  set_time_limit(120s)
+  run_with_changing_pace(seed, 0, 11)
+}
+
+test "hints are corrected as the plain version's are when most folders are numbered" (seed: u32) {
+  set_time_limit(120s)
+  run_with_changing_pace(seed, 10, 23)
 }
 
 test "the drive can lose any request or reply" {

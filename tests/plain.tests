@@ -1,9 +1,9 @@
-// The plain version of the package: a Map of files, and a list of each folder's deletions. It's
+// The plain version of the package: a Map of files, and a list of each history's deletions. It's
 // written from README.md and NOTES.md, and calls none of the package's code.
 
 import zonefiles { Error, Lifetime }
 
-// `number` stays with a file when it's renamed, and so does `created_in`.
+// `number` stays with a file when it's renamed, and so do `created_in` and `counts_in`.
 pub data File {
   number: Int,
   bytes: List<u8>,
@@ -11,6 +11,7 @@ pub data File {
   class: Lifetime,
   created: Moment,
   created_in: Text,
+  counts_in: List<Source>,
 }
 
 fn class_of(age: Duration) -> Lifetime {
@@ -24,10 +25,19 @@ pub fn File.class_at(self, now: Moment) -> Lifetime {
 // `deleted` has the class of each file's age when it was deleted.
 pub data History { deleted: List<Lifetime>, peak: Int, latest: Moment }
 
-// A folder and a hint.
-pub type Source = (Text, Lifetime)
+pub type Kind = folder | series
 
-fn File.source(self) -> Source { (@created_in, @hint) }
+// Whose history it is: a folder's path or a series' name, and a hint.
+pub type Source = (Text, Lifetime, Kind)
+
+// Returns the folder's history, and then its series' if it has one.
+fn sources_of(folder: Str, hint: Lifetime) -> List<Source> {
+  var sources: List<Source> = [(folder, hint, :folder)], series = copy folder
+  for digit in 1..=9 { series = series.replace("{digit}", "0") }
+  while series.contains("00") { series = series.replace("00", "0") }
+  if series.contains("0") { sources.push((series, hint, :series)) }
+  sources
+}
 
 fn folder_of(path: Str) -> Str {
   (folder, name) = path.cut_last('/')
@@ -56,21 +66,25 @@ pub fn PlainVolume.create(
 ) -> Error? {
   if @files.has(path) { return :exists }
   if @live() + bytes.size > @capacity { return :full }
-  source: Source = (folder_of(path), hint)
-  class = @class_for(source, now)
+  counts_in = sources_of(folder_of(path), hint)
+  class = @class_for(counts_in, now)
   @files[path] = File {
     number: @next_number,
     bytes,
     hint,
     class,
     created: now,
-    created_in: source.0,
+    created_in: folder_of(path),
+    counts_in,
   }
 
   @next_number += 1
 
-  count = @living(source).size
-  if edit @histories.get(source) is some(history) { history.peak = max(history.peak, count) }
+  for source in counts_in {
+    count = @living(source).size
+    if edit @histories.get(source) is some(history) { history.peak = max(history.peak, count) }
+  }
+
   none
 }
 
@@ -90,11 +104,15 @@ pub fn PlainVolume.rename(edit self, from: Str, to: Str) -> Error? {
 
 pub fn PlainVolume.delete(edit self, path: Str, now: Moment) -> Error? {
   file = @files.swap_remove(path) else return :missing
-  source = file.source()
+  for source in file.counts_in { @count_deletion(source, class_of(now - file.created), now) }
+  none
+}
+
+fn PlainVolume.count_deletion(edit self, source: Source, age: Lifetime, now: Moment) {
   left = @living(source).size
   edit history =
     @histories.get_or_insert(source, History { deleted: [], peak: left + 1, latest: now })
-  history.deleted.push(class_of(now - file.created))
+  history.deleted.push(age)
   history.latest = now
   if history.deleted.size > 64 + 4 * history.peak {
     history.deleted = Lifetime.all.flat_map(
@@ -102,23 +120,31 @@ pub fn PlainVolume.delete(edit self, path: Str, now: Moment) -> Error? {
     )
     history.peak = max(left, history.peak * 3 / 4)
   }
-
-  none
 }
 
 // Keeps every history that has four living files, and then those with the latest deletions, as far
-// as they fit. `unborn` is a file that was only created afterward.
+// as they fit. All the numbered folders' go before any other does. `unborn` is a file that was only
+// created afterward.
 pub fn PlainVolume.forget_beyond(edit self, budget: Int, unborn: Int?) {
   var left = budget, others = List<Source>()
   for entry in @histories.entry_list().sorted_by(it => -it.value.latest.micros()) {
-    living = @files.count((_, file) => file.number != unborn and file.source() == entry.key)
+    living = @files.count((_, file) => file.number != unborn and file.counts_in.has(entry.key))
     if living >= 4 { left -= 96 + entry.key.0.size } else { others.push(entry.key) }
   }
 
-  for source in others {
-    size = 96 + source.0.size
-    if size <= left { left -= size } else { _ = @histories.swap_remove(source) }
+  for is_numbered in [false, true] {
+    group = others.filter(it => is_numbered_folder(it) == is_numbered)
+    var room = left
+    for source in group {
+      size = 96 + source.0.size
+      if size <= room { room -= size } else { _ = @histories.swap_remove(source) }
+      left -= size
+    }
   }
+}
+
+fn is_numbered_folder(source: Source) -> Bool {
+  source.2 is :folder and source.0.bytes.any(it => it.is_digit())
 }
 
 pub fn PlainVolume.live(self) -> Int { @files.map((_, file) => file.bytes.size).sum() }
@@ -129,19 +155,28 @@ pub fn PlainVolume.contents(self) -> Map<Text, List<u8>> {
 
 // Returns when each of the files was created.
 fn PlainVolume.living(self, source: Source) -> List<Moment> {
-  @files.filter_map((_, file) => if file.source() == source { file.created } else { none })
+  @files.filter_map((_, file) => if file.counts_in.has(source) { file.created } else { none })
 }
 
-// Returns the class nearest to the hint that the folder's files haven't shown to be wrong.
-fn PlainVolume.class_for(self, source: Source, now: Moment) -> Lifetime {
+fn PlainVolume.class_for(self, sources: [Source], now: Moment) -> Lifetime {
+  folder = sources[0]
+  first = if sources.get(1) is some(series) { @nearest_possible(series, now) } else { folder.1 }
+  if @possible(folder, now).has(first) { first } else { @nearest_possible(folder, now) }
+}
+
+fn PlainVolume.nearest_possible(self, source: Source, now: Moment) -> Lifetime {
+  @possible(source, now).min_by(class => (Int(class) - Int(source.1)).abs())
+    else panic("the median is possible")
+}
+
+// Returns the classes that a history's files haven't shown to be wrong.
+fn PlainVolume.possible(self, source: Source, now: Moment) -> List<Lifetime> {
   deleted = @histories.get(source)?.deleted else []
   everyone = deleted + @living(source).map(created => class_of(now - created))
-  possible = Lifetime.all.filter(class => {
+  Lifetime.all.filter(class => {
     too_soon = deleted.count(it => Int(it) < Int(class))
     too_long = everyone.count(it => Int(it) > Int(class))
     witnesses = max(too_soon, too_long)
     witnesses < 4 or 2 * witnesses <= everyone.size
   })
-
-  possible.min_by(class => (Int(class) - Int(source.1)).abs()) else panic("the median is possible")
 }

@@ -1,28 +1,14 @@
 // A file counts in the history of the folder that it was created in, wherever it's renamed to.
 
-import zonefiles { Lifetime, Volume }
+import zonefiles { Volume }
 import zonefiles/drive { Drive, Geometry }
 import zonefiles/simulated { SimulatedDrive }
+import ./helpers { class_given, force_checkpoint }
 
 const start = Moment.epoch()
 
 // The catalog holds 2,048 bytes.
 with Drive = SimulatedDrive(Geometry { zone_count: 8, zone_size: 4096, max_open: 3 })
-
-// Creates an empty file, and returns its class.
-fn class_given(edit volume: Volume, path: Str, hint: Lifetime, now: Moment) -> Lifetime? {
-  volume.create(path, "", hint, now)
-  volume.info(path, now)?.lifetime
-}
-
-// Fills the half of the journal that's in use, until it's erased.
-fn force_checkpoint(edit volume: Volume) {
-  erase_count = Drive.erase_count
-  while Drive.erase_count == erase_count {
-    volume.create("other", "", :days, start)
-    volume.delete("other", start)
-  }
-}
 
 test "a few failed runs don't overrule the hint of those that were renamed into the archive" {
   with Drive = SimulatedDrive(Geometry { zone_count: 64, zone_size: 1 << 20, max_open: 5 }) {
