@@ -11,6 +11,7 @@ pub module
 
 import sorted
 import ./core/catalog { Catalog, Change, Entry, File, Move, saved_extent_size, saved_file_size }
+import ./core/history
 import ./core/journal { Journal }
 import ./core/layout { Extent, FileId }
 import ./core/lifetime
@@ -25,6 +26,9 @@ pub type Lifetime = lifetime.Lifetime
 pub type OpenZone = placement.OpenZone
 pub type Room = placement.Room
 pub type Counters = pool.Counters
+pub type Explanation = history.Explanation
+pub type Decider = history.Decider
+pub type Evidence = history.Evidence
 
 // A mounted file system. It can't be copied, since two would overwrite each other's work.
 pub unique type Volume { zones: Zones, journal: Journal, catalog: Catalog, pool: Pool }
@@ -183,6 +187,15 @@ pub fn Volume.info(self, path: Str, now: Moment) -> FileInfo? fails Error {
   file = @catalog.files[id]
   size = @catalog.layout.size_of(id)
   FileInfo { size, created: file.created, hint: file.hint, lifetime: file.class_at(now) }
+}
+
+// Says which class a file would get if it were created now in this path's folder, and why. The
+// path may be one that's taken.
+pub fn Volume.explain(self, path: Str, hint: Lifetime, now: Moment) -> Explanation fails Error
+    uses nothing {
+  @check_mounted()
+  if not catalog.is_path(path) { fail Error.bad_path }
+  @catalog.explain(path, hint, now)
 }
 
 // Returns the paths that start with `prefix`, such as "raw/", in the order of their bytes.

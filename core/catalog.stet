@@ -6,7 +6,7 @@ import sorted { SortedMap }
 import ../drive { Geometry, ZoneId }
 import ../errors { Error }
 import ./births { Birth }
-import ./history { Histories, Memory, Source }
+import ./history { Explanation, Histories, Memory, Source }
 import ./layout { Extent, FileId, Layout }
 import ./lifetime { Lifetime }
 import ./zones { Zones }
@@ -109,7 +109,11 @@ fn folder_of(path: Str) -> Str { path[..path.find_last('/') else 0] }
 
 // Returns the class for a file that's created now.
 pub fn Catalog.lifetime_for(self, path: Str, hint: Lifetime, now: Moment) -> Lifetime {
-  @histories.lifetime_for(Source { folder: folder_of(path), hint }, now)
+  @explain(path, hint, now).lifetime
+}
+
+pub fn Catalog.explain(self, path: Str, hint: Lifetime, now: Moment) -> Explanation {
+  @histories.explain(Source { folder: folder_of(path), hint }, now)
 }
 
 pub spec fn Catalog.class_of(self, path: Str, now: Moment) -> Lifetime? {

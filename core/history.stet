@@ -12,7 +12,7 @@ const min_witnesses = 4
 // However few files a folder holds, at least half this many deletions are remembered.
 const min_memory = 64
 
-// A number of files for each lifetime class.
+// A number of files for each lifetime class, at `Int(class)`.
 pub type Counts = [Size; class_count]
 
 // Deleted files are counted by their age when they were deleted, and living ones by their age now.
@@ -62,10 +62,22 @@ spec fn is_proved_wrong(class: Lifetime, evidence: Evidence) -> Bool {
   (too_soon >= 4 and 2 * too_soon > everyone) or (too_long >= 4 and 2 * too_long > everyone)
 }
 
+pub type Decider = hint | series | folder
+
 // The series corrects the hint, and that stands unless the folder's own files have proved it wrong.
-fn decide(hint: Lifetime, in_series: Evidence, in_folder: Evidence) -> Lifetime {
+fn decide(hint: Lifetime, in_series: Evidence, in_folder: Evidence) -> (Lifetime, Decider) {
   by_series = corrected(hint, in_series)
-  if corrected(by_series, in_folder) == by_series { by_series } else { corrected(hint, in_folder) }
+  if corrected(by_series, in_folder) != by_series { return (corrected(hint, in_folder), :folder) }
+  (by_series, if by_series == hint { :hint } else { :series })
+}
+
+// The class that a new file gets, and why. With no `series`, the counts `in_series` are all 0.
+pub data Explanation {
+  lifetime: Lifetime,
+  decided_by: Decider,
+  series: Text?,
+  in_series: Evidence,
+  in_folder: Evidence,
 }
 
 // Each hint has its own history in a folder, so that one wrong hint doesn't spoil a right one.
@@ -136,10 +148,13 @@ pub fn Histories.note_left(edit self, source: Source, birth: Birth) {
   if history.deletions.latest is none { history.deletions.peak = history.births.size }
 }
 
-// Returns the class for a file that's created now.
-pub fn Histories.lifetime_for(self, source: Source, now: Moment) -> Lifetime {
-  in_series = if source.series() is some(series) { @evidence(series, now) } else { Evidence {} }
-  decide(source.hint, in_series, @evidence(source, now))
+// Returns the class for a file that's created now in this folder, and why.
+pub fn Histories.explain(self, source: Source, now: Moment) -> Explanation {
+  series = source.series()
+  in_series = if series is some(known) { @evidence(known, now) } else { Evidence {} }
+  in_folder = @evidence(source, now)
+  (lifetime, decided_by) = decide(source.hint, in_series, in_folder)
+  Explanation { lifetime, decided_by, series: series?.folder, in_series, in_folder }
 }
 
 fn Histories.evidence(self, source: Source, now: Moment) -> Evidence {

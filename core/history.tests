@@ -21,7 +21,7 @@ fn Folder.create_and_delete(edit self, count: Size, age: Duration) {
   for birth in births { @histories.note_deleted(@source, birth, @now) }
 }
 
-fn Folder.verdict(self) -> Lifetime { @histories.lifetime_for(@source, @now) }
+fn Folder.verdict(self) -> Lifetime { @histories.explain(@source, @now).lifetime }
 
 test "a hint stands until four files have shown it wrong" {
   hint = each(Lifetime.all)
@@ -92,8 +92,9 @@ test "a history's peak falls by a quarter when its deletions fade" {
 test "other folders and other hints have their own histories" {
   var folder = Folder(:years)
   folder.create_and_delete(10, 1m)
-  expect folder.histories.lifetime_for(Source { folder: "raw", hint: :years }, folder.now) == :years
-  expect folder.histories.lifetime_for(Source { folder: "runs", hint: :days }, folder.now) == :days
+  for source in [Source { folder: "raw", hint: :years }, Source { folder: "runs", hint: :days }] {
+    expect folder.histories.explain(source, folder.now).lifetime == source.hint
+  }
 }
 
 test "a clock that's set back makes files young" {

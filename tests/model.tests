@@ -44,6 +44,7 @@ unique type World {
   rng: random.Rng = random.new(1),
   copied: Int = 0,
   refused_midway: Int = 0,
+  comparisons: Size = 0,
 }
 
 fn World.new(max_open: OpenLimit, data_zones: u8, journal_zones: Size = 16) -> World {
@@ -96,6 +97,11 @@ fn World.compare(edit self) {
       lifetime: file.class_at(@now),
     }
   }
+
+  // Each comparison asks about another path and hint.
+  @comparisons += 1
+  (asked, hint) = (path_of(@comparisons % 24), Lifetime.all[@comparisons / 24 % 6])
+  expect @volume.explain(asked, hint, @now) == @plain.explain(asked, hint, @now)
 }
 
 fn World.call(edit self, call: Call) {

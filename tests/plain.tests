@@ -1,7 +1,7 @@
 // The plain version of the package: a Map of files, and a list of each history's deletions. It's
 // written from README.md and NOTES.md, and calls none of the package's code.
 
-import zonefiles { Error, Lifetime }
+import zonefiles { Decider, Error, Evidence, Explanation, Lifetime }
 
 // `number` stays with a file when it's renamed, and so do `created_in` and `counts_in`.
 pub data File {
@@ -67,7 +67,7 @@ pub fn PlainVolume.create(
   if @files.has(path) { return :exists }
   if @live() + bytes.size > @capacity { return :full }
   counts_in = sources_of(folder_of(path), hint)
-  class = @class_for(counts_in, now)
+  class = @explain(path, hint, now).lifetime
   @files[path] = File {
     number: @next_number,
     bytes,
@@ -158,10 +158,30 @@ fn PlainVolume.living(self, source: Source) -> List<Moment> {
   @files.filter_map((_, file) => if file.counts_in.has(source) { file.created } else { none })
 }
 
-fn PlainVolume.class_for(self, sources: [Source], now: Moment) -> Lifetime {
+pub fn PlainVolume.explain(self, path: Str, hint: Lifetime, now: Moment) -> Explanation {
+  sources = sources_of(folder_of(path), hint)
+  var lifetime = hint, decided_by = Decider.hint, in_series = Evidence {}
+  if sources.get(1) is some(series) {
+    in_series = @evidence(series, now)
+    lifetime = @nearest_possible(series, now)
+    if lifetime != hint { decided_by = :series }
+  }
+
   folder = sources[0]
-  first = if sources.get(1) is some(series) { @nearest_possible(series, now) } else { folder.1 }
-  if @possible(folder, now).has(first) { first } else { @nearest_possible(folder, now) }
+  if not @possible(folder, now).has(lifetime) {
+    lifetime = @nearest_possible(folder, now)
+    decided_by = :folder
+  }
+
+  in_folder = @evidence(folder, now)
+  Explanation { lifetime, decided_by, series: sources.get(1)?.0, in_series, in_folder }
+}
+
+fn PlainVolume.evidence(self, source: Source, now: Moment) -> Evidence {
+  var evidence = Evidence {}
+  for class in @histories.get(source)?.deleted else [] { evidence.deleted[Int(class)] += 1 }
+  for created in @living(source) { evidence.living[Int(class_of(now - created))] += 1 }
+  evidence
 }
 
 fn PlainVolume.nearest_possible(self, source: Source, now: Moment) -> Lifetime {

@@ -1,9 +1,9 @@
-// Numbered folders learn from their series.
+// Numbered folders learn from their series, and `explain` says so.
 
-import zonefiles { Lifetime, Volume }
+import zonefiles { Evidence, Explanation, Lifetime, Volume }
 import zonefiles/drive { Drive, Geometry }
 import zonefiles/simulated { SimulatedDrive }
-import ./helpers { class_given, force_checkpoint }
+import ./helpers { class_given, counts, force_checkpoint }
 
 const start = Moment.epoch()
 const day = 24h
@@ -56,7 +56,18 @@ test "a folder whose files show its series' class to be wrong goes back to the h
     expect class_given(edit volume, path, :years, start + 1m) == :minutes
   }
 
+  expect volume.explain("job-0/new", :years, start + 60m)
+    is Explanation { lifetime: :minutes, decided_by: :series, .. }
+
   now = start + 61m
+  expect volume.explain("job-0/new", :years, now) == Explanation {
+    lifetime: :years,
+    decided_by: :folder,
+    series: "job-0",
+    in_series: Evidence { deleted: counts(20, :minutes), living: counts(4, :hours) },
+    in_folder: Evidence { living: counts(4, :hours) },
+  }
+
   expect class_given(edit volume, "job-0/new", :years, now) == :years
   expect class_given(edit volume, "job-2/new", :years, now) == :minutes
 }
@@ -66,4 +77,93 @@ test "a series' class stands in a folder that only shows the hint to be wrong" {
   create_and_delete(edit volume, files_in("s-1", 20), :minutes, day * 40)
   create_all(edit volume, files_in("s-2", 4), :minutes, start + day * 40)
   expect class_given(edit volume, "s-2/new", :minutes, start + day * 42) == :months
+}
+
+test "a numbered folder that's forgotten follows its series, and other folders outlast it" {
+  var volume = Volume.format(1)
+  create_and_delete(edit volume, files_in("calib/run-1", 4) + files_in("plain", 4), :years, 1m)
+  for n in 2..=301 {
+    volume.create("tmp/job-{n}/a", "", :years, start + 1m * n)
+    volume.delete("tmp/job-{n}/a", start + 1m * n)
+  }
+
+  volume = Volume.mount()
+  (now, four_deleted) = (start + 301m, Evidence { deleted: counts(4, :minutes) })
+  expect volume.explain("calib/run-1/a", :years, now) == Explanation {
+    lifetime: :minutes,
+    decided_by: :series,
+    series: "calib/run-0",
+    in_series: four_deleted,
+    in_folder: Evidence {},
+  }
+
+  expect volume.explain("plain/a", :years, now) == Explanation {
+    lifetime: :minutes,
+    decided_by: :folder,
+    series: none,
+    in_series: Evidence {},
+    in_folder: four_deleted,
+  }
+}
+
+test "histories with four living files are kept beyond the quarter, at no cost to the catalog" {
+  var volume = Volume.format(1)
+  for letter in "abcdefg".chars {
+    for _ in 0..5 {
+      create_and_delete(edit volume, ["{letter}1/a"], :minutes, 0s)
+    }
+
+    for name in "abcd".chars { volume.create("{letter}1/{name}", "", :minutes, start) }
+  }
+
+  for _ in 0..500 {
+    volume.rename("a1/a", "a1/z")
+    volume.rename("a1/z", "a1/a")
+  }
+
+  volume = Volume.mount()
+  now = start + day * 8
+  evidence = Evidence { deleted: counts(5, :minutes), living: counts(4, :weeks) }
+  for letter in "abcdefg".chars {
+    expect volume.explain("{letter}1/a", :minutes, now) == Explanation {
+      lifetime: :minutes,
+      decided_by: :hint,
+      series: "{letter}0",
+      in_series: evidence,
+      in_folder: evidence,
+    }
+  }
+
+  expect volume.create("x".repeat(81), "", :minutes, now) fails :catalog_full
+  volume.create("x".repeat(80), "", :minutes, now)
+}
+
+test "an explain sends nothing to the drive, and fails as a create does" {
+  var volume = Volume.format(1)
+  unknown = Explanation {
+    lifetime: :days,
+    decided_by: :hint,
+    series: none,
+    in_series: Evidence {},
+    in_folder: Evidence {},
+  }
+
+  calls = drive_calls()
+  expect volume.explain("a", :days, start) == unknown
+  expect volume.explain("a//b", :days, start) fails :bad_path
+  expect drive_calls() == calls
+
+  Drive.cut_power_after(0, :nothing)
+  expect volume.create("a", "", :days, start) fails :drive_failed
+  Drive.restore_power()
+  for path in ["a", "a//b"] {
+    expect volume.explain(path, :days, start) fails :drive_failed
+  }
+
+  expect Volume.mount().explain("a", :days, start) == unknown
+}
+
+fn drive_calls() -> Int {
+  changes = Drive.write.calls.size + Drive.close.calls.size + Drive.erase.calls.size
+  changes + Drive.read.calls.size + Drive.report.calls.size
 }
