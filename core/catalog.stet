@@ -81,7 +81,8 @@ pub spec fn Change.is_held_by(self, zones: Zones) -> Bool {
   }
 }
 
-pub data Snapshot { entries: List<Entry>, memories: List<Memory> }
+// `has_series` is only false if it was saved by a version from before series.
+pub data Snapshot { entries: List<Entry>, memories: List<Memory>, has_series: Bool = false }
 
 pub Change is Bytes { rehomed as "renamed" }
 
@@ -242,6 +243,7 @@ pub fn Catalog.take_snapshot(edit self, history_budget: Int) -> Snapshot {
   Snapshot {
     entries: @files.map((id, file) => Entry { id, file, extents: @layout.extents_of(id) }),
     memories: @histories.trim_to(history_budget),
+    has_series: true,
   }
 }
 
@@ -253,3 +255,5 @@ pub fn Catalog.restore(geometry: Geometry, take snapshot: Snapshot) -> Catalog {
   for memory in snapshot.memories { catalog.histories.restore(memory) }
   catalog
 }
+
+pub fn Catalog.start_series(edit self) { @histories.start_series() }

@@ -126,17 +126,21 @@ pub fn Histories.note_deleted(edit self, source: Source, birth: Birth, now: Mome
   if source.series() is some(series) { @note_deleted(series, birth, now) }
   edit history = @by_source.get(source) else panic("a deleted file was noted when it was created")
   history.births.remove(birth)
-  edit deletions = history.deletions
-  deletions.counts[Int(Lifetime.of(now - birth.at))] += 1
-  deletions.latest = now
+  history.deletions.counts[Int(Lifetime.of(now - birth.at))] += 1
+  history.deletions.latest = now
+  history.fade()
+}
 
-  // Old deletions fade, so that a folder can change its habits. Enough are kept to outvote the
-  // next batch of files, which will all be too young to tell.
-  if total(deletions.counts, 0, class_count - 1) > min_memory + 4 * deletions.peak {
-    for edit count in deletions.counts { count /= 2 }
-    deletions.peak = max(history.births.size, deletions.peak * 3 / 4)
+// Old deletions fade, so that a folder can change its habits. Enough are kept to outvote the next
+// batch of files, which will all be too young to tell.
+fn History.fade(edit self) {
+  while total(@deletions.counts, 0, class_count - 1) > min_memory + 4 * @deletions.peak {
+    for edit count in @deletions.counts { count /= 2 }
+    @deletions.peak = max(@births.size, @deletions.peak * 3 / 4)
   }
 }
+
+fn History.forget(edit self) { @deletions = Deletions { peak: @births.size } }
 
 // Takes a file out of a history. It's only for replaying an earlier version's renames.
 pub fn Histories.note_left(edit self, source: Source, birth: Birth) {
@@ -178,6 +182,14 @@ fn History.ages(self, now: Moment) -> Counts {
 // The part of a history that's saved. The living files are counted again from the catalog.
 pub data Memory { source: Source, deletions: Deletions }
 
+// A history has nothing to save until it has a deletion.
+fn Histories.memories(self) -> List<Memory> {
+  var memories =
+    @by_source.map((source, history) => Memory { source, deletions: history.deletions })
+  memories.retain(memory => memory.deletions.latest is not none)
+  memories
+}
+
 // The most bytes that a Memory takes when it's saved, apart from its folder's name.
 const saved_memory_size = 96
 
@@ -197,9 +209,7 @@ fn Histories.priority(self, source: Source) -> Priority {
 // Those that are always kept may go beyond the budget. But a file counts in two at most, so they
 // take under three quarters as much room as their files do.
 pub fn Histories.trim_to(edit self, budget: Int) -> List<Memory> {
-  var memories =
-    @by_source.map((source, history) => Memory { source, deletions: history.deletions })
-  memories.retain(memory => memory.deletions.latest is not none)
+  var memories = @memories()
   memories.sort_by_int(memory => -(memory.deletions.latest?.micros() else 0))
   memories.sort_by_int(memory => Int(@priority(memory.source)))
 
@@ -218,8 +228,7 @@ pub fn Histories.trim_to(edit self, budget: Int) -> List<Memory> {
       kept.push(memory)
     } else {
       if priority is :ordinary { has_lost_ordinary = true }
-      edit history = @by_source[memory.source]
-      history.deletions = Deletions { peak: history.births.size }
+      @by_source[memory.source].forget()
     }
   }
 
@@ -229,4 +238,24 @@ pub fn Histories.trim_to(edit self, budget: Int) -> List<Memory> {
 
 pub fn Histories.restore(edit self, memory: Memory) {
   @by_source.get_or_insert_by(memory.source, () => History {}).deletions = memory.deletions
+}
+
+// Gives each series just the deletions that its folders remember, for a drive from before series.
+// Its peak wasn't saved, but was at least as high as each folder's.
+pub fn Histories.start_series(edit self) {
+  for source, edit history in @by_source {
+    if source.is_series { history.forget() }
+  }
+
+  for memory in @memories() {
+    series = memory.source.series() else continue
+    edit deletions = @by_source.get_or_insert_by(series, () => History {}).deletions
+    for class, count in memory.deletions.counts { deletions.counts[class] += count }
+    deletions.peak = max(deletions.peak, memory.deletions.peak)
+    deletions.latest = memory.deletions.latest.map(at => max(at, deletions.latest else at))
+  }
+
+  for source, edit history in @by_source {
+    if source.is_series { history.fade() }
+  }
 }

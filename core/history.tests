@@ -188,3 +188,33 @@ test "a series with four living files is kept, though none of its folders has fo
   expect folder.histories.trim_to(0).map(it => it.source)
     == [Source { folder: "run-0", hint: :years, is_series: true }]
 }
+
+fn Folder.series_deletions(self) -> Deletions {
+  @histories.by_source[@source.series() else panic("the folder is numbered")].deletions
+}
+
+test "a series that's started from its folders lacks the deletions that have faded there" {
+  var folder = Folder(:years)
+  folder.source.folder = "run-1"
+  _ = folder.create(50)
+  folder.source.folder = "run-2"
+  for _ in 0..100 { folder.create_and_delete(1, 1m) }
+  expect folder.series_deletions().counts[0] == 100
+
+  folder.histories.start_series()
+  expect folder.series_deletions()
+    == Deletions { counts: [65, 0, 0, 0, 0, 0], peak: 50, latest: folder.now }
+}
+
+test "a series that's started from its folders fades by their highest peak" {
+  var folder = Folder(:years)
+  for run in 0..40 {
+    folder.source.folder = "run-{run}"
+    folder.create_and_delete(if run == 7 { 16 } else { 8 }, 1m)
+  }
+
+  // There are 328, and the limits for peaks of 16, 12 and 9 are 128, 112 and 100.
+  folder.histories.start_series()
+  expect folder.series_deletions()
+    == Deletions { counts: [82, 0, 0, 0, 0, 0], peak: 9, latest: folder.now }
+}

@@ -229,9 +229,17 @@ pub fn Journal.load(survey: Survey) -> (Journal, Catalog) {
   }
 
   (found, snapshot) = newest else fail Error.not_formatted
+  has_series = snapshot.has_series
   var journal = found, catalog = Catalog.restore(survey.geometry, snapshot)
   journal.replay(edit catalog, survey)
   if not catalog.layout.is_vacant_below(journal.first_data_zone()) { fail Error.corrupt }
+
+  // An older version's series start from where its journal ends. So that's sealed, and the next
+  // change saves them in a checkpoint. Otherwise each mount would start them again.
+  if not has_series {
+    catalog.start_series()
+    journal.is_sealed = true
+  }
 
   // The journal is sound, so all that can be wrong is the drive's open limit.
   if journal.geometry.max_open != survey.geometry.max_open { fail Error.unsuitable_drive }

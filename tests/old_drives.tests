@@ -1,10 +1,11 @@
-// Drives from the version in which a renamed file moved to its new folder's history. That version
-// wrote these journals, so don't make them again with this one.
+// Drives from earlier versions. Those wrote these journals, so don't make them again with this one.
+// The first three are from when a renamed file moved to its new folder's history.
 
 import codec
-import zonefiles { Volume }
+import zonefiles { Evidence, Volume }
 import zonefiles/drive { Drive, Geometry, ZoneId }
-import zonefiles/simulated { SimulatedDrive }
+import zonefiles/simulated { Progress, SimulatedDrive }
+import ./helpers { counts, force_checkpoint }
 
 const start = Moment.epoch()
 
@@ -39,6 +40,45 @@ const checkpointed_renames = """
   100308
   """
 
+// The last version before series created tmp/run-1/0 to 8, hinted minutes, and deleted 0 to 4 at
+// once. It created two files each in raw/run-1 and raw/run-2, hinted years, and deleted them at
+// hour 30.
+const logged_runs = """
+  1e00000000000000c7c700f975d449f68436042b902ea1fcaf010182ebbaabed606083d401e4d4b1e019001003082b00
+  000000000000a054571889db3c9fc1564583805bd85da9fd600085704230435645b1c9fcf9c05268e0004b746d702f72
+  756e2d312f30c052682b00000000000000a0545718faa1df7fc1564583805bd85da9fd600185704230435645b1c9fcf9
+  c05268e0004b746d702f72756e2d312f31c052682b00000000000000a05457189e59165bc1564583805bd85da9fd6002
+  85704230435645b1c9fcf9c05268e0004b746d702f72756e2d312f32c052682b00000000000000a0545718ed23f5bbc1
+  564583805bd85da9fd600385704230435645b1c9fcf9c05268e0004b746d702f72756e2d312f33c052682b0000000000
+  0000a054571856a98512c1564583805bd85da9fd600485704230435645b1c9fcf9c05268e0004b746d702f72756e2d31
+  2f34c052682b00000000000000a054571825d366f2c1564583805bd85da9fd600585704230435645b1c9fcf9c05268e0
+  004b746d702f72756e2d312f35c052682b00000000000000a0545718412bafd6c1564583805bd85da9fd600685704230
+  435645b1c9fcf9c05268e0004b746d702f72756e2d312f36c052682b00000000000000a054571832514c36c156458380
+  5bd85da9fd600785704230435645b1c9fcf9c05268e0004b746d702f72756e2d312f37c052682b00000000000000a054
+  5718c648a281c1564583805bd85da9fd600885704230435645b1c9fcf9c05268e0004b746d702f72756e2d312f38c052
+  680500000000000000c04d09e4d91ac4a8c2bbd000000500000000000000c04d09e4ae8266bbc2bbd001000500000000
+  000000c04d09e4372a818fc2bbd002000500000000000000c04d09e440b2239cc2bbd003000500000000000000c04d09
+  e4057b4ee6c2bbd004002b00000000000000a0545718a692781fc1564583805bd85da9fd600985704230435645b1c9fc
+  f9c0dbc4e0004b7261772f72756e2d312f30c0dbc42b00000000000000a05457184349d684c1564583805bd85da9fd60
+  0a85704230435645b1c9fcf9c0dbc4e0004b7261772f72756e2d312f31c0dbc42b00000000000000a05457186bdbeeef
+  c1564583805bd85da9fd600b85704230435645b1c9fcf9c0dbc4e0004b7261772f72756e2d322f32c0dbc42b00000000
+  000000a0545718a243db82c1564583805bd85da9fd600c85704230435645b1c9fcf9c0dbc4e0004b7261772f72756e2d
+  322f33c0dbc40a000000000000001e4c6b5c5f326277c2bbd0091c00384d25190a000000000000001e4c6b5c074767cf
+  c2bbd00a1c00384d25190a000000000000001e4c6b5ccf6b64a7c2bbd00b1c00384d25190a000000000000001e4c6b5c
+  46db81bac2bbd00c1c00384d2519
+  """
+
+// It did the same, and renamed the last file within its folder until it took a checkpoint.
+const checkpointed_runs = """
+  1e010000000000000feb039174afad5d8436042b902ea1fcaf020182ebbaabeda3021732009f827042b36cc052684974
+  6d702f72756e2d318336030d2c7ae2000946050000000000827042b36cc0dbc4497261772f72756e2d318336030d2c7a
+  e21c00384d25190246000002000000827042b36cc0dbc4497261772f72756e2d328336030d2c7ae21c00384d25190246
+  000002000000a403805bd85da9fd600885704230435645b1c9fcf9c05268e0004b746d702f72756e2d312f39c0526860
+  0785704230435645b1c9fcf9c05268e0004b746d702f72756e2d312f37c05268600685704230435645b1c9fcf9c05268
+  e0004b746d702f72756e2d312f36c05268600585704230435645b1c9fcf9c05268e0004b746d702f72756e2d312f35c0
+  526883d401e4d4b1e01900100308
+  """
+
 fn mount_journal(zone: ZoneId, hex: Str) -> Volume {
   bytes = codec.from_hex(hex.replace("\n", "")) else panic("the journals are in hex")
   expect Drive.write(zone, 0, bytes) is :done
@@ -65,4 +105,39 @@ test "a file that the old version renamed counts where that version left it" {
   (paths, now) = (["a/new", "b/new", "c/new"], start + 24h * 8)
   for path in paths { volume.create(path, "", :hours, now) }
   expect paths.filter_map(path => volume.info(path, now)?.lifetime) == [:hours, :weeks, :hours]
+}
+
+fn mount_runs() -> Volume {
+  (zone, journal) = each((ZoneId(0), logged_runs), (ZoneId(1), checkpointed_runs))
+  mount_journal(zone, journal)
+}
+
+test "a series on an old drive starts with its living files and its folders' deletions" {
+  var volume = mount_runs()
+  if each(false, true) { force_checkpoint(edit volume) }
+  if each(false, true) { volume = Volume.mount() }
+
+  now = start + 24h * 8
+  scratch = volume.explain("tmp/run-3/a", :minutes, now)
+  expect scratch.lifetime == :minutes
+  expect scratch.in_series == Evidence { deleted: counts(5, :minutes), living: counts(4, :weeks) }
+
+  raw = volume.explain("raw/run-3/a", :years, now)
+  expect raw.lifetime == :days and raw.in_series == Evidence { deleted: counts(4, :days) }
+  expect volume.list().all(path => volume.info(path, start)?.lifetime == :minutes)
+}
+
+test "each file counts once in its series, though the first change to an old drive is cut off" {
+  var volume = mount_runs()
+
+  // It closes one half of the journal, writes the other, and erases the first.
+  Drive.cut_power_after(each(0..3), each(Progress.all))
+  expect volume.delete("tmp/run-1/5", start) fails :drive_failed
+  Drive.restore_power()
+  volume = Volume.mount()
+  volume.delete("tmp/run-1/6", start)
+
+  living = volume.list().size
+  expect Volume.mount().explain("tmp/run-3/a", :minutes, start).in_series
+    == Evidence { deleted: counts(9 - living, :minutes), living: counts(living, :minutes) }
 }
