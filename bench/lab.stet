@@ -21,8 +21,23 @@ const peak_files = 6000
 // What the file system is told. A folder with one file and no digits has nothing to learn from.
 pub type Advice = no_hints | raw_hints | corrected_hints
 
-// `fill` is roughly the share of the drive that's live at the peak.
-pub data Plan { advice: Advice, fill: F64, file_size: Size, days: Size = 365 }
+// Where files go when their hints can be corrected. A new run starts every hour.
+pub table Layout | example: Str {
+  flat           | "raw/"
+  run_last       | "raw/run-17/"
+  run_first      | "data/run-17/raw/"
+  run_in_letters | "raw/run-bh/"
+}
+
+pub data Plan {
+  advice: Advice,
+  // Roughly the share of the drive that's live at the peak.
+  fill: F64,
+  file_size: Size,
+  days: Size = 365,
+  layout: Layout = :flat,
+  has_one_hint: Bool = false,
+}
 
 data Doomed { at: Moment, path: Text }
 
@@ -47,8 +62,8 @@ pub fn run(edit volume: Volume, plan: Plan) -> Outcome {
       if folder.needs_beam and not has_beam { continue }
       count = (folder.rate * scale / 6.0 + rng.float()).to_int() else panic("the rates are small")
       for _ in 0..count {
-        path = path_for(folder, files, plan.advice)
-        hint = if plan.advice is :no_hints { :years } else { folder.hint }
+        path = path_for(folder, step / 6, files, plan)
+        hint = if plan.has_one_hint or plan.advice is :no_hints { :years } else { folder.hint }
         volume.create(path, filler[..rng.below(filler.size)], hint, now)
         doomed.push(Doomed { at: now + random_age(folder, edit rng), path }, is_sooner)
         files += 1
@@ -61,9 +76,14 @@ pub fn run(edit volume: Volume, plan: Plan) -> Outcome {
   Outcome { counters: volume.counters(), files, peak_live }
 }
 
-fn path_for(folder: Folder, number: Int, advice: Advice) -> Text {
-  if advice is :corrected_hints { return "{folder.name}/{number}" }
-  "{in_letters(number)}/{folder.name}"
+fn path_for(folder: Folder, hour: Int, number: Int, plan: Plan) -> Text {
+  if plan.advice is not :corrected_hints { return "{in_letters(number)}/{folder.name}" }
+  match plan.layout {
+    :flat => "{folder.name}/{number}"
+    :run_last => "{folder.name}/run-{hour}/{number}"
+    :run_first => "data/run-{hour}/{folder.name}/{number}"
+    :run_in_letters => "{folder.name}/run-{in_letters(hour)}/{number}"
+  }
 }
 
 fn in_letters(number: Int) -> Text {

@@ -4,7 +4,7 @@ import zonefiles { Volume }
 import zonefiles/drive { Drive, Geometry }
 import zonefiles/simulated { SimulatedDrive }
 import ./hollow { HollowDrive }
-import ./lab { Advice, Plan }
+import ./lab { Advice, Layout, Plan }
 
 fn print_copying() {
   Console.print("Bytes copied for every 100 written, in a year on a 1 TiB drive")
@@ -26,25 +26,49 @@ fn print_copying() {
   }
 }
 
+fn print_layouts() {
+  Console.print("The same with corrected hints, at the higher fill and an open limit of 5")
+  Console.print("folders             one hint  raw hints")
+  for layout in Layout.all {
+    var cells = ""
+    for has_one_hint in [true, false] {
+      plan = Plan {
+        advice: :corrected_hints,
+        fill: 0.85,
+        file_size: 64 << 20,
+        layout,
+        has_one_hint,
+      }
+
+      with Drive = HollowDrive.terabyte(5) {
+        var volume = Volume.format()
+        cells.add(lab.run(edit volume, plan).percent_copied().to_fixed(1).pad_start(11))
+      }
+    }
+
+    Console.print("{layout.example.pad_end(17)}{cells}")
+  }
+}
+
 fn timed<E>(label: Str, work: fn() fails E) fails E {
   start = Clock.monotonic()
   work()
   Console.print("{label}: {(Clock.monotonic() - start).ms()} ms")
 }
 
-fn time_many_files() {
+fn time_many_files(place: Str, path_of: fn(Int) -> Text) {
   count = 1_000_000
   bytes = List.filled(1 << 20, u8(7))
   now = Moment.epoch()
   with Drive = HollowDrive.terabyte(5) {
     var volume = Volume.format()
-    timed("create a million files of 1 MiB in one folder, not counting their bytes", () => {
-      for i in 0..count { volume.create("raw/{i}", bytes, :days, now + 1s * i) }
+    timed("create a million files of 1 MiB in {place}, not counting their bytes", () => {
+      for i in 0..count { volume.create(path_of(i), bytes, :days, now + 1s * i) }
     })
 
     timed("mount them", () => { volume = Volume.mount() })
     timed("delete them", () => {
-      for i in 0..count { volume.delete("raw/{i}", now + 1s * (count + i)) }
+      for i in 0..count { volume.delete(path_of(i), now + 1s * (count + i)) }
     })
   }
 }
@@ -66,6 +90,8 @@ fn time_bytes() {
 
 fn main() {
   print_copying()
-  time_many_files()
+  print_layouts()
+  time_many_files("one folder", i => "raw/{i}")
+  time_many_files("a folder each, all in one series", i => "raw/run-{i}/a")
   time_bytes()
 }
