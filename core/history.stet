@@ -114,21 +114,27 @@ pub type Histories { by_source: Map<Source, History> = Map() }
 
 pub fn Histories.new() -> Histories { Histories {} }
 
-// This and the other notes count a file in its folder's series too.
+// Changes each history that a file of this folder counts in: the folder's own, and its series'.
+fn Histories.update(edit self, source: Source, change: fn(edit History)) {
+  change(edit @by_source.get_or_insert_by(source, () => History {}))
+  series = source.series() else return
+  change(edit @by_source.get_or_insert_by(series, () => History {}))
+}
+
 pub fn Histories.note_created(edit self, source: Source, birth: Birth) {
-  if source.series() is some(series) { @note_created(series, birth) }
-  edit history = @by_source.get_or_insert_by(source, () => History {})
-  history.births.add(birth)
-  history.deletions.peak = max(history.deletions.peak, history.births.size)
+  @update(source, history => {
+    history.births.add(birth)
+    history.deletions.peak = max(history.deletions.peak, history.births.size)
+  })
 }
 
 pub fn Histories.note_deleted(edit self, source: Source, birth: Birth, now: Moment) {
-  if source.series() is some(series) { @note_deleted(series, birth, now) }
-  edit history = @by_source.get(source) else panic("a deleted file was noted when it was created")
-  history.births.remove(birth)
-  history.deletions.counts[Int(Lifetime.of(now - birth.at))] += 1
-  history.deletions.latest = now
-  history.fade()
+  @update(source, history => {
+    history.births.remove(birth)
+    history.deletions.counts[Int(Lifetime.of(now - birth.at))] += 1
+    history.deletions.latest = now
+    history.fade()
+  })
 }
 
 // Old deletions fade, so that a folder can change its habits. Enough are kept to outvote the next
@@ -144,12 +150,12 @@ fn History.forget(edit self) { @deletions = Deletions { peak: @births.size } }
 
 // Takes a file out of a history. It's only for replaying an earlier version's renames.
 pub fn Histories.note_left(edit self, source: Source, birth: Birth) {
-  if source.series() is some(series) { @note_left(series, birth) }
-  edit history = @by_source.get(source) else panic("a renamed file was noted when it was created")
-  history.births.remove(birth)
+  @update(source, history => {
+    history.births.remove(birth)
 
-  // A history isn't saved until it has a deletion, so this is the peak that a mount would find.
-  if history.deletions.latest is none { history.deletions.peak = history.births.size }
+    // A history isn't saved until it has a deletion, so this is the peak that a mount would find.
+    if history.deletions.latest is none { history.deletions.peak = history.births.size }
+  })
 }
 
 // Returns the class for a file that's created now in this folder, and why.
