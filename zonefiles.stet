@@ -107,6 +107,11 @@ pub fn Volume.create(edit self, path: Str, bytes: [u8], hint: Lifetime, now: Mom
     Journal.erase_other_half,
   ]
 
+  // It's saved with that class, which is the one that `explain` gives.
+  claim before Volume.commit(_, change) {
+    if change is :created(entry) { entry.file.lifetime == class }
+  }
+
   @check_new_path(path)
   file = File { path, hint, lifetime: @catalog.lifetime_for(path, hint, now), created: now }
   extents = @store(file.lifetime, 0, bytes, saved_file_size + path.size, now)
@@ -193,6 +198,16 @@ pub fn Volume.info(self, path: Str, now: Moment) -> FileInfo? fails Error {
 // path may be one that's taken.
 pub fn Volume.explain(self, path: Str, hint: Lifetime, now: Moment) -> Explanation fails Error
     uses nothing {
+  // `create` claims to give its file the same class.
+  claim if succeeds { result.lifetime == @catalog.lifetime_for(path, hint, now) }
+  claim if @zones.has_failed {
+    fails Error.drive_failed
+  } else if catalog.is_path(path) {
+    succeeds
+  } else {
+    fails Error.bad_path
+  }
+
   @check_mounted()
   if not catalog.is_path(path) { fail Error.bad_path }
   @catalog.explain(path, hint, now)

@@ -66,6 +66,13 @@ pub type Decider = hint | series | folder
 
 // The series corrects the hint, and that stands unless the folder's own files have proved it wrong.
 fn decide(hint: Lifetime, in_series: Evidence, in_folder: Evidence) -> (Lifetime, Decider) {
+  spec first = corrected(hint, in_series)
+  claim if is_proved_wrong(first, in_folder) {
+    result.0 == corrected(hint, in_folder) and result.1 is :folder
+  } else {
+    result.0 == first and if first == hint { result.1 is :hint } else { result.1 is :series }
+  }
+
   by_series = corrected(hint, in_series)
   if corrected(by_series, in_folder) != by_series { return (corrected(hint, in_folder), :folder) }
   (by_series, if by_series == hint { :hint } else { :series })
@@ -160,6 +167,13 @@ pub fn Histories.note_left(edit self, source: Source, birth: Birth) {
 
 // Returns the class for a file that's created now in this folder, and why.
 pub fn Histories.explain(self, source: Source, now: Moment) -> Explanation {
+  // The folder's own files don't show the class wrong, and no hint is overruled without cause.
+  claim not is_proved_wrong(result.lifetime, @evidence(source, now))
+  claim if result.lifetime != source.hint {
+    is_proved_wrong(source.hint, @evidence(source, now))
+      or (source.series() is some(known) and is_proved_wrong(source.hint, @evidence(known, now)))
+  }
+
   series = source.series()
   in_series = if series is some(known) { @evidence(known, now) } else { Evidence {} }
   in_folder = @evidence(source, now)
