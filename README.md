@@ -33,6 +33,7 @@ To use a drive of your own, provide the `Drive` port in drive.stet.
 | `read(path)`, `read_at(path, offset, edit out)` | Read all of it, or a part. |
 | `rename(from, to)`, `delete(path, now)` | Move it to a path that no file has, or delete it. |
 | `info(path, now)`, `list(prefix)` | Give a file's size and class, or the paths with a prefix. |
+| `explain(path, hint, now)` | Says which class a new file in that path's folder would get, and why. It sends nothing to the drive. |
 | `usage()`, `counters()`, `open_zones()` | Say how full the drive is, how much has been copied, and which zones are open. |
 
 Calls fail with the errors in errors.stet. Use a Volume only with the drive that it came from, and
@@ -49,8 +50,14 @@ A hint is one of six lifetime classes, by the age at which the file will be dele
 - **Correcting.** Each folder has a history for each hint. The hint stands until more than half of
   those files, and at least four, were deleted too soon for it or have lived too long for it. Files
   that still exist count too, so an archive isn't mistaken for scratch space. Old deletions fade.
-  A file counts in the folder that it was created in, and no other, however often it's renamed. So
-  files that are created in one folder with one hint share a history, wherever they go later.
+  A file counts in the folder that it was created in, and in no other folder, however often it's
+  renamed. So files that are created in one folder with one hint share a history, wherever they go
+  later.
+- **Series.** Folders whose paths differ only in their digits learn from each other: `raw/run-7` and
+  `raw/run-0012` are in the series `raw/run-0`. A file counts in its folder's series too. The series'
+  history corrects a new file's hint first, and that class stands unless the folder's own history
+  shows it wrong. Then the file gets what the folder's history alone makes of the hint. No folder
+  learns from its parent.
 - **Sharing.** A file joins its own class's open zone, or opens one. If more classes are busy than
   zones may be open, neighbors share: first months and years, then minutes and hours, and then
   weeks and days join the longest.
@@ -66,6 +73,17 @@ fill the journal's catalog first. By default it has room for one separate piece 
 8 KiB of the drive, and a file itself counts as about three. Files that are appended to in turn make
 a piece with each call, so gather small records first, or format with more `journal_zones`.
 
+## Asking why
+`explain` returns an `Explanation`, whether or not the path is taken. It fails with `bad_path` or
+`drive_failed` as `create` does.
+
+| Field | What it has |
+|-|-|
+| `lifetime` | The class that the file would get. |
+| `decided_by` | `:folder` if the folder's history showed the class to be wrong, else `:series` if the series changed the hint, else `:hint`. |
+| `series` | The series' name, or none if the folder's path has no digit. |
+| `in_folder`, `in_series` | Each history's remembered deletions and living files by class of age, as in `in_folder.deleted[Int(Lifetime.days)]` and `in_series.living`. With no series, its counts are all 0. |
+
 ## How much it copies
 bench/main.stet makes up a laboratory's year on 4,096 zones of 256 MiB, with six folders, two of
 them wrongly hinted. These are the bytes copied for every 100 written. The sharing order was chosen
@@ -79,9 +97,24 @@ on workloads like this one, so yours may do worse.
 | 82% | 5 | 28.3 | 14.9 | 0.7 |
 | 82% | 7 | 28.3 | 2.0 | 0.1 |
 
-With a million files in one folder, and not counting the drive's time, a create took about 8 µs, a
-delete 1.5 µs and a mount 1 s. A mount replays every change since the journal's last checkpoint, so
-after 30 million appends it took 7 s. The whole benchmark takes a few minutes.
+Here each hour's run has new folders, at a peak fill of 82% and an open limit of 5. Hints are
+corrected in both columns.
+
+| Folders | `:years` for everything | The laboratory's hints |
+|-|-|-|
+| `raw/`, with no runs | 0.8 | 0.7 |
+| `raw/run-17/` | 0.8 | 0.7 |
+| `data/run-17/raw/` | 0.8 | 0.7 |
+| `raw/run-bh/`, with no series | 24.3 | 14.9 |
+
+Series have two limits. Folders that differ in more than their digits, such as those named by hashes,
+don't learn from each other, as in the last row. And `tier0` and `tier1` do, however unlike their
+files are.
+
+With a million files in one folder, and not counting the drive's time, a create took about 2 µs, a
+delete 1.5 µs and a mount 1 s. With each in its own folder of one series, they took 3.5 µs, 2 µs and
+2 s, and an explain 1 µs. A mount replays every change since the journal's last checkpoint, so after
+30 million appends it took 7 s. The whole benchmark takes about six minutes.
 
 ## What's proved, checked and tested
 **Proved.** These go by the package's record of the zones. A write, a close or an erase only goes
@@ -100,8 +133,14 @@ that the drive does as it says, is only tested.
 - Bytes that spill, and bytes that are copied, go in an open zone of their file's class whenever
   there is one at that moment. The list of open zones has all of the files' open ones, and no others.
   That a zone keeps the class that opened it, even across a mount, is only tested.
-- Given a folder's counts of deleted and living files, a hint is changed exactly when they show it
-  to be wrong, and to the nearest class that they don't. The counting is only tested.
+- Given one history's counts of deleted and living files, it changes a hint exactly when they show it
+  to be wrong, and to the nearest class that they don't. Given the folder's counts and the series',
+  the class and what decided it are as described above.
+- A new file's class is never one that its folder's counts show to be wrong, and only differs from
+  its hint if those or its series' counts show the hint to be wrong. The counting is only tested, and
+  so is finding a path's folder and series.
+- `explain` gives the class that a `create` at that moment would record for the file. It fails just
+  when the drive has failed or the path is bad, and can't change the Volume or reach the drive.
 - Applying a rename to the catalog in memory changes no history, nor the hint and first folder that
   any file has on record. That checkpoints, mounts and deletions go by that record is only tested.
 - A `mount` that fails with `unsuitable_drive` has sent no write, close or erase. That it fails so
@@ -118,14 +157,16 @@ the other guards on indexes and sums.
 **Only tested.** tests/model.tests compares the package with a plain version, through drawn calls,
 mounts and power cuts. Its drive refuses any broken rule, and checks the class of each write.
 - Files read back as written, and a call that's cut off by a power cut happens whole or not at all.
-- Each file gets the class that its folder's history calls for, across renames, checkpoints and
-  power cuts, and as histories fade or are forgotten.
+- Each file gets the class that its folder's and its series' histories call for, and `explain` gives
+  their counts, across renames, checkpoints and power cuts, and as histories fade or are forgotten.
 - The whole capacity can be used, a refused call changes no file, and deleting makes room. That
   includes a full catalog, a refusal in the middle of reclaiming, and power cuts during both.
-- Drives from before files kept their first folder still mount, even with a full catalog.
+- Drives from before files kept their first folder still mount, even with a full catalog. On one
+  from before series, each series starts from its folders.
 - A changed byte in the journal is reported. A journal that has lost its end isn't, since that looks
   like a power cut. Files' own bytes have no checksum.
 - Which classes share, when a zone is closed early, and how little is copied. Nothing is copied while
   there are enough empty zones.
 - The time that calls and mounts take grows about in step with the work, on drives of up to 4,096
-  zones. Choosing a zone to reclaim looks at them all.
+  zones. Choosing a zone to reclaim looks at them all. A create, a delete or an explain takes little
+  longer in a series of a million folders than in one of a thousand.
