@@ -1,21 +1,18 @@
 # Notes
 
 ## Open questions
-- **May a short name outlast a longer, newer one?** The ticket forgets histories "starting with the
-  oldest last deletion". As before series, one that doesn't fit beside the newer ones is passed over,
-  and an older one that still fits is kept, so one very long name doesn't cost all the rest. But no
-  numbered folder's is kept that way once a series' or another folder's has been forgotten.
-- **What peak does a series start with on an old drive?** That wasn't saved. It takes the highest of
-  its folders' peaks, or its living files if they're more, and fades at once until it's within that
-  peak's limit.
+- **May a `replace` use the old file's room for the new bytes?** The ticket gives that room back, but
+  doesn't say when. Rules 3, 5 and 7 need the old bytes until the new ones are saved, so both have to
+  fit at once, or it fails with `full`. So a file of over half the capacity can't be replaced by one
+  as large. A caller who can risk losing it can still delete it and then create it.
 
 ## Rules that must always hold
 1. Every write lands exactly at its zone's next free position.
 2. No more zones are open than the drive allows.
 3. A zone that holds live bytes is never erased.
 4. A file joins an open zone of its own lifetime class whenever one has room.
-5. A file reads back as it was written until I delete it, even after a power cut. A call that was
-   cut off happened either whole or not at all.
+5. A file reads back as it was written until I delete or replace it, even after a power cut. A call
+   that was cut off happened either whole or not at all.
 6. A hint is only overruled when most of the remembered files that were created with it, in that
    folder or in its series, have shown it to be wrong, wherever they are now. That leaves out
    deletions that have faded or been forgotten.
@@ -23,6 +20,9 @@
    been renamed, on a new drive or an old one.
 8. No file is created with a class that its own folder's history, for its hint, shows to be wrong.
 9. `explain` gives exactly the class that a create would give at that moment, and changes nothing.
+10. After a `replace` that succeeds, the path has exactly the new bytes, and no other file has
+    changed.
+11. A replaced file counts as deleted exactly once, and the new one as created exactly once.
 
 ## Other rules
 - A drive has to allow two open zones, and have four zones or more. Otherwise `format` fails with
@@ -44,6 +44,10 @@
 - A path is names with `/` between them. Folders aren't made or removed: a file's folder is its path
   up to the last `/`. So `a` and `a/b` can both be files.
 - Files only grow. `create` and `rename` never replace one.
+- A `replace` is one change. For rules 6, 8 and 9, the new file's class goes by the histories as they
+  were just before the call, with the old file still living. For a history's peak and fading, the old
+  file goes before the new one comes.
+- Earlier versions may call a drive `corrupt` once a file on it has been replaced.
 - A zone has the class of the file that opened it. It has room if it has a free byte. A write that
   doesn't fit fills it before any space is reclaimed, and then spills into another zone.
 - A file joins its own class's zone even if the same call then reclaims it. That only happens if the
@@ -61,8 +65,9 @@
 - A new file gets what its series' history makes of its hint. If its folder's history shows that class
   to be wrong, it gets what that history alone makes of the hint.
 - On a drive from before series, a series starts with its living files and the deletions that its
-  folders remember, less any that fade. The first change there brings on a checkpoint, after which
-  earlier versions call the drive `corrupt`.
+  folders remember. Its peak is the highest of its folders' peaks, or its living files if they're
+  more, and it fades at once until it's within that peak's limit. The first change there brings on a
+  checkpoint, after which earlier versions call the drive `corrupt`.
 - The caller gives the time. If it goes backward, files count as young, and only placement suffers.
 - A history counts files, not bytes. It fades once it has more deletions than 64 plus four times its
   peak: each class's count is halved, and the peak falls by a quarter. The peak is the most files
@@ -78,12 +83,18 @@
   catalog, with no final `/`. So even a rename to a shorter path can fail with `catalog_full`.
 - Copying can split a piece, so a write that has to reclaim space needs more of the catalog, and may
   be refused partway. The space that it has reclaimed by then stays reclaimed.
+- In the catalog, a `replace` can use all the room that the old file takes, but only for the new
+  file. Pieces that are split by reclaiming are saved while the old file is still there, so they need
+  room beside it.
 - Histories get a quarter of `journal_zones`, at 96 bytes and its folder's or series' name for each
   that has a deletion. One that has four living files or more is never forgotten, even if those go
   beyond the quarter. The rest share what's left, and those that don't fit at a checkpoint are
   forgotten: first numbered folders', and then all others, each starting with the one whose last
-  deletion is the oldest. A folder that's forgotten follows its series, which loses nothing. In no
-  other way does forgetting overrule a hint by itself, though later files may.
+  deletion is the oldest. One that doesn't fit beside the newer ones is passed over, and an older one
+  that still fits is kept. But no numbered folder's is kept that way once a series' or another
+  folder's has been forgotten.
+- A folder that's forgotten follows its series, which loses nothing. In no other way does forgetting
+  overrule a hint by itself, though later files may.
 - If the drive fails during a change, or the change is canceled, it may have happened. Every call but
   `counters` then fails with `drive_failed`, until the drive is mounted again. A failed `read` can
   just be tried again.
