@@ -60,11 +60,13 @@ pub type Change =
   | moved(ZoneId, List<Move>)
   // A rename by an earlier version, after which the file counts as created in its new folder.
   | rehomed(FileId, Text)
+  // Deletes the file at the entry's path, at the moment when the entry's file is created.
+  | replaced(Entry)
 
 // Whether the change gives a file bytes in this zone.
 pub spec fn Change.adds_to(self, zone: Int) -> Bool {
   match self {
-    :created(entry) => entry.extents.any(it => it.zone == zone)
+    :created(entry) | :replaced(entry) => entry.extents.any(it => it.zone == zone)
     :appended(_, extents) => extents.any(it => it.zone == zone)
     :moved(_, moves) => moves.any(move => move.copies.any(it => it.zone == zone))
     :path_changed(_, _) | :rehomed(_, _) | :deleted(_, _) => false
@@ -74,7 +76,7 @@ pub spec fn Change.adds_to(self, zone: Int) -> Bool {
 // Whether all the bytes that it gives to files are on the drive.
 pub spec fn Change.is_held_by(self, zones: Zones) -> Bool {
   match self {
-    :created(entry) => entry.extents.all(it => zones.holds(it))
+    :created(entry) | :replaced(entry) => entry.extents.all(it => zones.holds(it))
     :appended(_, extents) => extents.all(it => zones.holds(it))
     :moved(_, moves) => moves.all(move => move.copies.all(it => zones.holds(it)))
     :path_changed(_, _) | :rehomed(_, _) | :deleted(_, _) => true
@@ -126,6 +128,11 @@ pub fn Catalog.saved_size(self) -> Int {
   @files.size * saved_file_size + @name_bytes + @layout.extent_count * saved_extent_size
 }
 
+// Returns how much of `saved_size` is this file's.
+pub fn Catalog.saved_size_of(self, id: FileId) -> Int {
+  saved_file_size + @files[id].name_size() + @layout.extent_count_of(id) * saved_extent_size
+}
+
 // Fails with `corrupt` if the change doesn't fit the catalog.
 pub fn Catalog.apply(edit self, take change: Change) {
   claim @layout.residents.size == old @layout.residents.size
@@ -150,6 +157,7 @@ pub fn Catalog.apply(edit self, take change: Change) {
     :deleted(id, now) => @delete(id, now)
     :moved(from, moves) => for move in moves { @relocate(from, move) }
     :rehomed(id, path) => @rehome(id, path)
+    :replaced(entry) => @replace(entry)
   }
 }
 
@@ -207,6 +215,13 @@ fn Catalog.delete(edit self, id: FileId, now: Moment) {
   @name_bytes -= file.name_size()
   @layout.remove(id)
   @histories.note_deleted(file.source(), Birth { at: file.created, id }, now)
+}
+
+// The old file goes first, so that the two never count towards a history's peak together.
+fn Catalog.replace(edit self, take entry: Entry) {
+  id = @ids.get(entry.file.path) else fail Error.corrupt
+  @delete(id, entry.file.created)
+  @create(entry)
 }
 
 fn Catalog.relocate(edit self, from: ZoneId, move: Move) {

@@ -3,9 +3,13 @@ import ./history { Deletions }
 
 const geometry = Geometry { zone_count: 4, zone_size: 100, max_open: 2 }
 
-fn created(id: FileId, path: Str, take extents: List<Extent> = []) -> Change {
+fn entry_of(id: FileId, path: Str, take extents: List<Extent> = []) -> Entry {
   file = File { path, hint: :years, lifetime: :years, created: Moment.epoch() }
-  :created(Entry { id, file, extents })
+  Entry { id, file, extents }
+}
+
+fn created(id: FileId, path: Str, take extents: List<Extent> = []) -> Change {
+  :created(entry_of(id, path, extents))
 }
 
 fn extent(start: Int, zone: ZoneId, size: u8) -> Extent {
@@ -37,6 +41,17 @@ test "a snapshot restores the files and the folders' histories" {
   expect restored.lifetime_for("temp/inner/new", :years, Moment.epoch()) == :years
 }
 
+test "a replaced file gives back all that it took, even if it was renamed and returned to a zone" {
+  var catalog = Catalog(geometry)
+  catalog.apply(created(0, "in/a", [extent(0, 2, 10), extent(10, 3, 10), extent(20, 2, 10)]))
+  catalog.apply(:path_changed(0, "a"))
+  expect catalog.saved_size_of(0) == 64 + 1 + 2 + 3 * 32
+
+  catalog.apply(:replaced(entry_of(1, "a", [extent(0, 1, 7)])))
+  expect catalog.files.keys() == [1] and catalog.ids.get("a") == 1
+  expect catalog.layout.live == [0, 7, 0, 0] and catalog.saved_size() == 64 + 1 + 32
+}
+
 test "a change that doesn't fit is corrupt" {
   var catalog = Catalog(geometry)
   catalog.apply(created(0, "a", [extent(0, 2, 60)]))
@@ -52,6 +67,8 @@ test "a change that doesn't fit is corrupt" {
     Change.rehomed(1, "b"),
     Change.rehomed(0, "a"),
     Change.deleted(1, Moment.epoch()),
+    Change.replaced(entry_of(1, "b")),
+    Change.replaced(entry_of(1, "a", [extent(0, 4, 1)])),
     Change.moved(1, [Move { id: 0, copies: [extent(0, 3, 60)] }]),
     Change.moved(2, [Move { id: 0, copies: [extent(0, 3, 59)] }]),
     Change.moved(2, [Move { id: 0, copies: [extent(1, 3, 60)] }]),

@@ -116,6 +116,10 @@ pub fn Layout.extents_of(self, id: FileId) -> List<Extent> {
   extents
 }
 
+pub fn Layout.extent_count_of(self, id: FileId) -> Int {
+  Set.of(@zones_of(id)).keys().sum(zone => @residents[zone][id].spans.size)
+}
+
 pub fn Layout.extents_in(self, id: FileId, zone: ZoneId) -> List<Extent> {
   holding = @residents[zone].get(id) else return []
   holding.spans.map(span => holding.extent(zone, span))
