@@ -47,6 +47,10 @@ pub data FileInfo { size: Int, created: Moment, hint: Lifetime, lifetime: Lifeti
 // A write has room exactly if it keeps `live` within `capacity`.
 pub data Usage { files: Size, live: Int, capacity: Int }
 
+// What a write does to the catalog besides adding extents: it may add an entry of this size, and
+// take away the file that it replaces.
+data Listing { entry_size: Int = 0, replaced: FileId? = none }
+
 // Erases the whole drive, and makes an empty file system on it. The journal takes two sets of
 // `journal_zones` zones, which by default are each 1/128 of the drive.
 pub fn Volume.format(journal_zones: Size? = none) -> Volume fails Error uses Drive {
@@ -114,8 +118,24 @@ pub fn Volume.create(edit self, path: Str, bytes: [u8], hint: Lifetime, now: Mom
 
   @check_new_path(path)
   file = File { path, hint, lifetime: @catalog.lifetime_for(path, hint, now), created: now }
-  extents = @store(file.lifetime, 0, bytes, saved_file_size + path.size, now)
+  listing = Listing { entry_size: saved_file_size + path.size }
+  extents = @store(file.lifetime, 0, bytes, listing, now)
   @commit(:created(Entry { id: @catalog.next_id, file, extents }))
+}
+
+// Makes a file as `create` does, and in the same change deletes any file that had the path. That
+// one is kept until the new bytes are saved, so the drive needs room for both.
+pub fn Volume.replace(edit self, path: Str, bytes: [u8], hint: Lifetime, now: Moment) fails Error
+    uses Drive {
+  replaced = @find(path) else return @create(path, bytes, hint, now)
+  file = File { path, hint, lifetime: @catalog.lifetime_for(path, hint, now), created: now }
+  listing = Listing { entry_size: saved_file_size + path.size, replaced }
+  extents = @store(file.lifetime, 0, bytes, listing, now)
+
+  // These are only known now, since making room may have moved the old file.
+  used_zones = @catalog.layout.zones_of(replaced)
+  @commit(:replaced(Entry { id: @catalog.next_id, file, extents }))
+  @release(used_zones, [])
 }
 
 pub fn Volume.append(edit self, path: Str, bytes: [u8], now: Moment) fails Error uses Drive {
@@ -136,7 +156,8 @@ pub fn Volume.append(edit self, path: Str, bytes: [u8], now: Moment) fails Error
   id = @find(path) else fail Error.missing
   if bytes.is_empty() { return }
 
-  extents = @store(@catalog.files[id].class_at(now), @catalog.layout.size_of(id), bytes, 0, now)
+  start = @catalog.layout.size_of(id)
+  extents = @store(@catalog.files[id].class_at(now), start, bytes, Listing {}, now)
   @commit(:appended(id, extents))
 }
 
@@ -265,13 +286,13 @@ fn Volume.commit(edit self, take change: Change) {
 }
 
 // Writes the bytes that begin at `start` in a file, if there's room for them, and room in the
-// catalog for their extents and `entry_size` more.
+// catalog for their extents and the listing.
 fn Volume.store(
   edit self,
   class: Lifetime,
   start: Int,
   bytes: [u8],
-  entry_size: Int,
+  listing: Listing,
   now: Moment,
 ) -> List<Extent> {
   proved require not @zones.has_failed
@@ -285,7 +306,7 @@ fn Volume.store(
 
   // Copying splits an extent wherever an open zone fills.
   splits = if bytes.size > @pool.room(@zones) { @pool.open.size } else { 0 }
-  if not @can_save(entry_size, @pool.most_extents(bytes.size, @zones) + splits) {
+  if not @can_save(listing, @pool.most_extents(bytes.size, @zones), splits) {
     fail Error.catalog_full
   }
 
@@ -297,7 +318,7 @@ fn Volume.store(
     if joined == bytes.size { return unsaved }
   }
 
-  @make_room(class, bytes.size - joined, entry_size, edit unsaved, now)
+  @make_room(class, bytes.size - joined, listing, edit unsaved, now)
   @spill(class, start + joined, bytes[joined..], edit unsaved)
   unsaved
 }
@@ -319,7 +340,7 @@ fn Volume.make_room(
   edit self,
   class: Lifetime,
   size: Int,
-  entry_size: Int,
+  listing: Listing,
   edit unsaved: List<Extent>,
   now: Moment,
 ) {
@@ -329,7 +350,7 @@ fn Volume.make_room(
   if not @pool.would_run_out(class, size, @zones) { return }
   while @pool.next_victim(class, size, @catalog.layout, unsaved, @zones) is some(victim) {
     extent_count = unsaved.size + @pool.most_extents(size, @zones)
-    if not @can_save(entry_size, extent_count + @pool.open.size) {
+    if not @can_save(listing, extent_count, @pool.open.size) {
       if size <= @pool.room(@zones) { return }
       @release(unsaved.map(it => it.zone), [])
       fail Error.catalog_full
@@ -350,8 +371,12 @@ fn Volume.release(edit self, used_zones: [ZoneId], unsaved: [Extent]) {
   for zone in used_zones { @pool.release(zone, @catalog.layout, unsaved, edit @zones) }
 }
 
-fn Volume.can_save(self, entry_size: Int, extent_count: Int) -> Bool {
-  entry_size + extent_count * saved_extent_size <= @catalog_room()
+// Whether the catalog has room for a write's extents, and for copying to split `splits` more. Those
+// are saved first, and stay if the write is cut off, so they can't have a replaced file's room.
+fn Volume.can_save(self, listing: Listing, extent_count: Int, splits: Int) -> Bool {
+  freed = if listing.replaced is some(id) { @catalog.saved_size_of(id) } else { 0 }
+  growth = listing.entry_size + extent_count * saved_extent_size - freed
+  splits * saved_extent_size + max(growth, 0) <= @catalog_room()
 }
 
 fn Volume.catalog_room(self) -> Int { @journal.catalog_limit() - @catalog.saved_size() }

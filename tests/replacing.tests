@@ -1,0 +1,150 @@
+// `replace` deletes a file and creates another at its path, in one change.
+
+import zonefiles { Evidence, Explanation, FileInfo, Usage, Volume }
+import zonefiles/drive { Drive, Geometry, ZoneId }
+import zonefiles/simulated { SimulatedDrive }
+import ./helpers { counts, force_checkpoint }
+
+const start = Moment.epoch()
+const capacity = 20_480
+
+// Files have zones 2 to 7, less one in reserve. The catalog holds 2,048 bytes.
+with Drive = SimulatedDrive(Geometry { zone_count: 8, zone_size: 4096, max_open: 3 })
+
+fn pattern(size: Size, seed: Int = 0) -> List<u8> {
+  List.filled_by(size, at => u8((at + seed) % 251))
+}
+
+fn is_erased(zone: ZoneId) -> Bool { Drive.report(zone) is :done(state) and state.written == 0 }
+
+test "it creates a file that's missing, and gives one that's there new bytes, hint and time" {
+  var volume = Volume.format(1)
+  volume.replace("cal/a", "beam", :days, start)
+  expect volume.read("cal/a") == "beam".bytes
+
+  now = start + 2h
+  volume.replace("cal/a", "on", :weeks, now)
+  if each(false, true) { volume = Volume.mount() }
+  expect volume.read("cal/a") == "on".bytes
+  expect volume.info("cal/a", now)
+    == FileInfo { size: 2, created: now, hint: :weeks, lifetime: :weeks }
+  expect volume.usage() == Usage { files: 1, live: 2, capacity }
+  expect volume.create("cal/a", "x", :days, now) fails :exists
+}
+
+test "a file can be replaced with no bytes, and its neighbor is left alone" {
+  var volume = Volume.format(1)
+  volume.create("a", pattern(100, 1), :days, start)
+  volume.create("b", pattern(100, 2), :days, start)
+  volume.replace("a", "", :days, start)
+  expect volume.list() == ["a", "b"] and volume.usage() == Usage { files: 2, live: 100, capacity }
+
+  volume.append("a", "x", start)
+  expect volume.read("a") == "x".bytes and volume.read("b") == pattern(100, 2)
+}
+
+test "the new file's class goes by the history from before the old one was deleted" {
+  var volume = Volume.format(1)
+  for minute in 0..=5 {
+    now = start + 1m * minute
+    volume.replace("cal/a", "", :years, now)
+    expect volume.info("cal/a", now)?.lifetime == if minute < 5 { :years } else { :minutes }
+  }
+
+  expect volume.explain("cal/a", :years, start + 5m) == Explanation {
+    lifetime: :minutes,
+    decided_by: :folder,
+    series: none,
+    in_series: Evidence {},
+    in_folder: Evidence { deleted: counts(5, :minutes), living: counts(1, :minutes) },
+  }
+}
+
+test "the old file counts where it was created and by its own hint, and the new one by its path" {
+  var volume = Volume.format(1)
+  volume.create("incoming/run-1/a", "", :days, start)
+  volume.rename("incoming/run-1/a", "raw/run-7/a")
+  now = start + 30h
+  volume.replace("raw/run-7/a", "", :years, now)
+
+  if each(false, true) { force_checkpoint(edit volume) }
+  if each(false, true) { volume = Volume.mount() }
+  (why, evidence) = each(
+    (volume.explain("incoming/run-1/a", :days, now), Evidence { deleted: counts(1, :days) }),
+    (volume.explain("raw/run-7/a", :years, now), Evidence { living: counts(1, :minutes) }),
+    (volume.explain("raw/run-7/a", :days, now), Evidence {}),
+  )
+  expect why.in_folder == evidence and why.in_series == evidence
+}
+
+test "the old file's zones are erased before the call returns" {
+  var volume = Volume.format(1)
+  volume.create("a", pattern(8192), :days, start)
+  expect not is_erased(2) and not is_erased(3)
+
+  volume.replace("a", pattern(100), :days, start)
+  expect is_erased(2) and is_erased(3)
+  expect volume.usage() == Usage { files: 1, live: 100, capacity }
+  expect volume.counters().written == 8292 and volume.counters().copied == 0
+}
+
+test "a file can be replaced again and again, with no copying" {
+  var volume = Volume.format(1)
+  for round in 0..1000 { volume.replace("a", pattern(3000, round), :minutes, start) }
+  expect volume.counters().copied == 0
+
+  volume = Volume.mount()
+  expect volume.read("a") == pattern(3000, 999)
+  expect volume.explain("a", :minutes, start).in_folder
+    == Evidence { deleted: counts(54, :minutes), living: counts(1, :minutes) }
+}
+
+test "a file that fills the catalog can be replaced" {
+  var volume = Volume.format(1)
+  path = "p".repeat(1984)
+  volume.create(path, "", :days, start)
+  volume.replace(path, "", :years, start)
+
+  volume = Volume.mount()
+  expect volume.info(path, start)?.hint == :years
+  expect volume.replace(path, "x", :days, start) fails :catalog_full
+  volume.delete(path, start)
+  expect volume.list().is_empty()
+}
+
+test "it fails as create does" {
+  var volume = Volume.format(1)
+  expect volume.replace("a//b", "", :days, start) fails :bad_path
+  expect volume.replace("a", pattern(capacity + 1), :days, start) fails :full
+  volume.replace("a", pattern(capacity), :days, start)
+
+  Drive.cut_power_after(0, :nothing)
+  expect volume.delete("a", start) fails :drive_failed
+  Drive.restore_power()
+  for path in ["a", "b", "a//b"] {
+    expect volume.replace(path, "", :days, start) fails :drive_failed
+  }
+
+  volume = Volume.mount()
+  volume.replace("a", "", :days, start)
+}
+
+test "the new bytes have to fit beside the old ones" {
+  var volume = Volume.format(1)
+  volume.create("a", pattern(12_000), :days, start)
+  (written, why) = (Drive.bytes_written, volume.explain("a", :days, start))
+  expect volume.replace("a", pattern(capacity - 12_000 + 1, 1), :days, start) fails :full
+  expect volume.read("a") == pattern(12_000) and volume.explain("a", :days, start) == why
+  expect Drive.bytes_written == written
+
+  volume.replace("a", pattern(capacity - 12_000, 1), :days, start)
+  expect Volume.mount().read("a") == pattern(capacity - 12_000, 1)
+}
+
+// The name leaves room for the three pieces that the write is counted as, and no more.
+test "the old file's pieces make room in the catalog for the new one's" {
+  var volume = Volume.format(1)
+  path = "p".repeat(2048 - 64 - 3 * 32)
+  for round in 0..20 { volume.replace(path, pattern(3000, round), :days, start) }
+  expect Volume.mount().read(path) == pattern(3000, 19)
+}
