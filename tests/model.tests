@@ -17,6 +17,7 @@ type Length = Int where 0 <= it <= 1200
 
 type Call =
   | create(Name, Length, Lifetime)
+  | replace(Name, Length, Lifetime)
   | append(Name, Length)
   | rename(Name, Name)
   | delete(Name)
@@ -105,47 +106,54 @@ fn World.compare(edit self) {
 }
 
 fn World.call(edit self, call: Call) {
+  // So a new file's time tells it from the one that it replaces, even if their bytes are the same.
+  if call is :replace(_, _, _) { @now += 1us }
+
   bytes = match call {
-    :create(_, length, _) | :append(_, length) => @rng.bytes(length)
+    :create(_, length, _) | :replace(_, length, _) | :append(_, length) => @rng.bytes(length)
     else => List<u8>()
   }
 
   var after = copy @plain
   expected = apply_plainly(edit after, call, bytes, @now)
-  before = @before()
+  before = @before(call)
   @begin_turn(call, after)
   outcome = with Drive = edit @drive { apply_to(edit @volume, call, bytes, @now) }
   file = @drive.turn.file.take()
 
+  var has_happened = outcome is none
   if not @drive.inner.has_power() {
     expect outcome == :drive_failed
     @recover()
 
     // Anything between the two fails in `compare`.
-    if @contents() != @plain.contents() { @plain = after }
+    has_happened = @contents() != @plain.contents()
+      or (call is :replace(name, _, _) and @volume.info(path_of(name), @now)?.created == @now)
   } else if expected is none {
     @check_catalog_full(call, file, outcome, before)
-    if outcome is none {
-      @plain = after
-      if file is some(number) and not bytes.is_empty() { @check_joined(number, bytes, before) }
+    if outcome is none and file is some(number) and not bytes.is_empty() {
+      @check_joined(number, bytes, before)
     }
   } else {
     expect outcome == expected and @drive.inner.bytes_written == before.bytes_written
   }
 
   // A checkpoint ends by erasing the half of the journal that was in use. One that comes before the
-  // last of a new file's bytes doesn't have that file.
-  if @drive.turn.erased.has(before.journal_start) {
-    for writes in @drive.turn.checkpoints {
-      is_early = call is :create(_, _, _) and writes < @drive.turn.writes.size
-      @plain.forget_beyond(@half_size() / 4, if is_early { file } else { none })
-    }
+  // last of a file's bytes has the files as they were, but a new one's class is already chosen.
+  turn = @drive.turn
+  checkpoints = if turn.erased.has(before.journal_start) { turn.checkpoints[..] } else { [] }
+  early = checkpoints.count(writes => writes < turn.writes.size)
+  for _ in 0..early { @plain.forget_beyond(@half_size() / 4) }
+  if has_happened {
+    expect apply_plainly(edit @plain, call, bytes, @now) is none
+    for path, edit it in @plain.files { it.class = after.files[path].class }
   }
 
+  for _ in early..checkpoints.size { @plain.forget_beyond(@half_size() / 4) }
   @drive.turn = Turn {}
 
   // So no two deletions tie for the oldest.
-  if call is :delete(_) | :unpad(_) { @now += 1us }
+  if call is :delete(_) | :unpad(_) | :replace(_, _, _) { @now += 1us }
 }
 
 // How things stood when a call began.
@@ -153,15 +161,17 @@ data Before {
   open: List<OpenZone>,
   room: Int,
   catalog_room: Int,
+  freed: Int,
   bytes_written: Int,
   journal_start: ZoneId,
 }
 
-fn World.before(edit self) -> Before {
+fn World.before(edit self, call: Call) -> Before {
   Before {
     open: copy @drive.open,
     room: @drive.room(),
     catalog_room: @catalog_room(),
+    freed: @freed_by(call),
     bytes_written: @drive.inner.bytes_written,
     journal_start: if @drive.state(0).written > 0 { 0 } else { 1 },
   }
@@ -170,10 +180,20 @@ fn World.before(edit self) -> Before {
 fn World.half_size(self) -> Int { @drive.first_data_zone / 2 * zone_size }
 
 // Each separate piece of a file takes one read of the drive.
-fn World.catalog_room(edit self) -> Int {
+fn World.saved_size(edit self, path: Str) -> Int {
   reads = @drive.read_count
-  entries = @contents().keys().sum(path => @plain.files[path].entry_size(path))
-  @half_size() / 2 - entries - 32 * (@drive.read_count - reads)
+  with Drive = edit @drive { _ = @volume.read(path) }
+  @plain.files[path].entry_size(path) + 32 * (@drive.read_count - reads)
+}
+
+fn World.catalog_room(edit self) -> Int {
+  @half_size() / 2 - @volume.list().sum(path => @saved_size(path))
+}
+
+// Returns how much of the catalog is taken by the file that the call would replace.
+fn World.freed_by(edit self, call: Call) -> Int {
+  :replace(name, _, _) = call else return 0
+  if @plain.files.has(path_of(name)) { @saved_size(path_of(name)) } else { 0 }
 }
 
 fn World.slots(self) -> Int { @drive.inner.shape.max_open - 1 }
@@ -183,7 +203,7 @@ fn World.most_pieces(self, size: Int) -> Int { min(size, @slots() + size.ceil_di
 // Checks the outcome of a call that nothing but the catalog could refuse.
 fn World.check_catalog_full(edit self, call: Call, file: Int?, outcome: Error?, before: Before) {
   (entry, size) = match call {
-    :create(name, length, _) => (64 + path_of(name).size, Int(length))
+    :create(name, length, _) | :replace(name, length, _) => (64 + path_of(name).size, Int(length))
     :append(_, length) => (0, Int(length))
     :rename(from, to) => {
       renamed = @plain.files[path_of(from)]
@@ -197,16 +217,18 @@ fn World.check_catalog_full(edit self, call: Call, file: Int?, outcome: Error?, 
   }
 
   needed = entry + 32 * @most_pieces(size)
-  if needed > before.catalog_room {
+  if needed - before.freed > before.catalog_room {
     expect outcome == :catalog_full and @drive.inner.bytes_written == before.bytes_written
   } else if outcome is not none {
     expect outcome == :catalog_full and size > before.room
 
     // A piece that joined the write's own zone is one more, since reclaiming can open another in
     // its place. Reclaiming may split that piece at each open zone, and as many of other files'.
+    // Those can't have the room of a file that's being replaced.
     class = @drive.turn.classes[file else panic("only a write reclaims")]
     joined = before.open.count(it => it.class == class)
-    expect needed + 32 * (joined + 2 * @slots()) > @catalog_room()
+    growth = needed + 32 * (joined + @slots()) - @freed_by(call)
+    expect max(growth, 0) + 32 * @slots() > @catalog_room()
     if not @drive.turn.erased.is_empty() { @refused_midway += 1 }
   }
 }
@@ -235,8 +257,11 @@ fn World.check_joined(edit self, file: Int, bytes: [u8], before: Before) {
 // Tells the drive which file the call writes, and the files' classes.
 fn World.begin_turn(edit self, call: Call, after: PlainVolume) {
   @drive.turn = Turn {}
-  for _, file in after.files { @drive.turn.classes[file.number] = file.class_at(@now) }
-  if call is :create(name, _, _) | :append(name, _) {
+  for file in @plain.files.values() + after.files.values() {
+    @drive.turn.classes[file.number] = file.class_at(@now)
+  }
+
+  if call is :create(name, _, _) | :replace(name, _, _) | :append(name, _) {
     @drive.turn.file = after.files.get(path_of(name))?.number
   }
 }
@@ -244,6 +269,7 @@ fn World.begin_turn(edit self, call: Call, after: PlainVolume) {
 fn apply_plainly(edit volume: PlainVolume, call: Call, bytes: [u8], now: Moment) -> Error? {
   match call {
     :create(name, _, hint) => volume.create(path_of(name), bytes, hint, now)
+    :replace(name, _, hint) => volume.replace(path_of(name), bytes, hint, now)
     :append(name, _) => volume.append(path_of(name), bytes)
     :rename(from, to) => volume.rename(path_of(from), path_of(to))
     :delete(name) => volume.delete(path_of(name), now)
@@ -255,6 +281,7 @@ fn apply_plainly(edit volume: PlainVolume, call: Call, bytes: [u8], now: Moment)
 fn apply_to(edit volume: Volume, call: Call, bytes: [u8], now: Moment) -> Error? {
   match call {
     :create(name, _, hint) => volume.create(path_of(name), bytes, hint, now) catch e { return e }
+    :replace(name, _, hint) => volume.replace(path_of(name), bytes, hint, now) catch e { return e }
     :append(name, _) => volume.append(path_of(name), bytes, now) catch e { return e }
     :rename(from, to) => volume.rename(path_of(from), path_of(to)) catch e { return e }
     :delete(name) => volume.delete(path_of(name), now) catch e { return e }
@@ -297,10 +324,11 @@ fn random_step(edit rng: random.Rng) -> Step {
   name = rng.below(24)
   length = rng.below(if rng.chance(0.1) { 1200 } else { 300 })
   class = Lifetime.all[rng.below(6)]
-  call: Call = match rng.below(9) {
+  call: Call = match rng.below(11) {
     0..=3 => :create(name, length, class)
     4 | 5 => :append(name, length)
     6 => :rename(name, rng.below(24))
+    7 | 8 => :replace(name, length, class)
     else => :delete(name)
   }
 
@@ -324,9 +352,16 @@ test "it behaves like a Map over a long run on a crowded drive" (max_open: OpenL
 // Fills the catalog until it only just lets a large write begin, and then tries that write.
 fn World.squeeze(edit self, edit rng: random.Rng) {
   (name, length) = (rng.below(24), min(1200, @plain.capacity - @plain.live()))
-  needed = 64 + path_of(name).size + 32 * (@most_pieces(length) + @drive.open.size)
+  hint = Lifetime.all[rng.below(6)]
+  call: Call = if @plain.files.has(path_of(name)) {
+    :replace(name, length, hint)
+  } else {
+    :create(name, length, hint)
+  }
+
+  growth = 64 + path_of(name).size + 32 * @most_pieces(length) - @freed_by(call)
+  needed = max(growth, 0) + 32 * @drive.open.size
   padding = Length.of(@catalog_room() - needed - 65) else return
-  call = Call.create(name, length, Lifetime.all[rng.below(6)])
   @run(:call(:pad(padding)))
   @run(
     if rng.chance(0.3) {
@@ -410,9 +445,11 @@ fn run_with_changing_pace(seed: u32, first: Name, last: Name) {
   for _ in 0..2500 {
     if rng.chance(0.005) { pace = Lifetime.all[rng.below(6)] }
     name = rng.between(first, last)
-    call: Call = match rng.below(5) {
-      0 | 1 => :create(name, 0, if rng.chance(0.9) { :days } else { :minutes })
+    hint: Lifetime = if rng.chance(0.9) { :days } else { :minutes }
+    call: Call = match rng.below(6) {
+      0 | 1 => :create(name, 0, hint)
       2 => :rename(name, rng.between(first, last))
+      3 => :replace(name, 0, hint)
       else => :delete(name)
     }
 
@@ -449,7 +486,7 @@ test "the drive can lose any request or reply" {
 
   // This only fits once the deleted file's space has been reclaimed.
   bytes = world.rng.bytes(280)
-  call = Call.create(9, 280, :days)
+  call = each(Call.create(9, 280, :days), Call.replace(0, 280, :days))
   var after = copy world.plain
   expect apply_plainly(edit after, call, bytes, world.now) is none
   world.begin_turn(call, after)

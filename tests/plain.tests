@@ -88,6 +88,22 @@ pub fn PlainVolume.create(
   none
 }
 
+// The new bytes have to fit beside the old ones, and the class is from before the deletion.
+pub fn PlainVolume.replace(
+  edit self,
+  path: Str,
+  bytes: [u8],
+  hint: Lifetime,
+  now: Moment,
+) -> Error? {
+  if @live() + bytes.size > @capacity { return :full }
+  class = @explain(path, hint, now).lifetime
+  if @files.has(path) { expect @delete(path, now) is none }
+  expect @create(path, bytes, hint, now) is none
+  @files[path].class = class
+  none
+}
+
 pub fn PlainVolume.append(edit self, path: Str, bytes: [u8]) -> Error? {
   if not @files.has(path) { return :missing }
   if @live() + bytes.size > @capacity { return :full }
@@ -123,12 +139,11 @@ fn PlainVolume.count_deletion(edit self, source: Source, age: Lifetime, now: Mom
 }
 
 // Keeps every history that has four living files, and then those with the latest deletions, as far
-// as they fit. All the numbered folders' go before any other does. `unborn` is a file that was only
-// created afterward.
-pub fn PlainVolume.forget_beyond(edit self, budget: Int, unborn: Int?) {
+// as they fit. All the numbered folders' go before any other does.
+pub fn PlainVolume.forget_beyond(edit self, budget: Int) {
   var left = budget, others = List<Source>()
   for entry in @histories.entry_list().sorted_by(it => -it.value.latest.micros()) {
-    living = @files.count((_, file) => file.number != unborn and file.counts_in.has(entry.key))
+    living = @files.count((_, file) => file.counts_in.has(entry.key))
     if living >= 4 { left -= 96 + entry.key.0.size } else { others.push(entry.key) }
   }
 

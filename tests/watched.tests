@@ -53,7 +53,7 @@ pub WatchedDrive is Drive {
     answer = with Drive = edit @inner { Drive.write(zone, offset, bytes) }
     if zone < @first_data_zone { return answer }
 
-    file = @turn.copying.first() else @turn.file else panic("only create and append write bytes")
+    file = @turn.copying.first() else @turn.file else panic("this call writes no bytes")
     @turn.copying.remove_range(0, min(bytes.size, @turn.copying.size))
     @turn.writes.push(Write { zone, offset, size: bytes.size, file })
 
