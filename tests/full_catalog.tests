@@ -75,6 +75,23 @@ test "a power cut at any point of a write that would be refused changes no file"
   expect Volume.mount().read("new") == new_bytes and Drive.violations.is_empty()
 }
 
+// The old file takes its first folder's name too, which is more than the new one's pieces need.
+test "a replace that has to reclaim can't split pieces into the room of the file that it replaces" {
+  var volume = crowded_volume()
+  volume.delete(volume.list("p")[0], now)
+  long = "{"f".repeat(catalog_limit - 4 * (64 + 1 + 32) - 64 - 2)}/a"
+  volume.create(long, "", :days, now)
+  volume.rename(long, "ab")
+  files = contents(volume)
+  expect volume.replace("ab", new_bytes, :days, now) fails :catalog_full
+  expect contents(volume) == files and volume.counters().copied == 0
+
+  // These fit in the open zone. After that, the folder's name is gone from the catalog.
+  volume.replace("ab", new_bytes[..20], :days, now)
+  volume.replace("ab", new_bytes, :days, now)
+  expect Volume.mount().read("ab") == new_bytes and Drive.violations.is_empty()
+}
+
 // A torn change is followed by a checkpoint. The long folder names fill the histories' share too.
 test "a file can be deleted from a full catalog, though the delete and then its checkpoint are cut off" {
   var volume = Volume.format(4)

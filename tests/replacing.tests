@@ -2,7 +2,7 @@
 
 import zonefiles { Evidence, Explanation, FileInfo, Usage, Volume }
 import zonefiles/drive { Drive, Geometry, ZoneId }
-import zonefiles/simulated { SimulatedDrive }
+import zonefiles/simulated { Progress, SimulatedDrive }
 import ./helpers { counts, force_checkpoint }
 
 const start = Moment.epoch()
@@ -147,4 +147,44 @@ test "the old file's pieces make room in the catalog for the new one's" {
   path = "p".repeat(2048 - 64 - 3 * 32)
   for round in 0..20 { volume.replace(path, pattern(3000, round), :days, start) }
   expect Volume.mount().read(path) == pattern(3000, 19)
+}
+
+// All that a replace of "a" could change.
+data State { a: List<u8>, b: List<u8>, info: FileInfo?, why: Explanation }
+
+fn state_of(volume: Volume) -> State {
+  State {
+    a: volume.read("a"),
+    b: volume.read("b"),
+    info: volume.info("a", start),
+    why: volume.explain("a", :days, start),
+  }
+}
+
+// The old file has all of one zone and part of another, which has to be reclaimed for the new one.
+test "a power cut at any point leaves the old file or the new one, each counted once" {
+  var volume = Volume.format(1)
+  volume.create("a", pattern(5000), :days, start)
+  volume.create("gone", pattern(3192), :days, start)
+  volume.create("b", pattern(3 * 4096, 1), :days, start)
+  volume.delete("gone", start)
+  before = state_of(volume)
+
+  // It copies, saves the move, erases, writes, saves the new file and erases.
+  (changes, progress) = (each(0..6), each(Progress.all))
+  Drive.cut_power_after(changes, progress)
+  expect volume.replace("a", pattern(3000, 2), :days, start + 1m) fails :drive_failed
+  Drive.restore_power()
+
+  volume = Volume.mount()
+  if changes < 4 or (changes == 4 and progress is not :everything) {
+    expect state_of(volume) == before
+    volume.replace("a", pattern(3000, 2), :days, start + 1m)
+  }
+
+  after = state_of(Volume.mount())
+  expect after.a == pattern(3000, 2) and after.b == before.b and after.info?.created == start + 1m
+  expect after.why.in_folder
+    == Evidence { deleted: counts(2, :minutes), living: counts(2, :minutes) }
+  expect is_erased(2) and Drive.violations.is_empty()
 }
