@@ -374,9 +374,12 @@ fn Volume.release(edit self, used_zones: [ZoneId], unsaved: [Extent]) {
 // Whether the catalog has room for a write's extents, and for copying to split `splits` more. Those
 // are saved first, and stay if the write is cut off, so they can't have a replaced file's room.
 fn Volume.can_save(self, listing: Listing, extent_count: Int, splits: Int) -> Bool {
-  freed = if listing.replaced is some(id) { @catalog.saved_size_of(id) } else { 0 }
-  growth = listing.entry_size + extent_count * saved_extent_size - freed
-  splits * saved_extent_size + max(growth, 0) <= @catalog_room()
+  room = @catalog_room() - splits * saved_extent_size
+  needed = listing.entry_size + extent_count * saved_extent_size
+  if needed <= room { return true }
+
+  // This looks at each of the file's zones, so it's left until it matters.
+  room >= 0 and listing.replaced is some(id) and needed <= room + @catalog.saved_size_of(id)
 }
 
 fn Volume.catalog_room(self) -> Int { @journal.catalog_limit() - @catalog.saved_size() }
