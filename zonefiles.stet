@@ -112,9 +112,7 @@ pub fn Volume.create(edit self, path: Str, bytes: [u8], hint: Lifetime, now: Mom
   ]
 
   // It's saved with that class, which is the one that `explain` gives.
-  claim before Volume.commit(_, change) {
-    if change is :created(entry) { entry.file.lifetime == class }
-  }
+  claim before Volume.commit(_, change) { change.is_move_or_new(path, hint, class, now) }
 
   @check_new_path(path)
   file = File { path, hint, lifetime: @catalog.lifetime_for(path, hint, now), created: now }
@@ -127,6 +125,24 @@ pub fn Volume.create(edit self, path: Str, bytes: [u8], hint: Lifetime, now: Mom
 // one is kept until the new bytes are saved, so the drive needs room for both.
 pub fn Volume.replace(edit self, path: Str, bytes: [u8], hint: Lifetime, now: Moment) fails Error
     uses Drive {
+  // The file joins its class's open zone, before any zone is closed or erased.
+  spec class = (old @catalog).lifetime_for(path, hint, now)
+  claim if succeeds { (old self).has_joined(class, bytes) }
+  claim before Drive.close(_) { Pool.join returned _ }
+  claim before Drive.erase(_) { Pool.join returned _ }
+  claim before Pool.write(class: used) { class == used }
+  claim never uses Drive.write except [Pool.append, Journal.write_some]
+  claim never uses Drive.erase except [
+    Volume.release,
+    Volume.spill,
+    Pool.copy_extents,
+    Journal.erase_other_half,
+  ]
+
+  // Apart from moving bytes it saves only the new file, with the class that `explain` gave. No
+  // deletion is saved by itself, so a power cut can't come between the two.
+  claim before Volume.commit(_, change) { change.is_move_or_new(path, hint, class, now) }
+
   replaced = @find(path) else return @create(path, bytes, hint, now)
   file = File { path, hint, lifetime: @catalog.lifetime_for(path, hint, now), created: now }
   listing = Listing { entry_size: saved_file_size + path.size, replaced }
@@ -301,6 +317,7 @@ fn Volume.store(
   claim before Drive.close(_) { Pool.join returned _ }
   claim before Drive.erase(_) { Pool.join returned _ }
   claim before Pool.write(class: used) { class == used }
+  claim before Volume.commit(_, change) { change is :moved(_, _) }
 
   if bytes.size > @pool.capacity(@zones) - @catalog.layout.live_total { fail Error.full }
 
@@ -346,6 +363,7 @@ fn Volume.make_room(
 ) {
   proved require not @zones.has_failed, @pool.has_all(unsaved, @zones)
   claim if succeeds { not @zones.has_failed and @pool.has_all(unsaved, @zones) }
+  claim before Volume.commit(_, change) { change is :moved(_, _) }
 
   if not @pool.would_run_out(class, size, @zones) { return }
   while @pool.next_victim(class, size, @catalog.layout, unsaved, @zones) is some(victim) {
@@ -397,6 +415,7 @@ fn Volume.reclaim(
     @pool.has_all(unsaved, @zones),
     @pool.first_zone <= victim < @zones.states.size
   claim if succeeds { not @zones.has_failed and @pool.has_all(unsaved, @zones) }
+  claim before Volume.commit(_, change) { change is :moved(_, _) }
 
   // Each copy is placed by the class that its own file has now.
   claim before Pool.copy_extents(class: used, extents: copied) {

@@ -83,6 +83,22 @@ pub spec fn Change.is_held_by(self, zones: Zones) -> Bool {
   }
 }
 
+// Whether it only moves bytes, or else adds just this file, perhaps in another's place.
+pub spec fn Change.is_move_or_new(
+  self,
+  path: Str,
+  hint: Lifetime,
+  class: Lifetime,
+  now: Moment,
+) -> Bool {
+  match self {
+    :created(entry) | :replaced(entry) => entry.file
+      == File { path, hint, lifetime: class, created: now }
+    :moved(_, _) => true
+    :appended(_, _) | :path_changed(_, _) | :rehomed(_, _) | :deleted(_, _) => false
+  }
+}
+
 // `has_series` is only false if it was saved by a version from before series.
 pub data Snapshot { entries: List<Entry>, memories: List<Memory>, has_series: Bool = false }
 
@@ -219,6 +235,34 @@ fn Catalog.delete(edit self, id: FileId, now: Moment) {
 
 // The old file goes first, so that the two never count towards a history's peak together.
 fn Catalog.replace(edit self, take entry: Entry) {
+  spec new = old entry
+  spec gone = (old @ids).get(new.file.path)
+
+  // Each of the two files is counted once, in its own history.
+  claim if succeeds {
+    Histories.note_deleted.calls.size == 1 and Histories.note_created.calls.size == 1
+  }
+
+  claim before Histories.note_deleted(_, source, birth, at) {
+    gone is some(id)
+      and (old @files).get(id) is some(file)
+      and source == file.source()
+      and birth == Birth { at: file.created, id }
+      and at == new.file.created
+  }
+
+  claim before Histories.note_created(_, source, birth) {
+    Histories.note_deleted returned _
+      and source == new.file.source()
+      and birth == Birth { at: new.file.created, id: new.id }
+  }
+
+  // No other file's record changes.
+  claim if succeeds { @files.get(new.id) == new.file }
+  claim if succeeds {
+    every id, file in old @files { gone == id or @files.get(id) == file }
+  }
+
   id = @ids.get(entry.file.path) else fail Error.corrupt
   @delete(id, entry.file.created)
   @create(entry)
