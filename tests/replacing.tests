@@ -88,6 +88,19 @@ test "the old file's zones are erased before the call returns" {
   expect volume.counters().written == 8292 and volume.counters().copied == 0
 }
 
+// Both of the old file's zones have to be reclaimed, and its copies fill the reserve, zone 7.
+test "a zone that the old file was copied to during the call is erased too" {
+  var volume = Volume.format(1)
+  for (path, size) in [("x", 1096), ("a", 6000), ("y", 1096), ("b", 3 * 4096)] {
+    volume.create(path, pattern(size), :days, start)
+  }
+
+  for path in ["x", "y"] { volume.delete(path, start) }
+  volume.replace("a", pattern(2000, 1), :days, start)
+  expect volume.counters().copied == 6000 and is_erased(7)
+  expect Volume.mount().read("a") == pattern(2000, 1)
+}
+
 test "a file can be replaced again and again, with no copying" {
   var volume = Volume.format(1)
   for round in 0..1000 { volume.replace("a", pattern(3000, round), :minutes, start) }
