@@ -29,6 +29,7 @@ To use a drive of your own, provide the `Drive` port in drive.stet.
 | `Volume.format(journal_zones)` | Erases the whole drive, and makes an empty file system. The argument is optional. |
 | `Volume.mount()` | Opens the drive's file system. There's no unmount, since each change is saved before its call returns. |
 | `create(path, bytes, hint, now)` | Makes a file. |
+| `replace(path, bytes, hint, now)` | Makes a file, and in the same change deletes any that had the path. |
 | `append(path, bytes, now)` | Adds to its end. |
 | `read(path)`, `read_at(path, offset, edit out)` | Read all of it, or a part. |
 | `rename(from, to)`, `delete(path, now)` | Move it to a path that no file has, or delete it. |
@@ -39,6 +40,20 @@ To use a drive of your own, provide the `Drive` port in drive.stet.
 Calls fail with the errors in errors.stet. Use a Volume only with the drive that it came from, and
 mount a drive only once at a time. If its open limit has changed since it was formatted, `mount`
 fails with `unsuitable_drive` until the limit is put back.
+
+## Replacing a file
+If no file has the path, `replace` does just what `create` does. Otherwise a power cut leaves either
+the old file or the new one, and a call that's refused leaves the old one. It never fails with
+`exists` or `missing`.
+
+- **Class.** The new file gets the class that `explain` would have given just before the call. The old
+  one counts as deleted at that time, under its own hint, where it was created.
+- **Room.** The old file's room is given back, and each closed zone that it was the last to use is
+  erased before the call returns. But it's kept until the new bytes are saved, so they have to fit in
+  `capacity - live` as `usage()` gives them, or the call fails with `full`. In the catalog, the new
+  file can use the old one's room at once.
+
+Earlier versions may not mount a drive on which a file has been replaced.
 
 ## How files are placed
 A hint is one of six lifetime classes, by the age at which the file will be deleted.
@@ -127,9 +142,9 @@ that the drive does as it says, is only tested.
   it has all of each file's bytes, that the journal has the same files, and that a copy has the right
   bytes, is only tested.
 - No call panics on the checks for those three rules, whatever `mount` found on the drive.
-- If a file's class has an open zone, a `create` or an `append` that succeeds has written as many of
-  its first bytes there as fit, before it closed or erased any zone. The same call may then have to
-  reclaim that zone, and when it does is only tested.
+- If a file's class has an open zone, a `create`, a `replace` or an `append` that succeeds has
+  written as many of its first bytes there as fit, before it closed or erased any zone. The same call
+  may then have to reclaim that zone, and when it does is only tested.
 - Bytes that spill, and bytes that are copied, go in an open zone of their file's class whenever
   there is one at that moment. The list of open zones has all of the files' open ones, and no others.
   That a zone keeps the class that opened it, even across a mount, is only tested.
@@ -139,8 +154,15 @@ that the drive does as it says, is only tested.
 - A new file's class is never one that its folder's counts show to be wrong, and only differs from
   its hint if those or its series' counts show the hint to be wrong. The counting is only tested, and
   so is finding a path's folder and series.
-- `explain` gives the class that a `create` at that moment would record for the file. It fails just
-  when the drive has failed or the path is bad, and can't change the Volume or reach the drive.
+- `explain` gives the class that a `create` or a `replace` at that moment would record for the file.
+  It fails just when the drive has failed or the path is bad, and can't change the Volume or reach
+  the drive.
+- A `replace` never saves a deletion by itself. Apart from moving bytes, each change that it saves
+  adds a file with the given path, hint and time.
+- Applying a replacement to the catalog in memory reports one deletion to the histories, for the old
+  file's first folder and hint, and then one creation, for the new file's. Every other file keeps its
+  path, hint, class and creation time on record. What the histories make of those reports, and the
+  files' bytes, are only tested.
 - Applying a rename to the catalog in memory changes no history, nor the hint and first folder that
   any file has on record. That checkpoints, mounts and deletions go by that record is only tested.
 - A `mount` that fails with `unsuitable_drive` has sent no write, close or erase. That it fails so
@@ -157,8 +179,11 @@ the other guards on indexes and sums.
 **Only tested.** tests/model.tests compares the package with a plain version, through drawn calls,
 mounts and power cuts. Its drive refuses any broken rule, and checks the class of each write.
 - Files read back as written, and a call that's cut off by a power cut happens whole or not at all.
+- After a `replace`, the path has just the new bytes, no other file has changed, and the old file's
+  room is given back. It's only refused as described above.
 - Each file gets the class that its folder's and its series' histories call for, and `explain` gives
-  their counts, across renames, checkpoints and power cuts, and as histories fade or are forgotten.
+  their counts, across renames, replacements, checkpoints and power cuts, and as histories fade or
+  are forgotten.
 - The whole capacity can be used, a refused call changes no file, and deleting makes room. That
   includes a full catalog, a refusal in the middle of reclaiming, and power cuts during both.
 - Drives from before files kept their first folder still mount, even with a full catalog. On one

@@ -44,7 +44,8 @@ pub unique type Volume { zones: Zones, journal: Journal, catalog: Catalog, pool:
 // `lifetime` is the class that the file's next bytes would be placed by.
 pub data FileInfo { size: Int, created: Moment, hint: Lifetime, lifetime: Lifetime }
 
-// A write has room exactly if it keeps `live` within `capacity`.
+// A write has room exactly if its bytes and `live` are within `capacity` together. That goes for a
+// replace too, since the old file is live until the new one is saved.
 pub data Usage { files: Size, live: Int, capacity: Int }
 
 // What a write does to the catalog besides adding extents: it may add an entry of this size, and
