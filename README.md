@@ -132,43 +132,53 @@ delete 1.5 µs and a mount 1 s. With each in its own folder of one series, they 
 30 million appends it took 7 s. The whole benchmark takes about six minutes.
 
 ## What's proved, checked and tested
-**Proved.** These go by the package's record of the zones. A write, a close or an erase only goes
-ahead in that record if the drive has answered `done`. That a mount reads the record correctly, and
-that the drive does as it says, is only tested.
+**Proved, about zones.** These go by the package's record of the zones, and by the catalog in memory.
+The record only shows a write, a close or an erase once the drive has answered `done`.
 - Each write is sent to its zone's next free position, and fits in the zone.
 - No write opens a zone beyond the limit.
-- Except by `format`, no zone is erased while a file in the catalog has bytes in it. Nor does a call
-  give a file bytes whose zone it has erased since writing them. This is the catalog in memory: that
-  it has all of each file's bytes, that the journal has the same files, and that a copy has the right
-  bytes, is only tested.
+- Except by `format`, no zone is erased while the catalog has a file's bytes in it. Nor does a call
+  erase bytes that it has just written, and then give them to a file.
 - No call panics on the checks for those three rules, whatever `mount` found on the drive.
 - If a file's class has an open zone, a `create`, a `replace` or an `append` that succeeds has
-  written as many of its first bytes there as fit, before it closed or erased any zone. The same call
-  may then have to reclaim that zone, and when it does is only tested.
-- Bytes that spill, and bytes that are copied, go in an open zone of their file's class whenever
-  there is one at that moment. The list of open zones has all of the files' open ones, and no others.
-  That a zone keeps the class that opened it, even across a mount, is only tested.
-- Given one history's counts of deleted and living files, it changes a hint exactly when they show it
-  to be wrong, and to the nearest class that they don't. Given the folder's counts and the series',
-  the class and what decided it are as described above.
-- A new file's class is never one that its folder's counts show to be wrong, and only differs from
-  its hint if those or its series' counts show the hint to be wrong. The counting is only tested, and
-  so is finding a path's folder and series.
-- `explain` gives the class that a `create` or a `replace` at that moment would record for the file.
-  It fails just when the drive has failed or the path is bad, and can't change the Volume or reach
-  the drive.
-- A `replace` never saves a deletion by itself. Apart from moving bytes, each change that it saves
-  adds a file with the given path, hint and time.
-- Applying a replacement to the catalog in memory reports one deletion to the histories, for the old
-  file's first folder and hint, and then one creation, for the new file's. Every other file keeps its
-  path, hint, class and creation time on record. What the histories make of those reports, and the
-  files' bytes, are only tested.
-- Applying a rename to the catalog in memory changes no history, nor the hint and first folder that
-  any file has on record. That checkpoints, mounts and deletions go by that record is only tested.
-- A `mount` that fails with `unsuitable_drive` has sent no write, close or erase. That it fails so
-  just when the open limit has changed and the journal is sound is only tested.
-- A `delete` only fails if the file is missing or the drive has failed. That leaves out a panic, such
-  as the second one below.
+  written as much there as fits, before it closed or erased any zone. The same call may then have to
+  reclaim that zone.
+- The rest of a write, and any bytes that are copied, go in an open zone of their file's class
+  whenever there is one. No zone that's open for files is overlooked.
+
+These parts are only tested: that the drive does as it says, that a mount reads the record correctly,
+that the catalog has all of each file's bytes and the journal has the same files, that a copy has the
+right bytes, which zone is reclaimed, and that a zone keeps the class that opened it.
+
+**Proved, about classes.** The first three are about the rule that turns a hint and the histories'
+counts into a class.
+- One history changes a hint exactly when its counts show the hint to be wrong, and then to the
+  nearest class that they don't show to be wrong.
+- The series corrects the hint first, and that stands unless the folder's counts show it to be wrong.
+  Then the folder's counts alone correct the hint. The rule says truly which of them decided.
+- So the class is never one that the folder's counts show to be wrong, and only differs from the hint
+  if the folder's or the series' counts show the hint to be wrong.
+- `explain` gives the class that a `create` or a `replace` at that moment would record. It can't
+  change the Volume or reach the drive. It fails just when the path is bad, or the drive has failed
+  during a change.
+
+These parts are only tested: counting the files, and giving the rule the right hint and the right
+folder's and series' counts. So it isn't proved that a new file learns from its folder or its series,
+or that `explain` reports the right counts and `decided_by`.
+
+**Proved, about changes to files.**
+- A `replace` never saves a deletion by itself. Apart from moving bytes, all that it can save is a
+  new file with the given path, hint and time.
+- The catalog's step for a replacement reports one deletion to the histories, and then one creation,
+  each for its own file's first folder and hint. It leaves every other file's record as it was.
+- The catalog's step for a rename changes no history, nor any file's hint or first folder.
+- A `delete` only fails if the file is missing or the drive has failed. It could still panic, as it
+  would if a checkpoint didn't fit.
+- A `mount` that fails with `unsuitable_drive` has sent no write, close or erase.
+
+These parts are only tested: that a call which succeeds has made its change, and made it just once,
+that each path still leads to its file and its bytes, what the histories make of the reports, that
+checkpoints and mounts keep all of this, and when `mount` finds a drive unsuitable. So it isn't proved
+that a `replace` leaves just the new bytes, changes no other file, or counts each file exactly once.
 
 **Checked on every call.** A bug in these would panic. That none does is only tested, as it is for
 the other guards on indexes and sums.
