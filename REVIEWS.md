@@ -58,3 +58,69 @@ Five slips, planted in copies, left every claim proved: ignoring the series, ask
 about the wrong hint, applying a replacement twice, saving nothing for a replace with no bytes, and
 having a deletion hide another file's path. None is in the program. README.md now says that those
 jobs are only tested.
+
+## 2027-01-08, at e8f8ba9
+This review looked where the one above didn't, and found three more bugs. None loses data by itself.
+The code hasn't changed since that review, so its bug is still open.
+
+### Bug 1: a program that mounts for each job can close a zone early every time, and copy more than it writes
+- **Input.** Format a drive of 64 zones of 1 MiB, which allows 3 open. Run 1,000 jobs, an hour apart.
+  Job n mounts the drive, and creates `raw/n` hinted `days`, `summary/n` hinted `years` and `tmp/a`
+  hinted `minutes`, in that order, with 10,000 bytes each. Then it deletes `tmp/a`, and from job 48 on,
+  the `raw/` file of 48 jobs before. Add up `counters()` over the mounts.
+- **Right answer.** Little or nothing is copied. SPEC.md asks for very little, every hint is right,
+  and the 30 MB that's written in all is under half of the capacity. Without the mounts, the same
+  calls copy nothing and close one zone early. With the mounts and no hints, they copy nothing too.
+- **What it did.** It copied 80,560,000 bytes, which is 268 for every 100 written. It closed 1,000
+  zones early, and erased 1,940 where the run without mounts erased 9. Copying began at job 69, when
+  the drive was under 2% full.
+
+It also happens with higher limits and larger zones. Each of these copies nothing without the mounts:
+
+| Zones | Open limit | Jobs | Each job's files | Closed early | Copied per 100 written |
+|-|-|-|-|-|-|
+| 64 of 1 MiB | 5 | 500 | five of 10,000 bytes: `days`, `weeks`, `months`, `years`, `minutes` | 500 | 150 |
+| 4,096 of 256 MiB | 3 | 8,760 | the three above, of 16 MiB | 8,760 | 5.6, all in the last 751 jobs |
+
+In the first row, `weeks` files are deleted after 200 jobs, and `months` files outlast the run. The
+second drive was never over 14% full. On the first drive above, nothing was copied if each job created
+its `minutes` file first, or left it for the next job to delete.
+
+### Bug 2: a class counts as idle straight after a large write of its own
+- **Input.** Format 256 zones of 64 KiB, with 4 open. Create a file of 4,194,404 bytes, which is 64
+  zones and 100 bytes, hinted `days`. Then create three of one byte, hinted `minutes`, `years` and
+  `hours`.
+- **Right answer.** No zone is closed early, and `hours` shares the `minutes` zone. NOTES.md says that
+  a class is idle once 64 zones' worth has been written since its last write, and here 2 bytes have.
+  That's what happens if the large file is written in two halves.
+- **What it did.** It closed the `days` zone with 100 bytes in it. In 200 such rounds it closed 597
+  zones early, against 12 with halves. Neither copied anything.
+
+### Bug 3: a drive whose zone size differs can be called `not_formatted`
+- **Input.** Format 32 zones of 1,024 bytes, with 3 open and `journal_zones` 8. Create `raw/0` to
+  `raw/34` with "beam", and replace `x` with no bytes 300 times, all hinted `days`. Copy each zone to a
+  drive of 32 zones of 2,048 bytes, closing those that were closed, and mount that.
+- **Right answer.** `corrupt`, as NOTES.md says. It gives that with 3 files in place of 35.
+- **What it did.** It failed with `not_formatted`, "the drive holds no file system". This should be
+  rare, but a caller that formats on that error would erase the files.
+
+### Costs that could hurt, for the owner to decide
+- **Memory grows with folders that are gone.** On the 1 TiB drive, I created and at once deleted five
+  million files, each in its own numbered folder. With no file left, that took 1.3 GB more than with
+  one folder. NOTES.md limits the histories' room in the journal, but says nothing of memory.
+- **Reclaiming slows beyond the 4,096 zones that README.md says were tested.** Refilling a quarter of a
+  full drive took 0.1 s with 4,096 zones, 1.6 s with 16,384 and 21 s with 65,536, not counting the
+  drive's time.
+
+### What else was tried, and found sound
+- Drives from earlier versions. I built five of them, from 577ee9f to 59c9c94, and passed 3,000 drives
+  up through them to this one, with drawn calls and with writes torn at any byte. A later version
+  often had to recover from an earlier one's cut. Every file read back, and could be deleted. Going
+  back, an earlier version gave either the right files or `corrupt`. I didn't compare their histories.
+- 43,200 formats over a used drive, with the power cut at each of the first 12 steps, many straight
+  after a replace that was cut off. Each left the old files, an empty file system or `not_formatted`.
+- A catalog filled with 2.2 million files, through checkpoints and a mount. Every file read back. The
+  slowest call took 2.5 s, the mount 7 s, and listing 560,000 folders by prefix 0.5 s.
+- README.md's example, in a new project that added the package with `stet add`.
+
+As the issue asked, I didn't check again what README.md calls proved.
