@@ -101,7 +101,8 @@ test "a drive that has too many zones open for any other reason has failed" {
 }
 
 test "a journal for other zones is corrupt, whatever the open limit" {
-  _ = Volume.format(1)
+  var volume = Volume.format(1)
+  for class in Lifetime.all[..each(0, 4)] { volume.create(class.name, "beam", class, start) }
   shape =
     each(Geometry { ..formatted, zone_count: 63 }, Geometry { ..formatted, zone_size: 1 << 19 })
   expect mount_as(Geometry { ..shape, max_open: each(4, 5, 6) }) fails :corrupt

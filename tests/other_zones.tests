@@ -2,7 +2,7 @@
 
 import zonefiles { Volume }
 import zonefiles/drive { Drive, Geometry, ZoneId }
-import zonefiles/simulated { SimulatedDrive }
+import zonefiles/simulated { Progress, SimulatedDrive }
 
 const start = Moment.epoch()
 const formatted = Geometry { zone_count: 32, zone_size: 1024, max_open: 3 }
@@ -46,6 +46,91 @@ test "a drive that's copied to larger zones is corrupt, and one with the same zo
     copied = Volume.mount()
     expect copied.list() == volume.list()
     for path in copied.list("raw/") { expect copied.read(path) == "beam".bytes }
+  }
+}
+
+// With the smallest of these, not even a frame's header fits in a zone.
+type Exponent = Int where 3 <= it <= 10
+
+// Each half of its journal has 4,096 bytes, and files have four zones.
+fn drive_with(exponent: Exponent, files: u8, changes: u8) -> SimulatedDrive {
+  journal_zones = 4096 >> exponent
+  var drive = SimulatedDrive(Geometry {
+    zone_count: 2 * journal_zones + 5,
+    zone_size: 1 << exponent,
+    max_open: 3,
+  })
+
+  with Drive = edit drive {
+    var volume = Volume.format(journal_zones)
+    for i in 0..files % 12 {
+      volume.create("{"r".repeat(files % 64)}{i}", "b", :days, start)
+    }
+
+    for _ in 0..changes { volume.replace("x", "", :days, start) }
+  }
+
+  drive
+}
+
+// A copy needs the first zone of each half, and if it's cut short, the first 32 bytes of that.
+test "whatever a drive holds, it's corrupt with any other size or number of zones" (
+  exponent: Exponent,
+  files: u8,
+  changes: u8,
+  other: u16,
+) {
+  with Drive = drive_with(exponent, files, changes) {
+    own = Drive.geometry()
+    counts = [2, 2 + other % own.zone_count, own.zone_count, own.zone_count + 1]
+    sizes = [32, 32 + other % own.zone_size, own.zone_size, own.zone_size + 1, 1 << 20]
+    for zone_count in counts {
+      for zone_size in sizes {
+        shape = Geometry { ..own, zone_count, zone_size }
+        if shape != own { expect_corrupt(copy_to(shape)) }
+      }
+    }
+  }
+}
+
+test "a drive that has only its first zone left is corrupt" {
+  _ = Volume.format(8)
+  expect_corrupt(copy_to(Geometry { ..formatted, zone_count: 1 }))
+}
+
+// The call before the format is cut off too, often in the middle of a checkpoint.
+test "a format that's cut off leaves the old files, no files or no file system" (
+  exponent: Exponent,
+  files: u8,
+  changes: u8,
+  cuts: (u8, Progress, u16, Progress),
+) {
+  var drive = drive_with(exponent, files, changes)
+  var volume = with Drive = edit drive { Volume.mount() }
+  paths = volume.list("r")
+
+  // Nothing can follow a torn change, so the next one starts a checkpoint.
+  for (allowed, progress) in [(0, Progress.half), (cuts.0 % 4, cuts.1)] {
+    drive.restore_power()
+    volume = with Drive = edit drive { Volume.mount() }
+    drive.cut_power_after(allowed, progress)
+    with Drive = edit drive {
+      volume.replace("x", "", :days, start) catch :drive_failed {}
+    }
+  }
+
+  for allowed in [0, 1, 2, cuts.2 % (drive.shape.zone_count + 16)] {
+    var cut = copy drive
+    cut.cut_power_after(allowed, cuts.3)
+    with Drive = edit cut {
+      _ = Volume.format(4096 >> exponent) catch :drive_failed {}
+    }
+
+    cut.restore_power()
+    with Drive = edit cut {
+      volume = Volume.mount() catch :not_formatted { continue }
+      expect volume.list("r") == paths or volume.list().is_empty()
+    }
   }
 }
 
