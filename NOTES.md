@@ -23,15 +23,20 @@
 10. After a `replace` that succeeds, the path has exactly the new bytes, and no other file has
     changed.
 11. A replaced file counts as deleted exactly once, and the new one as created exactly once.
+12. A drive whose zones differ in size or number from those it was formatted with is `corrupt`, and
+    is left as it was.
 
 ## Other rules
 - A drive has to allow two open zones, and have four zones or more. Otherwise `format` fails with
   `unsuitable_drive`.
 - If only the drive's open limit differs from what was formatted, `mount` fails with
-  `unsuitable_drive` and changes nothing, however many zones are open. If the number or size of its
-  zones differs, or the journal is damaged too, it fails with `corrupt`.
-- Apart from that `unsuitable_drive`, `mount` and `format` fail with `drive_failed` if more zones are
-  open than the drive allows.
+  `unsuitable_drive` and changes nothing, however many zones are open. If the journal is damaged
+  too, it fails with `corrupt`.
+- Rule 12 needs the start of the journal. A copy that has lost that, or has cut it to under 32 bytes,
+  looks like a format that was cut off, and is `not_formatted`. So may a copy of an earlier version's
+  journal, if it cut zones short or didn't close those that were closed.
+- Apart from that `unsuitable_drive` and rule 12, `mount` and `format` fail with `drive_failed` if more
+  zones are open than the drive allows. They always do if it reports more bytes than a zone holds.
 - `format` erases live bytes, since that's what it's asked for. Nothing else does. If it's cut off,
   the drive may be left `not_formatted`.
 - A drive has no block size, so a write may have any length.

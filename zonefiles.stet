@@ -12,7 +12,7 @@ pub module
 import sorted
 import ./core/catalog { Catalog, Change, Entry, File, Move, saved_extent_size, saved_file_size }
 import ./core/history
-import ./core/journal { Journal }
+import ./core/journal { Journal, OtherZones }
 import ./core/layout { Extent, FileId }
 import ./core/lifetime
 import ./core/placement
@@ -75,11 +75,14 @@ pub fn Volume.mount() -> Volume fails Error uses Drive {
   }
 
   // The journal is read first, since only it can tell whether too many zones are open because the
-  // limit was lowered. If that isn't why, the drive's reports can't be trusted.
+  // drive has changed. If that isn't why, the drive's reports can't be trusted.
   survey = Survey.load()
-  (log, catalog) = Journal.load(survey) catch e {
-    if e is not :unsuitable_drive and survey.has_too_many_open() { fail Error.drive_failed }
-    fail e
+  (log, catalog) = Journal.load(survey) catch failure {
+    match failure {
+      OtherZones(_) => fail Error.corrupt
+      Error(e) if e is :unsuitable_drive or not survey.has_too_many_open() => fail e
+      Error(_) => fail Error.drive_failed
+    }
   }
 
   Volume.start(Zones(survey), log, catalog)

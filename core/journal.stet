@@ -1,8 +1,8 @@
 // Keeps the catalog on the drive.
 //
 // The first zones belong to two halves, the even ones and the odd ones, and one half is in use at a
-// time. It holds a checkpoint of the whole catalog, and then each change since. When it's full, a
-// new checkpoint goes in the other half. Only the zone at the end is ever open.
+// time. It holds a label, a checkpoint of the whole catalog, and then each change since. When it's
+// full, a new label and checkpoint go in the other half. Only the zone at the end is ever open.
 //
 // Each of those is a frame: its payload's size in 8 bytes, a CRC-32C of the size, a CRC-32C of the
 // payload, and the payload. A power cut can only cut the last frame short, so a frame that's all
@@ -19,8 +19,19 @@ import ./zones { Survey, Zones }
 const header_size = 16
 
 // A checkpoint gets up to half of this for files and a quarter for histories, or three eighths if
-// they can't be forgotten. The last eighth has to hold its other fields.
+// they can't be forgotten. The last eighth has to hold the label and the other fields.
 const min_half_size = 1024
+
+// The zones that a half was written for. A checkpoint has them too, but can't be read from other
+// zones unless it's all in the first. Earlier versions wrote no label.
+data Label is Bytes { zone_count: Size, zone_size: Size }
+
+fn label_of(geometry: Geometry) -> Label {
+  Label { zone_count: geometry.zone_count, zone_size: geometry.zone_size }
+}
+
+// The journal was written for zones of another size or number.
+pub data OtherZones {}
 
 data Checkpoint is Bytes {
   generation: Size,
@@ -140,7 +151,8 @@ pub fn Journal.commit(edit self, take change: Change, edit catalog: Catalog, edi
   }
 
   var frame = @frame.take()
-  encode_frame(change, edit frame)
+  frame.clear()
+  add_frame(change, edit frame)
   catalog.apply(change) catch _ {
     panic("a change is made from the catalog that it's applied to")
   }
@@ -165,20 +177,21 @@ fn Journal.write_checkpoint(edit self, edit catalog: Catalog, edit zones: Zones)
 
   snapshot = catalog.take_snapshot(@half_size() / 4)
   @generation += 1
-  var frame = List<u8>()
-  encode_frame(
+  var frames = List<u8>()
+  add_frame(label_of(@geometry), edit frames)
+  add_frame(
     Checkpoint {
       generation: @generation,
       geometry: @geometry,
       zones_per_half: @zones_per_half,
       snapshot,
     },
-    edit frame,
+    edit frames,
   )
-  if frame.size >= @half_size() { panic("the catalog is kept within its limit") }
+  if frames.size >= @half_size() { panic("the catalog is kept within its limit") }
 
   @switch_halves(edit zones)
-  @write(frame, edit zones)
+  @write(frames, edit zones)
   @erase_other_half(catalog.layout, edit zones)
 }
 
@@ -228,7 +241,11 @@ pub fn Journal.load(survey: Survey) -> (Journal, Catalog) {
     newest = (journal, snapshot)
   }
 
-  (found, snapshot) = newest else fail Error.not_formatted
+  (found, snapshot) = newest else {
+    if ends_with_its_zones(0, survey) or ends_with_its_zones(1, survey) { fail OtherZones {} }
+    fail Error.not_formatted
+  }
+
   has_series = snapshot.has_series
   var journal = found, catalog = Catalog.restore(survey.geometry, snapshot)
   journal.replay(edit catalog, survey)
@@ -246,9 +263,18 @@ pub fn Journal.load(survey: Survey) -> (Journal, Catalog) {
   (journal, catalog)
 }
 
-fn has_same_zones(a: Geometry, b: Geometry) -> Bool {
-  a.zone_count == b.zone_count and a.zone_size == b.zone_size
+fn has_same_zones(a: Geometry, b: Geometry) -> Bool { label_of(a) == label_of(b) }
+
+// Whether a half has bytes, and can't take another. A checkpoint that a power cut stopped could
+// always have gone on, so one that stops like this was written for smaller zones, or for more.
+fn ends_with_its_zones(half: Half, survey: Survey) -> Bool {
+  stored = stream_size(half, most_zones(half, survey), survey)
+  last = survey.states.get(zone_of(half, stored / survey.geometry.zone_size))
+  stored > 0 and (last?.is_closed else true)
 }
+
+// Only its checkpoint says how many zones a half has, and that never fills them.
+fn most_zones(half: Half, survey: Survey) -> Size { (survey.geometry.zone_count + 1 - half) / 2 }
 
 // Returns none if the half has no whole checkpoint.
 fn read_checkpoint(half: Half, survey: Survey) -> (Journal, Snapshot)? {
@@ -256,15 +282,18 @@ fn read_checkpoint(half: Half, survey: Survey) -> (Journal, Snapshot)? {
     has_same_zones(journal.geometry, survey.geometry)
   }
 
-  // The checkpoint says how many zones a half has, and never fills them.
-  stored = stream_size(half, survey.geometry.zone_count / 2, survey)
+  stored = stream_size(half, most_zones(half, survey), survey)
   var payload = List<u8>()
-  end = try read_frame(half, 0, stored, survey, edit payload)
+  var end = try read_frame(half, 0, stored, survey, edit payload)
+  if bytes.try_decode<Label>(payload) is some(label) {
+    if label != label_of(survey.geometry) { fail OtherZones {} }
+    end = try read_frame(half, end, stored, survey, edit payload)
+  }
+
   Checkpoint { generation, geometry, zones_per_half, snapshot } =
     bytes.try_decode<Checkpoint>(payload) else fail Error.corrupt
-  if not has_same_zones(geometry, survey.geometry) or not is_suitable(geometry, zones_per_half) {
-    fail Error.corrupt
-  }
+  if not has_same_zones(geometry, survey.geometry) { fail OtherZones {} }
+  if not is_suitable(geometry, zones_per_half) { fail Error.corrupt }
 
   (Journal { geometry, zones_per_half, half, generation, end }, snapshot)
 }
@@ -299,10 +328,12 @@ fn Journal.stops_in(self, index: Int, states: [ZoneState]) -> Bool {
   }
 }
 
-fn encode_frame<T: Bytes<Anywhere>>(value: T, edit frame: List<u8>) {
-  frame.clear()
-  frame.grow_by(header_size, 0)
-  bytes.encode_to(value, edit frame)
+fn add_frame<T: Bytes<Anywhere>>(value: T, edit frames: List<u8>) {
+  at = frames.size
+  frames.grow_by(header_size, 0)
+  bytes.encode_to(value, edit frames)
+
+  edit frame = frames[at..]
   frame.store_le64(0, u64(frame.size - header_size))
   frame.store_le32(8, crc32c(0, frame[..8]))
   frame.store_le32(12, crc32c(0, frame[header_size..]))

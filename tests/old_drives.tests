@@ -107,6 +107,30 @@ test "a file that the old version renamed counts where that version left it" {
   expect paths.filter_map(path => volume.info(path, now)?.lifetime) == [:hours, :weeks, :hours]
 }
 
+// The last version before labels formatted 66 zones of 32 bytes. This is zone 0, and then zone 2.
+const unlabeled = """
+  22000000000000005d2d501322596e558436042b902ea1fcaf011820837c5feb
+  baabed01606083d401e4d4b1e01820031842
+  """
+
+fn mount_unlabeled(zone_count: Size, zone_size: Int) {
+  with Drive = SimulatedDrive(Geometry { zone_count, zone_size, max_open: 3 }) {
+    for index, hex in unlabeled.lines().first_items(zone_count / 2) {
+      bytes = codec.from_hex(hex) else panic("the journals are in hex")
+      expect Drive.write(ZoneId(2 * index), 0, bytes) is :done
+      if index == 0 and zone_size > bytes.size { expect Drive.close(0) is :done }
+    }
+
+    _ = Volume.mount()
+  }
+}
+
+test "an old drive is corrupt with other zones, though its checkpoint can't be read from them" {
+  mount_unlabeled(66, 32)
+  (zone_count, zone_size) = each((66, 33), (66, 4096), (2, 32), (67, 32))
+  expect mount_unlabeled(zone_count, zone_size) fails :corrupt
+}
+
 fn mount_runs() -> Volume {
   (zone, journal) = each((ZoneId(0), logged_runs), (ZoneId(1), checkpointed_runs))
   mount_journal(zone, journal)
