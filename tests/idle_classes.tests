@@ -39,3 +39,32 @@ test "a class gives up its zone when exactly 64 zones' worth has been written si
   expect volume.counters().closed_early == 1
   expect rooms(volume) == [(:minutes, 65_535), (:years, 1), (:hours, 65_535)]
 }
+
+// Up to 80 zones of 256 bytes.
+type Length = Int where 1 <= it <= 80 * 256
+type Write = append(Length) | replace(Length)
+type Near = Int where -2 <= it <= 2
+
+// The days class is written in any way, and then others are, until `beyond` bytes past the limit.
+test "however a class was written, it's idle just when 64 zones' worth has followed" (
+  writes: (Write, Write?, Write?),
+  beyond: Near,
+) {
+  with Drive = SimulatedDrive(Geometry { zone_count: 640, zone_size: 256, max_open: 4 }) {
+    var volume = Volume.format(128)
+    volume.create("days", "", :days, start)
+    for write in [some(writes.0), writes.1, writes.2].filter_map(it => it) {
+      match write {
+        :append(length) => volume.append("days", List.filled(length, 7), start)
+        :replace(length) => volume.replace("days", List.filled(length, 7), :days, start)
+      }
+    }
+
+    if volume.open_zones().is_empty() { volume.append("days", "x", start) }
+    volume.create("years", List.filled(64 * 256 + beyond - 100, 7), :years, start)
+    volume.create("minutes", List.filled(100, 7), :minutes, start)
+    volume.create("hours", "x", :hours, start)
+    expect volume.open_zones().any(it => it.class is :days) == (beyond < 0)
+    expect volume.counters().closed_early == Int(beyond >= 0)
+  }
+}
