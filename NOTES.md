@@ -77,7 +77,7 @@
 - A history counts files, not bytes. It fades once it has more deletions than 64 plus four times its
   peak: each class's count is halved, and the peak falls by a quarter. The peak is the most files
   that have been alive at once since its first deletion.
-- A class is idle once 64 zones' worth has been written since its last write.
+- A class is idle once 64 zones' worth has been written since the end of its last write.
 - A write goes in other classes' zones, if it fits, rather than copy a zone to gain under an eighth
   of it. On a drive that's all but full, a small write may have to copy nearly a whole zone.
 - The catalog may fill half of `journal_zones`, at 64 bytes and its path for each file, and 32 for

@@ -13,7 +13,7 @@ import ./zones { Zones }
 // Files can't have the last empty zone, so that there's always somewhere to copy live bytes to.
 const reserved_zones = 1
 
-// A class is idle once this many zones' worth has been written since its last write.
+// A class is idle once this many zones' worth has been written since the end of its last write.
 const idle_after_zones = 64
 
 // Live bytes are copied this many at a time.
@@ -246,9 +246,9 @@ pub fn Pool.join(
 
   if bytes.is_empty() { return none }
   at = try @open.find_where(it => it.class == class)
-  @class_written_at[Int(class)] = @counters.written
   extent = @continue_zone(at, class, start, bytes, edit zones)
   @counters.written += extent.size
+  @class_written_at[Int(class)] = @counters.written
   extent
 }
 
@@ -272,6 +272,7 @@ pub fn Pool.write(
 
   @place(:new_bytes, class, start, bytes, layout, edit unsaved, edit zones)
   @counters.written += bytes.size
+  @class_written_at[Int(class)] = @counters.written
 }
 
 // Copies extents out of a closed zone, and returns where they went. One zone's always fit.
@@ -309,6 +310,7 @@ pub fn Pool.copy_extents(
         edit zones,
       )
       @counters.copied += size
+      @class_written_at[Int(class)] = @counters.written
       done += size
     }
   }
@@ -332,7 +334,6 @@ fn Pool.place(
   claim if succeeds and @has_all(old extents, old zones) { @has_all(extents, zones) }
   claim if succeeds and purpose is :copied_bytes { zones.keeps(old zones) }
 
-  @class_written_at[Int(class)] = @counters.written
   var done = 0
   while done < bytes.size {
     invariant @follows(zones, old self, old zones)
@@ -373,7 +374,7 @@ fn Pool.supply(self, purpose: Purpose, unwritten: Int, zones: Zones) -> Supply {
 fn Pool.activity(self, zones: Zones) -> Activity {
   since = @counters.written - idle_after_zones * zones.geometry.zone_size
   var activity: Activity = [false; class_count]
-  for class, last in @class_written_at { activity[class] = last is some(at) and at >= since }
+  for class, last in @class_written_at { activity[class] = last is some(at) and at > since }
   activity
 }
 
