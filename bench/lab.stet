@@ -37,6 +37,7 @@ pub data Plan {
   days: Size = 365,
   layout: Layout = :flat,
   has_one_hint: Bool = false,
+  mounts_for_each_run: Bool = false,
 }
 
 data Doomed { at: Moment, path: Text }
@@ -49,8 +50,14 @@ pub fn run(edit volume: Volume, plan: Plan) -> Outcome {
   scale = plan.fill * F64(volume.usage().capacity) / F64(plan.file_size * peak_files)
   filler = List.filled(2 * plan.file_size, u8(7))
   var rng = random.new(1), doomed = Heap<Doomed>(), files = 0, peak_live = 0
+  var earlier = Counters {}
   for step in 0..plan.days * 144 {
     now = Moment.epoch() + 10m * step
+    if plan.mounts_for_each_run and step % 6 == 0 {
+      earlier = total(earlier, volume.counters())
+      volume = Volume.mount()
+    }
+
     while doomed.peek() is some(next) and next.at <= now {
       volume.delete(next.path, next.at)
       _ = doomed.pop(is_sooner)
@@ -73,7 +80,15 @@ pub fn run(edit volume: Volume, plan: Plan) -> Outcome {
     peak_live = max(peak_live, volume.usage().live)
   }
 
-  Outcome { counters: volume.counters(), files, peak_live }
+  Outcome { counters: total(earlier, volume.counters()), files, peak_live }
+}
+
+fn total(a: Counters, b: Counters) -> Counters {
+  Counters {
+    written: a.written + b.written,
+    copied: a.copied + b.copied,
+    closed_early: a.closed_early + b.closed_early,
+  }
 }
 
 fn path_for(folder: Folder, hour: Int, number: Int, plan: Plan) -> Text {
