@@ -25,6 +25,7 @@
 11. A replaced file counts as deleted exactly once, and the new one as created exactly once.
 12. A drive whose zones differ in size or number from those it was formatted with is `corrupt`, and
     is left as it was.
+13. Mounting between calls doesn't make zones close early again and again.
 
 ## Other rules
 - A drive has to allow two open zones, and have four zones or more. Otherwise `format` fails with
@@ -52,7 +53,7 @@
 - A `replace` is one change. For rules 6, 8 and 9, the new file's class goes by the histories as they
   were just before the call, with the old file still living. For a history's peak and fading, the old
   file goes before the new one comes.
-- Earlier versions may call a drive `corrupt` once a file on it has been replaced.
+- Earlier versions may call a drive `corrupt` once this one has formatted it or written to it.
 - A zone has the class of the file that opened it. It has room if it has a free byte. A write that
   doesn't fit fills it before any space is reclaimed, and then spills into another zone.
 - A file joins its own class's zone even if the same call then reclaims it. That only happens if the
@@ -77,7 +78,11 @@
 - A history counts files, not bytes. It fades once it has more deletions than 64 plus four times its
   peak: each class's count is halved, and the peak falls by a quarter. The peak is the most files
   that have been alive at once since its first deletion.
-- A class is idle once 64 zones' worth has been written since the end of its last write.
+- A class is idle once 64 zones' worth has been written since the end of its last write. Its
+  copies and empty files count as its writes, but only the bytes that calls have saved add to the 64.
+- A mount keeps which classes are idle and how old each zone is. It erases any zone that holds nothing
+  live, even an open one. At an earlier version's checkpoint, every zone with live bytes and its class
+  count as just written.
 - A write goes in other classes' zones, if it fits, rather than copy a zone to gain under an eighth
   of it. On a drive that's all but full, a small write may have to copy nearly a whole zone.
 - The catalog may fill half of `journal_zones`, at 64 bytes and its path for each file, and 32 for

@@ -177,8 +177,9 @@ pub fn Volume.append(edit self, path: Str, bytes: [u8], now: Moment) fails Error
   if bytes.is_empty() { return }
 
   start = @catalog.layout.size_of(id)
-  extents = @store(@catalog.files[id].class_at(now), start, bytes, Listing {}, now)
-  @commit(:appended(id, extents))
+  lifetime = @catalog.files[id].class_at(now)
+  extents = @store(lifetime, start, bytes, Listing {}, now)
+  @commit(:extended(id, extents, lifetime))
 }
 
 // Gives a file a path that no file has. It keeps its class, and still counts in the history of the
@@ -353,7 +354,15 @@ fn Volume.spill(edit self, class: Lifetime, start: Int, bytes: [u8], edit unsave
   claim before Pool.write(class: used) { class == used }
 
   // allow(slow-guard): it adds up the room in at most six open zones.
-  @pool.write(class, start, bytes, @catalog.layout, edit unsaved, edit @zones)
+  @pool.write(
+    class,
+    start,
+    bytes,
+    @catalog.layout,
+    @catalog.recency.activity(),
+    edit unsaved,
+    edit @zones,
+  )
 }
 
 // Reclaims zones until `size` more bytes fit. If it's refused, the bytes in `unsaved` are given up.
@@ -369,8 +378,9 @@ fn Volume.make_room(
   claim if succeeds { not @zones.has_failed and @pool.has_all(unsaved, @zones) }
   claim before Volume.commit(_, change) { change is :moved(_, _) }
 
-  if not @pool.would_run_out(class, size, @zones) { return }
-  while @pool.next_victim(class, size, @catalog.layout, unsaved, @zones) is some(victim) {
+  if not @pool.would_run_out(class, size, @catalog.recency.activity(), @zones) { return }
+  while @pool.next_victim(class, size, @catalog.layout, @catalog.recency, unsaved, @zones)
+      is some(victim) {
     extent_count = unsaved.size + @pool.most_extents(size, @zones)
     if not @can_save(listing, extent_count, @pool.open.size) {
       if size <= @pool.room(@zones) { return }
@@ -430,6 +440,7 @@ fn Volume.reclaim(
   }
 
   @pool.close(victim, edit @zones)
+  activity = @catalog.recency.activity()
 
   // The write under way goes first, so that a zone which is opened now has its class.
   written = unsaved.take()
@@ -439,7 +450,7 @@ fn Volume.reclaim(
       and @pool.has_all(unsaved, @zones)
 
     if extent.zone == victim {
-      unsaved.append(@pool.copy_extents(class, [extent], @catalog.layout, edit @zones))
+      unsaved.append(@pool.copy_extents(class, [extent], @catalog.layout, activity, edit @zones))
     } else {
       unsaved.push(extent)
     }
@@ -451,9 +462,9 @@ fn Volume.reclaim(
     invariant every move in moves { @pool.has_all(move.copies, @zones) }
 
     extents = @catalog.layout.extents_in(id, victim)
-    copies =
-      @pool.copy_extents(@catalog.files[id].class_at(now), extents, @catalog.layout, edit @zones)
-    moves.push(Move { id, copies })
+    own_class = @catalog.files[id].class_at(now)
+    copies = @pool.copy_extents(own_class, extents, @catalog.layout, activity, edit @zones)
+    moves.push(Move { id, copies, class: own_class })
   }
 
   if not moves.is_empty() { @commit(:moved(victim, moves)) }

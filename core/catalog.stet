@@ -1,5 +1,5 @@
-// All that's known about the files. It changes only by `apply`, both as calls are made and as the
-// journal is replayed, so the two can't disagree.
+// All that's known about the files and their writes. It changes only by `apply`, both as calls are
+// made and as the journal is replayed, so the two can't disagree.
 
 import bytes { Bytes }
 import sorted { SortedMap }
@@ -9,6 +9,7 @@ import ./births { Birth }
 import ./history { Explanation, Histories, Memory, Source }
 import ./layout { Extent, FileId, Layout }
 import ./lifetime { Lifetime }
+import ./recency { Ages, Recency }
 import ./zones { Zones }
 
 pub data File {
@@ -49,11 +50,13 @@ pub fn File.class_at(self, now: Moment) -> Lifetime {
 
 pub data Entry { id: FileId, file: File, extents: List<Extent> }
 
-// Where the bytes that a file had in some zone have been copied to.
-pub data Move { id: FileId, copies: List<Extent> }
+// Where the bytes that a file had in some zone have been copied to, and the class that they were
+// placed by. Earlier versions didn't save that.
+pub data Move { id: FileId, copies: List<Extent>, class: Lifetime? = none }
 
 pub type Change =
   | created(Entry)
+  // An append by an earlier version, which didn't save the class.
   | appended(FileId, List<Extent>)
   | path_changed(FileId, Text)
   | deleted(FileId, Moment)
@@ -62,12 +65,14 @@ pub type Change =
   | rehomed(FileId, Text)
   // Deletes the file at the entry's path, at the moment when the entry's file is created.
   | replaced(Entry)
+  // An append, and the class that it was placed by.
+  | extended(FileId, List<Extent>, Lifetime)
 
 // Whether the change gives a file bytes in this zone.
 pub spec fn Change.adds_to(self, zone: Int) -> Bool {
   match self {
     :created(entry) | :replaced(entry) => entry.extents.any(it => it.zone == zone)
-    :appended(_, extents) => extents.any(it => it.zone == zone)
+    :appended(_, extents) | :extended(_, extents, _) => extents.any(it => it.zone == zone)
     :moved(_, moves) => moves.any(move => move.copies.any(it => it.zone == zone))
     :path_changed(_, _) | :rehomed(_, _) | :deleted(_, _) => false
   }
@@ -77,7 +82,7 @@ pub spec fn Change.adds_to(self, zone: Int) -> Bool {
 pub spec fn Change.is_held_by(self, zones: Zones) -> Bool {
   match self {
     :created(entry) | :replaced(entry) => entry.extents.all(it => zones.holds(it))
-    :appended(_, extents) => extents.all(it => zones.holds(it))
+    :appended(_, extents) | :extended(_, extents, _) => extents.all(it => zones.holds(it))
     :moved(_, moves) => moves.all(move => move.copies.all(it => zones.holds(it)))
     :path_changed(_, _) | :rehomed(_, _) | :deleted(_, _) => true
   }
@@ -95,12 +100,18 @@ pub spec fn Change.is_move_or_new(
     :created(entry) | :replaced(entry) => entry.file
       == File { path, hint, lifetime: class, created: now }
     :moved(_, _) => true
-    :appended(_, _) | :path_changed(_, _) | :rehomed(_, _) | :deleted(_, _) => false
+    :appended(_, _) | :extended(_, _, _) | :path_changed(_, _) | :rehomed(_, _) | :deleted(_, _) =>
+      false
   }
 }
 
 // `has_series` is only false if it was saved by a version from before series.
-pub data Snapshot { entries: List<Entry>, memories: List<Memory>, has_series: Bool = false }
+pub data Snapshot {
+  entries: List<Entry>,
+  memories: List<Memory>,
+  has_series: Bool = false,
+  ages: Ages? = none,
+}
 
 pub Change is Bytes { rehomed as "renamed" }
 
@@ -114,12 +125,13 @@ pub type Catalog {
   pub readonly ids: SortedMap<Text, FileId> = SortedMap.new(),
   pub readonly layout: Layout,
   histories: Histories = Histories.new(),
+  pub readonly recency: Recency,
   pub readonly next_id: FileId = 0,
   name_bytes: Int = 0,
 }
 
 pub fn Catalog.new(geometry: Geometry) -> Catalog {
-  Catalog { geometry, layout: Layout(geometry.zone_count) }
+  Catalog { geometry, layout: Layout(geometry.zone_count), recency: Recency(geometry) }
 }
 
 pub fn is_path(path: Str) -> Bool { path.split('/').all(name => name is not "" | "." | "..") }
@@ -157,7 +169,10 @@ pub fn Catalog.apply(edit self, take change: Change) {
   }
 
   // No history changes because of where a file or its bytes go.
-  claim if (old change) is :path_changed(_, _) | :appended(_, _) | :moved(_, _) {
+  claim if (old change) is :path_changed(_, _)
+      | :appended(_, _)
+      | :extended(_, _, _)
+      | :moved(_, _) {
     identical(@histories, old @histories)
   }
 
@@ -168,7 +183,8 @@ pub fn Catalog.apply(edit self, take change: Change) {
 
   match take change {
     :created(entry) => @create(entry)
-    :appended(id, extents) => @append(id, extents)
+    :appended(id, extents) => @append(id, extents, none)
+    :extended(id, extents, class) => @append(id, extents, class)
     :path_changed(id, path) => @rename(id, path)
     :deleted(id, now) => @delete(id, now)
     :moved(from, moves) => for move in moves { @relocate(from, move) }
@@ -184,11 +200,12 @@ fn Catalog.create(edit self, take entry: Entry) {
   @next_id = max(@next_id, following_id)
   @name_bytes += file.name_size()
   @histories.note_created(file.source(), Birth { at: file.created, id })
+  class = file.lifetime
   @files[id] = file
-  @append(id, extents)
+  @append(id, extents, class)
 }
 
-fn Catalog.append(edit self, id: FileId, extents: [Extent]) {
+fn Catalog.append(edit self, id: FileId, extents: [Extent], class: Lifetime?) {
   claim @layout.residents.size == old @layout.residents.size
   claim every zone in 0..@layout.residents.size {
     extents.any(it => it.zone == zone) or @layout.keeps_vacant(old @layout, zone)
@@ -199,6 +216,8 @@ fn Catalog.append(edit self, id: FileId, extents: [Extent]) {
     if not @can_hold(extent) or extent.start != @layout.size_of(id) { fail Error.corrupt }
     @layout.add(id, extent)
   }
+
+  @recency.note_written(class, extents)
 }
 
 fn Catalog.can_hold(self, extent: Extent) -> Bool {
@@ -281,6 +300,7 @@ fn Catalog.relocate(edit self, from: ZoneId, move: Move) {
 
   if covered(move.copies) != covered(@layout.extents_in(move.id, from)) { fail Error.corrupt }
   @layout.relocate(move.id, from, move.copies)
+  @recency.note_placed(move.class, move.copies)
 }
 
 // Returns the ranges of a file that these extents hold, however they're split.
@@ -303,6 +323,7 @@ pub fn Catalog.take_snapshot(edit self, history_budget: Int) -> Snapshot {
     entries: @files.map((id, file) => Entry { id, file, extents: @layout.extents_of(id) }),
     memories: @histories.trim_to(history_budget),
     has_series: true,
+    ages: @recency.ages(@layout),
   }
 }
 
@@ -312,6 +333,7 @@ pub fn Catalog.restore(geometry: Geometry, take snapshot: Snapshot) -> Catalog {
   var catalog = Catalog(geometry)
   for entry in take snapshot.entries { catalog.create(entry) }
   for memory in snapshot.memories { catalog.histories.restore(memory) }
+  catalog.recency = Recency.restore(geometry, snapshot.ages, catalog.layout)
   catalog
 }
 

@@ -62,6 +62,8 @@ test "a change that doesn't fit is corrupt" {
     created(1, "b", [extent(0, 2, 41)]),
     Change.appended(0, [extent(61, 3, 1)]),
     Change.appended(1, []),
+    Change.extended(0, [extent(61, 3, 1)], :years),
+    Change.extended(1, [], :years),
     Change.path_changed(1, "b"),
     Change.path_changed(0, "a"),
     Change.rehomed(1, "b"),
@@ -74,6 +76,13 @@ test "a change that doesn't fit is corrupt" {
     Change.moved(2, [Move { id: 0, copies: [extent(1, 3, 60)] }]),
   )
   expect catalog.apply(change) fails :corrupt
+}
+
+test "a snapshot that lacks a zone's age, or has one too many, is corrupt" {
+  var catalog = Catalog(geometry)
+  catalog.apply(created(0, "a", [extent(0, 2, 60)]))
+  ages = Ages { zones: List.filled(each(0, 2), 0) }
+  expect Catalog.restore(geometry, Snapshot { ..catalog.take_snapshot(0), ages }) fails :corrupt
 }
 
 data Saved is Bytes { snapshot: Snapshot }
@@ -106,6 +115,12 @@ test "the largest values fit in the sizes that are set aside for them" {
   snapshot = Snapshot { entries: List.filled(100, entry), memories: [] }
   expect bytes.encode(Saved { snapshot }).size
     <= 100 * (saved_file_size + names + extent_count * saved_extent_size)
+
+  // Each extent could be the only one in its zone, whose age may take a quarter as much again.
+  ages = Ages { zones: List.filled(100 * extent_count, 1 << 62) }
+  expect bytes.encode(Saved { snapshot: Snapshot { ..snapshot, ages } }).size
+    <= 100 * (saved_file_size + names + extent_count * saved_extent_size * 5 / 4)
+
   memories = histories.trim_to(20_000)
   expect bytes.encode(Saved { snapshot: Snapshot { entries: [], memories } }).size <= 20_000
 }

@@ -19,7 +19,8 @@ import ./zones { Survey, Zones }
 const header_size = 16
 
 // A checkpoint gets up to half of this for files and a quarter for histories, or three eighths if
-// they can't be forgotten. The last eighth has to hold the label and the other fields.
+// they can't be forgotten. That takes files with few extents, so the same eighth serves for the
+// ages of the extents' zones. The last eighth has to hold the label and the other fields.
 const min_half_size = 1024
 
 // The zones that a half was written for. A checkpoint has them too, but can't be read from other

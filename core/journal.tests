@@ -1,6 +1,7 @@
 import ../drive { Drive, ZoneBytes }
 import ../simulated { Progress, SimulatedDrive }
 import ./catalog { Entry, File }
+import ./recency { Ages }
 
 // Each half is four zones, so frames often cross from one to the next.
 fn small_drive() -> SimulatedDrive {
@@ -89,4 +90,17 @@ test "damage to any byte is reported, and isn't taken for a power cut" with Driv
   for at in 0..Zones.load().states[0].written {
     with Drive = Damaged { at } { expect saved_paths() fails :corrupt }
   }
+}
+
+test "a label and a checkpoint's other fields fit in an eighth of the smallest half" {
+  zone_size = each(1, min_half_size)
+  geometry = Geometry { zone_count: 1 << 22, zone_size, max_open: 1 << 16 }
+  ages = Ages { classes: [64 * zone_size - 1; 6] }
+  snapshot = Snapshot { entries: [], memories: [], has_series: true, ages }
+  zones_per_half = min_half_size / zone_size
+
+  var frames = List<u8>()
+  add_frame(label_of(geometry), edit frames)
+  add_frame(Checkpoint { generation: 1 << 40, geometry, zones_per_half, snapshot }, edit frames)
+  expect frames.size <= min_half_size / 8
 }

@@ -78,6 +78,15 @@ pub fn Layout.is_vacant(self, zone: ZoneId) -> Bool {
   @residents[zone].is_empty()
 }
 
+pub fn Layout.occupied_zones(self) -> List<ZoneId> {
+  var zones = List<ZoneId>()
+  for zone in 0..ZoneId(@residents.size) {
+    if not @is_vacant(zone) { zones.push(zone) }
+  }
+
+  zones
+}
+
 pub fn Layout.is_vacant_below(self, limit: ZoneId) -> Bool {
   limit <= @residents.size and every zone in 0..Int(limit) { @residents[zone].is_empty() }
 }

@@ -8,13 +8,11 @@ import ../errors { Error }
 import ./layout { Extent, Layout, is_any_in }
 import ./lifetime { Lifetime, class_count }
 import ./placement { Activity, OpenZone, Supply }
+import ./recency { Recency }
 import ./zones { Zones }
 
 // Files can't have the last empty zone, so that there's always somewhere to copy live bytes to.
 const reserved_zones = 1
-
-// A class is idle once this many zones' worth has been written since the end of its last write.
-const idle_after_zones = 64
 
 // Live bytes are copied this many at a time.
 const copy_size = 1 << 20
@@ -32,9 +30,6 @@ pub type Pool {
   pub readonly open: List<OpenZone> = [],
   // Zones are used in the order that they were erased, which spreads the wear.
   empty: Deque<ZoneId> = Deque(),
-  // For each zone and each class, what `counters.written` was at its last write.
-  written_at: List<Int>,
-  class_written_at: [Int?; class_count] = [none; class_count],
   buffer: List<u8> = [],
   pub readonly counters: Counters = Counters {},
 }
@@ -100,12 +95,7 @@ pub fn Pool.load(first_zone: ZoneId, layout: Layout, edit zones: Zones) -> Pool 
 
   claim if succeeds and journal_open <= 1 { result.matches(zones) }
 
-  var pool = Pool {
-    first_zone,
-    max_open: zones.geometry.max_open - 1,
-    written_at: List.filled(zones.geometry.zone_count, 0),
-  }
-
+  var pool = Pool { first_zone, max_open: zones.geometry.max_open - 1 }
   classes = zone_classes(first_zone, layout, zones)
   for zone in first_zone..ZoneId(zones.geometry.zone_count) {
     // The zones before this one have been listed, and the rest haven't been touched.
@@ -120,7 +110,6 @@ pub fn Pool.load(first_zone: ZoneId, layout: Layout, edit zones: Zones) -> Pool 
     } else if zones.states[zone].is_open() {
       class = classes[zone] else panic("a zone that isn't vacant has an extent")
       pool.open.push(OpenZone { zone, class, room: zones.room(zone) })
-      pool.class_written_at[Int(class)] = 0
     }
   }
 
@@ -156,8 +145,14 @@ pub fn Pool.most_extents(self, size: Int, zones: Zones) -> Int {
 }
 
 // Whether a write would want more empty zones than there are.
-pub fn Pool.would_run_out(self, class: Lifetime, size: Int, zones: Zones) -> Bool {
-  open_room = placement.room_before_opening(class, @open, @max_open, @activity(zones))
+pub fn Pool.would_run_out(
+  self,
+  class: Lifetime,
+  size: Int,
+  activity: Activity,
+  zones: Zones,
+) -> Bool {
+  open_room = placement.room_before_opening(class, @open, @max_open, activity)
   size > open_room + (@empty.size - reserved_zones) * zones.geometry.zone_size
 }
 
@@ -169,6 +164,7 @@ pub fn Pool.next_victim(
   class: Lifetime,
   size: Int,
   layout: Layout,
+  recency: Recency,
   unsaved: [Extent],
   zones: Zones,
 ) -> ZoneId? {
@@ -182,11 +178,16 @@ pub fn Pool.next_victim(
   if size <= own_room + (@empty.size - reserved_zones) * zone_size { return none }
 
   // If the write fits in other classes' zones, that's better than copying nearly a whole zone.
-  needed = if size > @room(zones) { @best_victim(1, [], layout, unsaved, zones) } else { none }
+  needed = if size > @room(zones) {
+    @best_victim(1, [], layout, recency, unsaved, zones)
+  } else {
+    none
+  }
+
   if needed is some(zone) and not is_any_in(unsaved, zone) { return zone }
 
   // The write's first bytes stay in the zone that they joined, if there's any good alternative.
-  @best_victim(zone_size.ceil_div(8), unsaved, layout, unsaved, zones) else needed
+  @best_victim(zone_size.ceil_div(8), unsaved, layout, recency, unsaved, zones) else needed
 }
 
 // Only looks at zones that would gain `min_gain` bytes, and that have none of `spared`.
@@ -195,6 +196,7 @@ fn Pool.best_victim(
   min_gain: Int,
   spared: [Extent],
   layout: Layout,
+  recency: Recency,
   unsaved: [Extent],
   zones: Zones,
 ) -> ZoneId? {
@@ -209,7 +211,7 @@ fn Pool.best_victim(
 
     // What's gained for each byte copied, weighted by age. A young zone's files are still being
     // deleted, so it may well empty itself, where an old one's would stay as they are.
-    age = @counters.written - @written_at[zone] + zone_size
+    age = recency.zone_age(zone) + zone_size
     score = F64(gain) / F64(live + 1) * F64(age)
     if score > best_score { (victim, best_score) = (zone, score) }
   }
@@ -248,7 +250,6 @@ pub fn Pool.join(
   at = try @open.find_where(it => it.class == class)
   extent = @continue_zone(at, class, start, bytes, edit zones)
   @counters.written += extent.size
-  @class_written_at[Int(class)] = @counters.written
   extent
 }
 
@@ -260,6 +261,7 @@ pub fn Pool.write(
   start: Int,
   bytes: [u8],
   layout: Layout,
+  activity: Activity,
   edit unsaved: List<Extent>,
   edit zones: Zones,
 ) {
@@ -270,9 +272,8 @@ pub fn Pool.write(
   claim before Pool.append(class: used) { used == class }
   claim before Drive.close(target) { target >= old @first_zone }
 
-  @place(:new_bytes, class, start, bytes, layout, edit unsaved, edit zones)
+  @place(:new_bytes, class, start, bytes, layout, activity, edit unsaved, edit zones)
   @counters.written += bytes.size
-  @class_written_at[Int(class)] = @counters.written
 }
 
 // Copies extents out of a closed zone, and returns where they went. One zone's always fit.
@@ -281,6 +282,7 @@ pub fn Pool.copy_extents(
   class: Lifetime,
   extents: [Extent],
   layout: Layout,
+  activity: Activity,
   edit zones: Zones,
 ) -> List<Extent> {
   proved require @matches(zones)
@@ -306,11 +308,11 @@ pub fn Pool.copy_extents(
         extent.start + done,
         buffer[..size],
         layout,
+        activity,
         edit copies,
         edit zones,
       )
       @counters.copied += size
-      @class_written_at[Int(class)] = @counters.written
       done += size
     }
   }
@@ -326,6 +328,7 @@ fn Pool.place(
   start: Int,
   bytes: [u8],
   layout: Layout,
+  activity: Activity,
   edit extents: List<Extent>,
   edit zones: Zones,
 ) {
@@ -339,7 +342,7 @@ fn Pool.place(
     invariant @follows(zones, old self, old zones)
 
     supply = @supply(purpose, bytes.size - done, zones)
-    choice = placement.choose(class, @open, supply, @activity(zones))
+    choice = placement.choose(class, @open, supply, activity)
     extent = match choice else panic("room is made before a write") {
       :join(at) | :share(at) => @continue_zone(at, class, start + done, bytes[done..], edit zones)
       :open_new => @open_zone(class, start + done, bytes[done..], edit zones)
@@ -369,13 +372,6 @@ fn Pool.supply(self, purpose: Purpose, unwritten: Int, zones: Zones) -> Supply {
       spare_room: @room(zones) - unwritten,
     }
   }
-}
-
-fn Pool.activity(self, zones: Zones) -> Activity {
-  since = @counters.written - idle_after_zones * zones.geometry.zone_size
-  var activity: Activity = [false; class_count]
-  for class, last in @class_written_at { activity[class] = last is some(at) and at > since }
-  activity
 }
 
 // Closes a zone if it's open.
@@ -450,7 +446,6 @@ fn Pool.append(
   OpenZone { zone, class: zone_class, room } = @open[at]
   size = min(bytes.size, room)
   offset = zones.append(zone, bytes[..size])
-  @written_at[zone] = @counters.written
   if size == room { @open.remove(at) } else { @open[at].room -= size }
   Extent { start, zone, offset, size, zone_class }
 }

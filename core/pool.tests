@@ -12,7 +12,7 @@ fn Pool.extents_of_write(
   edit zones: Zones,
 ) -> List<Extent> {
   var extents = List<Extent>()
-  @write(class, start, bytes, layout, edit extents, edit zones)
+  @write(class, start, bytes, layout, [false; 6], edit extents, edit zones)
   extents
 }
 

@@ -165,3 +165,42 @@ test "each file counts once in its series, though the first change to an old dri
   expect Volume.mount().explain("tmp/run-3/a", :minutes, start).in_series
     == Evidence { deleted: counts(9 - living, :minutes), living: counts(living, :minutes) }
 }
+
+// The last version before ages were saved left "beam" in zone 7, open for minutes, and "on" in zone
+// 2, open for days. It got there by appends and a move.
+const logged_writes = """
+  210000000000000034aa14c857200c378436042b902ea1fcaf0101837c5febbaabed01606083d401e4d4b1e019001003
+  083300000000000000ce591ade87a6f5a6c1564583805bd85da9fda105ff15f46102c7d7dffcfac05268000002020085
+  704230435645b1c9fcf9c05268e0004161c0526838000000000000007dda6547fb02d58cc1564583805bd85da9fda105
+  ff15f46102c7d7dffcfac0526800020219fe0f0185704230435645b1c9fcf9c05268e00044676f6e65c0526821000000
+  0000000034aa14c8cd384206c1564583805bd85da9fd600285704230435645b1c9fcf9c01b24e0004162c01b24580000
+  0000000000d6746550cc77c143c1564583805bd85da9fda405ff15f46102c7d7dffcfac01b24000003190010c01b2419
+  00100004190010c01b241900200005190010c01b2419003000061900100385704230435645b1c9fcf9c01b24e0004362
+  6967c01b240500000000000000c04d09e4ae8266bbc2bbd001001e00000000000000c7c700f9fdef0b06c2411e02a102
+  d85d247000a105ff15f46102c7d7dffcfac052680000070217000000000000003abe07f293a94c08c2496100a105ff15
+  f46102c7d7dffcfac05268020207020500000000000000c04d09e440b2239cc2bbd0030017000000000000003abe07f2
+  ac39aa58c2496102a105ff15f46102c7d7dffcfac01b2400000202
+  """
+
+// It did the same, and took a checkpoint.
+const checkpointed_writes = """
+  b700000000000000c74d06cb0e70b6d38436042b902ea1fcaf0201837c5febbaabed01a2021732009f837042b36c9f7f
+  c0526840008336030d2c7ae2000246010000000000837042b36c9f7fc01b2440008336030d2c7ae20002463100000000
+  00a203805bd85da9fda105ff15f46102c7d7dffcfac05268000007040085704230435645b1c9fcf9c05268e0004161c0
+  5268a105ff15f46102c7d7dffcfac01b24000002020285704230435645b1c9fcf9c01b24e0004162c01b2483d401e4d4
+  b1e01900100308
+  """
+
+test "an old drive's open zones aren't taken for idle" {
+  expect Drive.write(7, 0, "beam") is :done and Drive.write(2, 0, "on") is :done
+  (zone, journal) = each((ZoneId(0), logged_writes), (ZoneId(1), checkpointed_writes))
+  var volume = mount_journal(zone, journal)
+  volume.create("c", "x", :years, start)
+  expect volume.counters().closed_early == 0
+
+  if each(false, true) { force_checkpoint(edit volume) }
+  volume = Volume.mount()
+  expect volume.list().map(path => volume.read(path).utf8_lossy()) == ["beam", "on", "x"]
+  expect volume.open_zones().map(it => (it.class, Int(it.room)))
+    == [(:days, 4093), (:minutes, 4092)]
+}

@@ -1,0 +1,81 @@
+// How long ago each class and each zone was last written. Time here is counted in the bytes that
+// callers have written, and copying takes none.
+
+import ../drive { Geometry, ZoneBytes, ZoneId }
+import ../errors { Error }
+import ./layout { Extent, Layout }
+import ./lifetime { Lifetime, class_count }
+import ./placement { Activity }
+
+// A class is idle once this many zones' worth has been written since the end of its last write.
+const idle_after_zones = 64
+
+pub type Recency {
+  zone_size: ZoneBytes,
+  written: Int = 0,
+  // What `written` was at the end of each one's last write.
+  class_written_at: [Int?; class_count] = [none; class_count],
+  zone_written_at: List<Int>,
+}
+
+pub fn Recency.new(geometry: Geometry) -> Recency {
+  Recency { zone_size: geometry.zone_size, zone_written_at: List.filled(geometry.zone_count, 0) }
+}
+
+// Counts the bytes that a caller has written to a file of this class.
+pub fn Recency.note_written(edit self, class: Lifetime?, extents: [Extent]) {
+  @written += extents.sum(it => Int(it.size))
+  @note_placed(class, extents)
+}
+
+// Earlier versions didn't always save the file's class, and then its zones' classes stand in for
+// it.
+pub fn Recency.note_placed(edit self, class: Lifetime?, extents: [Extent]) {
+  if class is some(known) { @class_written_at[Int(known)] = @written }
+  for extent in extents {
+    if class is none { @class_written_at[Int(extent.zone_class)] = @written }
+    @zone_written_at[extent.zone] = @written
+  }
+}
+
+pub fn Recency.zone_age(self, zone: ZoneId) -> Int { @written - @zone_written_at[zone] }
+
+// Returns none if the class is idle.
+fn Recency.class_age(self, class: Size) -> Int? {
+  age = @written - try @class_written_at[class]
+  if age < idle_after_zones * @zone_size { age } else { none }
+}
+
+pub fn Recency.activity(self) -> Activity {
+  var activity: Activity = [false; class_count]
+  for class in 0..class_count { activity[class] = @class_age(class) is not none }
+  activity
+}
+
+pub type Age = Int where 0 <= it <= 1 << 62
+
+// What a checkpoint keeps. `zones` only has those that hold live bytes, in order, so it's never
+// longer than the catalog's list of extents.
+pub data Ages { classes: [Age?; class_count] = [none; class_count], zones: List<Age> = [] }
+
+// Returns none if there's nothing to save, as on a new drive.
+pub fn Recency.ages(self, layout: Layout) -> Ages? {
+  var ages = Ages { zones: layout.occupied_zones().map(zone => @zone_age(zone)) }
+  for class in 0..class_count { ages.classes[class] = @class_age(class) }
+  if ages == Ages {} { none } else { ages }
+}
+
+// If an earlier version saved no ages, all that holds live bytes counts as just written.
+pub fn Recency.restore(geometry: Geometry, saved: Ages?, layout: Layout) -> Recency {
+  var recency = Recency(geometry)
+  ages = saved else {
+    layout.each_extent(extent => recency.note_placed(none, [extent]))
+    return recency
+  }
+
+  zones = layout.occupied_zones()
+  if zones.size != ages.zones.size { fail Error.corrupt }
+  for at, zone in zones { recency.zone_written_at[zone] = -ages.zones[at] }
+  for class, age in ages.classes { recency.class_written_at[class] = age.map(it => -it) }
+  recency
+}
