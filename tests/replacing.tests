@@ -201,3 +201,25 @@ test "a power cut at any point leaves the old file or the new one, each counted 
     == Evidence { deleted: counts(2, :minutes), living: counts(2, :minutes) }
   expect is_erased(2) and Drive.violations.is_empty()
 }
+
+// The raw files are copied again and again, though no call names them.
+test "tables that were created among other files can be replaced any number of times" {
+  set_time_limit(120s)
+  var volume = Volume.format(1)
+  for n in 0..4 {
+    volume.create("raw/{n}", pattern(1500, n), :days, start)
+    volume.create("cal/{n}", pattern(2600, n), :days, start)
+  }
+
+  fresh = pattern(2600 + 20_000)
+  for round in 0..20_000 {
+    volume.replace("cal/{round % 4}", fresh[round..round + 2600], :days, start)
+  }
+
+  volume = Volume.mount()
+  expect volume.usage() == Usage { files: 8, live: 16_400, capacity }
+  for n in 0..4 {
+    expect volume.read("raw/{n}") == pattern(1500, n)
+    expect volume.read("cal/{n}") == pattern(2600, 19_996 + n)
+  }
+}
