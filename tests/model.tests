@@ -46,6 +46,8 @@ unique type World {
   copied: Int = 0,
   refused_midway: Int = 0,
   comparisons: Size = 0,
+  // The sizes of each file's pieces at the last comparison, by its number.
+  pieces: Map<Int, List<Int>> = Map(),
 }
 
 fn World.new(max_open: OpenLimit, data_zones: u8, journal_zones: Size = 16) -> World {
@@ -81,6 +83,7 @@ fn World.compare(edit self) {
   expect @contents() == @plain.contents()
   expect @volume.open_zones().sorted_by(it => it.zone) == @drive.open.sorted_by(it => it.zone)
   expect @catalog_room() >= 0
+  @check_pieces()
   expect @volume.usage().live == @plain.live()
 
   // A zone that's closed is erased once it has no file's bytes, even if a refused write filled it.
@@ -180,10 +183,33 @@ fn World.before(edit self, call: Call) -> Before {
 fn World.half_size(self) -> Int { @drive.first_data_zone / 2 * zone_size }
 
 // Each separate piece of a file takes one read of the drive.
-fn World.saved_size(edit self, path: Str) -> Int {
-  reads = @drive.read_count
+fn World.pieces_of(edit self, path: Str) -> List<Int> {
+  @drive.read_sizes.clear()
   with Drive = edit @drive { _ = @volume.read(path) }
-  @plain.files[path].entry_size(path) + 32 * (@drive.read_count - reads)
+  @drive.read_sizes.take()
+}
+
+fn World.saved_size(edit self, path: Str) -> Int {
+  @plain.files[path].entry_size(path) + 32 * @pieces_of(path).size
+}
+
+// Files that nobody has written get no more pieces of under a sixteenth of a zone, so they can't
+// grow for ever. Nor do they ever grow into the second half of the catalog.
+fn World.check_pieces(edit self) {
+  earlier = replace(edit @pieces, Map())
+  var saved_size = 0, growth = 0
+  for path in @plain.files.keys() {
+    (number, pieces) = (@plain.files[path].number, @pieces_of(path))
+    if earlier.get(number) is some(before) and before.sum() == pieces.sum() {
+      expect pieces.count(it => 16 * it < zone_size) <= before.count(it => 16 * it < zone_size)
+      saved_size += @plain.files[path].entry_size(path) + 32 * pieces.size
+      growth += pieces.size - before.size
+    }
+
+    @pieces[number] = pieces
+  }
+
+  expect growth <= 0 or saved_size <= @half_size() / 4
 }
 
 fn World.catalog_room(edit self) -> Int {

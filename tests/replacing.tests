@@ -1,6 +1,7 @@
 // `replace` deletes a file and creates another at its path, in one change.
 
-import zonefiles { Evidence, Explanation, FileInfo, Usage, Volume }
+import random
+import zonefiles { Evidence, Explanation, FileInfo, Lifetime, Usage, Volume }
 import zonefiles/drive { Drive, Geometry, ZoneId }
 import zonefiles/simulated { Progress, SimulatedDrive }
 import ./helpers { counts, force_checkpoint }
@@ -221,5 +222,35 @@ test "tables that were created among other files can be replaced any number of t
   for n in 0..4 {
     expect volume.read("raw/{n}") == pattern(1500, n)
     expect volume.read("cal/{n}") == pattern(2600, 19_996 + n)
+  }
+}
+
+type OpenLimit = Int where 2 <= it <= 7
+
+// Files fill 70% of the drive or more, up to the last byte that leaves room for a replace. The
+// catalog holds 1,536 bytes, and starts about half free.
+test "replacing files is never refused, whatever their sizes and classes" (
+  max_open: OpenLimit,
+  seed: u32,
+) {
+  set_time_limit(120s)
+  var rng = random.new(seed)
+  shape = Geometry { zone_count: 6 + rng.between(4, 8), zone_size: 1024, max_open }
+  with Drive = SimulatedDrive(shape) {
+    var volume = Volume.format(3)
+    weights = List.filled_by(6, _ => rng.between(1, 100))
+    total = volume.usage().capacity * rng.between(70, 100) / 100
+    sizes = weights.map(it => total * it / (weights.sum() + max(weights[1], weights[4])))
+    hints = sizes.map(_ => Lifetime.all[rng.below(6)])
+    for n, size in sizes { volume.create("{n}", pattern(size, n), hints[n], start) }
+
+    tables = [pattern(sizes[1], 1), pattern(sizes[4], 4)]
+    for round in 0..500 {
+      at = rng.below(2)
+      volume.replace("{1 + 3 * at}", tables[at], hints[1 + 3 * at], start + 10m * round)
+    }
+
+    volume = Volume.mount()
+    for n, size in sizes { expect volume.read("{n}") == pattern(size, n) }
   }
 }

@@ -28,7 +28,7 @@ pub data WatchedDrive {
   open: List<OpenZone> = [],
   // For each zone, the file that each of its bytes was written for.
   owners: Map<ZoneId, List<Int>> = Map(),
-  read_count: Int = 0,
+  read_sizes: List<Int> = [],
   turn: Turn = Turn {},
 }
 
@@ -41,7 +41,7 @@ pub WatchedDrive is Drive {
 
   fn read(edit self, zone: ZoneId, offset: ZoneBytes, edit out: [u8]) -> Drive.read {
     if sim.should_fail("a read fails") { return :failed }
-    @read_count += 1
+    @read_sizes.push(out.size)
     if @turn.file is not none {
       @turn.copying.extend(@owners[zone][offset..offset + out.size])
     }
