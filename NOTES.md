@@ -26,6 +26,7 @@
 12. A drive whose zones differ in size or number from those it was formatted with is `corrupt`, and
     is left as it was.
 13. Mounting between calls doesn't make zones close early again and again.
+14. Files that nobody touches don't take more and more of the catalog.
 
 ## Other rules
 - A drive has to allow two open zones, and have four zones or more. Otherwise `format` fails with
@@ -91,8 +92,14 @@
   have open.
 - While a file is outside the folder that it was created in, it also takes that folder's name in the
   catalog, with no final `/`. So even a rename to a shorter path can fail with `catalog_full`.
-- Copying can split a piece, so a write that has to reclaim space needs more of the catalog, and may
-  be refused partway. The space that it has reclaimed by then stays reclaimed.
+- Copying only splits a piece into parts of a sixteenth of a zone or more, and not at all if that
+  could take the catalog past half full. A zone that can't have any of the next piece is closed, and
+  the room that it had is reclaimed later. `closed_early` doesn't count that.
+- If reclaiming a zone would lose over half of its gain that way, the write first fills its own class's
+  zone, or else the zone that would lose most, and has one more piece.
+- So a write that has to reclaim space needs more of the catalog, and may be refused partway. Before
+  each of those steps it's counted again, with the pieces that it has by then, and room for a split in
+  each open zone. The space that it has reclaimed by then stays reclaimed.
 - In the catalog, a `replace` can use all the room that the old file takes, but only for the new
   file. Pieces that are split by reclaiming are saved while the old file is still there, so they need
   room beside it.

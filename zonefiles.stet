@@ -16,7 +16,7 @@ import ./core/journal { Journal, OtherZones }
 import ./core/layout { Extent, FileId }
 import ./core/lifetime
 import ./core/placement
-import ./core/pool { Pool }
+import ./core/pool { Piece, Pool }
 import ./core/zones { Survey, Zones }
 import ./drive { Drive, ZoneId }
 import ./errors
@@ -107,6 +107,7 @@ pub fn Volume.create(edit self, path: Str, bytes: [u8], hint: Lifetime, now: Mom
   claim before Drive.close(_) { Pool.join returned _ }
   claim before Drive.erase(_) { Pool.join returned _ }
   claim before Pool.write(class: used) { class == used }
+  claim before Pool.fill(class: used) { class == used }
   claim never uses Drive.write except [Pool.append, Journal.write_some]
   claim never uses Drive.erase except [
     Volume.release,
@@ -135,6 +136,7 @@ pub fn Volume.replace(edit self, path: Str, bytes: [u8], hint: Lifetime, now: Mo
   claim before Drive.close(_) { Pool.join returned _ }
   claim before Drive.erase(_) { Pool.join returned _ }
   claim before Pool.write(class: used) { class == used }
+  claim before Pool.fill(class: used) { class == used }
   claim never uses Drive.write except [Pool.append, Journal.write_some]
   claim never uses Drive.erase except [
     Volume.release,
@@ -165,6 +167,7 @@ pub fn Volume.append(edit self, path: Str, bytes: [u8], now: Moment) fails Error
   claim before Drive.close(_) { Pool.join returned _ }
   claim before Drive.erase(_) { Pool.join returned _ }
   claim before Pool.write(class: used) { class == used }
+  claim before Pool.fill(class: used) { class == used }
   claim never uses Drive.write except [Pool.append, Journal.write_some]
   claim never uses Drive.erase except [
     Volume.release,
@@ -322,26 +325,27 @@ fn Volume.store(
   claim before Drive.close(_) { Pool.join returned _ }
   claim before Drive.erase(_) { Pool.join returned _ }
   claim before Pool.write(class: used) { class == used }
+  claim before Pool.fill(class: used) { class == used }
   claim before Volume.commit(_, change) { change is :moved(_, _) }
 
   if bytes.size > @pool.capacity(@zones) - @catalog.layout.live_total { fail Error.full }
 
-  // Copying splits an extent wherever an open zone fills.
+  // Reclaiming may add an extent wherever an open zone fills.
   splits = if bytes.size > @pool.room(@zones) { @pool.open.size } else { 0 }
   if not @can_save(listing, @pool.most_extents(bytes.size, @zones), splits) {
     fail Error.catalog_full
   }
 
   // The file joins its own class's zone first, since reclaiming could close that or use it up.
-  var unsaved = List<Extent>(), joined = 0
+  var unsaved = List<Extent>(), done = 0
   if @pool.join(class, start, bytes, edit @zones) is some(extent) {
     unsaved.push(extent)
-    joined = extent.size
-    if joined == bytes.size { return unsaved }
+    done = extent.size
+    if done == bytes.size { return unsaved }
   }
 
-  @make_room(class, bytes.size - joined, listing, edit unsaved, now)
-  @spill(class, start + joined, bytes[joined..], edit unsaved)
+  done += @make_room(class, start + done, bytes[done..], listing, edit unsaved, now)
+  @spill(class, start + done, bytes[done..], edit unsaved)
   unsaved
 }
 
@@ -365,31 +369,79 @@ fn Volume.spill(edit self, class: Lifetime, start: Int, bytes: [u8], edit unsave
   )
 }
 
-// Reclaims zones until `size` more bytes fit. If it's refused, the bytes in `unsaved` are given up.
+// Reclaims zones until the bytes fit, and returns how many of them it has written on the way. If
+// it's refused, the bytes in `unsaved` are given up.
 fn Volume.make_room(
   edit self,
   class: Lifetime,
-  size: Int,
+  start: Int,
+  bytes: [u8],
   listing: Listing,
   edit unsaved: List<Extent>,
   now: Moment,
-) {
+) -> Int {
   proved require not @zones.has_failed, @pool.has_all(unsaved, @zones)
   claim if succeeds { not @zones.has_failed and @pool.has_all(unsaved, @zones) }
   claim before Volume.commit(_, change) { change is :moved(_, _) }
+  claim before Pool.fill(class: used) { class == used }
 
-  if not @pool.would_run_out(class, size, @catalog.recency.activity(), @zones) { return }
-  while @pool.next_victim(class, size, @catalog.layout, @catalog.recency, unsaved, @zones)
-      is some(victim) {
+  if not @pool.would_run_out(class, bytes.size, @catalog.recency.activity(), @zones) { return 0 }
+
+  // Each pass either gains room or writes some bytes, and none loses any that they need.
+  var done = 0
+  while done < bytes.size {
+    size = bytes.size - done
+    victim =
+      @pool.next_victim(class, size, @catalog.layout, @catalog.recency, unsaved, @zones) else break
     extent_count = unsaved.size + @pool.most_extents(size, @zones)
     if not @can_save(listing, extent_count, @pool.open.size) {
-      if size <= @pool.room(@zones) { return }
+      if size <= @pool.room(@zones) { break }
       @release(unsaved.map(it => it.zone), [])
       fail Error.catalog_full
     }
 
-    @reclaim(victim, class, edit unsaved, now)
+    // The write takes the room that copying can't use, so that every byte of the capacity is
+    // usable.
+    if @zone_in_the_way(victim, class, unsaved, now) is some(at) {
+      extent = @pool.fill(at, class, start + done, bytes[done..], edit @zones)
+      unsaved.push(extent)
+      done += extent.size
+    } else {
+      @reclaim(victim, class, edit unsaved, now)
+    }
   }
+
+  done
+}
+
+// Tells the pool what `reclaim` would copy, in the same order.
+fn Volume.zone_in_the_way(
+  self,
+  victim: ZoneId,
+  class: Lifetime,
+  unsaved: [Extent],
+  now: Moment,
+) -> Size? {
+  claim if result is some(at) { at < @pool.open.size }
+
+  var pieces = unsaved.filter(it => it.zone == victim).map(it => Piece { class, size: it.size })
+  for id, _ in @catalog.layout.residents[victim] {
+    own_class = @catalog.files[id].class_at(now)
+    for extent in @catalog.layout.extents_in(id, victim) {
+      pieces.push(Piece { class: own_class, size: extent.size })
+    }
+  }
+
+  @pool.zone_in_the_way(victim, pieces, @min_part(), @catalog.recency.activity(), @zones)
+}
+
+// Returns the smallest part that reclaiming may split from a piece. It splits none if that could
+// take the catalog past half full, so files that nobody touches never crowd out those that are
+// written.
+fn Volume.min_part(self) -> Int {
+  zone_size = @zones.geometry.zone_size
+  most_saved = @catalog.saved_size() + @pool.open.size * saved_extent_size
+  if most_saved > @journal.catalog_limit() / 2 { zone_size } else { zone_size.ceil_div(16) }
 }
 
 // Erases those of the zones that are closed and hold nothing live.
@@ -439,8 +491,11 @@ fn Volume.reclaim(
       }
   }
 
+  (min_part, activity) = (@min_part(), @catalog.recency.activity())
   @pool.close(victim, edit @zones)
-  activity = @catalog.recency.activity()
+
+  // Copying may close one of these before it has put anything in it.
+  were_open = @pool.open.map(it => it.zone)
 
   // The write under way goes first, so that a zone which is opened now has its class.
   written = unsaved.take()
@@ -450,7 +505,9 @@ fn Volume.reclaim(
       and @pool.has_all(unsaved, @zones)
 
     if extent.zone == victim {
-      unsaved.append(@pool.copy_extents(class, [extent], @catalog.layout, activity, edit @zones))
+      unsaved.append(
+        @pool.copy_extents(class, [extent], min_part, @catalog.layout, activity, edit @zones)
+      )
     } else {
       unsaved.push(extent)
     }
@@ -463,10 +520,12 @@ fn Volume.reclaim(
 
     extents = @catalog.layout.extents_in(id, victim)
     own_class = @catalog.files[id].class_at(now)
-    copies = @pool.copy_extents(own_class, extents, @catalog.layout, activity, edit @zones)
+    copies =
+      @pool.copy_extents(own_class, extents, min_part, @catalog.layout, activity, edit @zones)
     moves.push(Move { id, copies, class: own_class })
   }
 
   if not moves.is_empty() { @commit(:moved(victim, moves)) }
   @release([victim], unsaved)
+  @release(were_open, unsaved)
 }

@@ -367,3 +367,60 @@ test "deletions in other folders don't let a few leftover files overrule a hint"
   volume.create("scratch/new", "", :minutes, now)
   expect volume.info("scratch/new", now)?.lifetime == :minutes
 }
+
+// Files have three zones. Zone 4 has nothing live but "k", and zone 6 is open for days with this
+// much room.
+fn volume_to_copy_in(k_size: Int, room: Int) -> Volume {
+  var volume = Volume.format(2)
+  for (path, size) in [("k", k_size), ("gone", 4096 - k_size), ("x", 4096), ("y", 4096 - room)] {
+    volume.create(path, pattern(size), :days, start)
+  }
+
+  volume.delete("gone", start)
+  volume
+}
+
+fn pieces_after_copying(room: Int, padding: Size) -> List<(Int, Int)> {
+  var volume = volume_to_copy_in(1000, room)
+  volume.create("p".repeat(padding), "", :days, start)
+  volume.create("n", pattern(2000), :minutes, start)
+  expect volume.counters().copied == 1000 and Volume.mount().read("k") == pattern(1000)
+  volume.pieces("k")
+}
+
+test "copying only splits a piece into parts of a sixteenth of a zone or more" {
+  expect pieces_after_copying(1000, 1) == [(6, 1000)]
+  expect pieces_after_copying(999, 1) == [(6, 744), (7, 256)]
+  expect pieces_after_copying(256, 1) == [(6, 256), (7, 744)]
+  expect pieces_after_copying(255, 1) == [(7, 1000)]
+}
+
+test "copying splits no piece if that could take the catalog past half full" {
+  padding = 2048 - 3 * (64 + 1 + 32) - 64 - 32
+  expect pieces_after_copying(500, padding) == [(6, 500), (7, 500)]
+  expect pieces_after_copying(500, padding + 1) == [(7, 1000)]
+}
+
+test "a write takes the room that copying can't use, rather than lose most of what it would gain" {
+  var volume = volume_to_copy_in(3700, 200)
+  volume.create("m", pattern(150, 1), :minutes, start)
+  expect volume.pieces("m") == [(6, 150)] and volume.counters().copied == 0
+
+  // The 50 bytes that are left are given up for now, and reclaimed when they're needed.
+  volume.create("n", pattern(396, 2), :minutes, start)
+  expect volume.pieces("k") == [(7, 3700)] and volume.pieces("n") == [(7, 396)]
+  volume.create("o", pattern(50, 3), :minutes, start)
+  expect volume.usage().live == volume.usage().capacity
+}
+
+// Zone 2 is so old and has so little in it that it's reclaimed before zone 6, which is open.
+test "a zone that copying closes is erased if it holds nothing live" {
+  var volume = Volume.format(1)
+  for (path, size) in [("k", 2), ("gone", 4094), ("x", 3 * 4096), ("y", 4095)] {
+    volume.create(path, pattern(size), :days, start)
+  }
+
+  for path in ["gone", "y"] { volume.delete(path, start) }
+  volume.create("n", pattern(2000), :minutes, start)
+  expect volume.pieces("k") == [(7, 2)] and volume.zones.is_empty(6)
+}

@@ -138,3 +138,20 @@ fn mismatch(file: Lifetime, zone: Lifetime) -> (Int, Int) {
   (low, high) = (min(Int(file), Int(zone)), max(Int(file), Int(zone)))
   (merge_order.find_last_where(it => low < Int(it) <= high) else -1, high - low)
 }
+
+// Returns how many bytes of a piece are copied to a zone with this much room. If that's none, the
+// zone has to be closed first. Pieces are seldom joined again, so if any could be split, files that
+// nobody touches would end by filling the catalog.
+pub fn part_to_copy(size: Int, room: Room, min_part: Int) -> Int {
+  require size > 0, min_part > 0
+  claim 0 <= result <= min(size, room)
+  claim (result == size) == (size <= room)
+
+  // Neither part is ever too small, and the room that's left wouldn't take two of the smallest.
+  claim result == 0 or result == size or (result >= min_part and size - result >= min_part)
+  claim result == size or room - result < 2 * min_part
+
+  if size <= room { return size }
+  part = min(room, size - min_part)
+  if part >= min_part { part } else { 0 }
+}

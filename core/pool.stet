@@ -21,6 +21,9 @@ const copy_size = 1 << 20
 // zones have been closed early to let another class open one.
 pub data Counters { written: Int = 0, copied: Int = 0, closed_early: Int = 0 }
 
+// Some of a file's bytes that are about to be copied, and the class that they're placed by.
+pub data Piece { class: Lifetime, size: Int }
+
 type Purpose = new_bytes | copied_bytes
 
 pub type Pool {
@@ -179,7 +182,7 @@ pub fn Pool.next_victim(
 
   // If the write fits in other classes' zones, that's better than copying nearly a whole zone.
   needed = if size > @room(zones) {
-    @best_victim(1, [], layout, recency, unsaved, zones)
+    @best_victim(1, false, layout, recency, unsaved, zones)
   } else {
     none
   }
@@ -187,14 +190,15 @@ pub fn Pool.next_victim(
   if needed is some(zone) and not is_any_in(unsaved, zone) { return zone }
 
   // The write's first bytes stay in the zone that they joined, if there's any good alternative.
-  @best_victim(zone_size.ceil_div(8), unsaved, layout, recency, unsaved, zones) else needed
+  @best_victim(zone_size.ceil_div(8), true, layout, recency, unsaved, zones) else needed
 }
 
-// Only looks at zones that would gain `min_gain` bytes, and that have none of `spared`.
+// Only looks at zones that would gain `min_gain` bytes, and perhaps only those with nothing
+// unsaved.
 fn Pool.best_victim(
   self,
   min_gain: Int,
-  spared: [Extent],
+  spares_unsaved: Bool,
   layout: Layout,
   recency: Recency,
   unsaved: [Extent],
@@ -203,11 +207,14 @@ fn Pool.best_victim(
   claim if result is some(zone) { @first_zone <= zone < zones.states.size }
 
   zone_size = zones.geometry.zone_size
+  var unsaved_in = List.filled(zones.geometry.zone_count, 0)
+  for extent in unsaved { unsaved_in[extent.zone] += extent.size }
+
   var victim: ZoneId? = none, best_score = 0.0
   for zone in @first_zone..ZoneId(zones.geometry.zone_count) {
-    live = layout.live[zone] + unsaved.sum(it => if it.zone == zone { Int(it.size) } else { 0 })
+    live = layout.live[zone] + unsaved_in[zone]
     gain = zone_size - zones.room(zone) - live
-    if gain < min_gain or is_any_in(spared, zone) { continue }
+    if gain < min_gain or (spares_unsaved and unsaved_in[zone] > 0) { continue }
 
     // What's gained for each byte copied, weighted by age. A young zone's files are still being
     // deleted, so it may well empty itself, where an old one's would stay as they are.
@@ -217,6 +224,50 @@ fn Pool.best_victim(
   }
 
   victim
+}
+
+// Copying closes a zone whose room is too little for the next piece. If reclaiming this victim
+// would lose over half of its gain that way, returns the position of the open zone that would lose
+// most. It makes the choices that `copy_extents` would.
+pub fn Pool.zone_in_the_way(
+  self,
+  victim: ZoneId,
+  pieces: [Piece],
+  min_part: Int,
+  activity: Activity,
+  zones: Zones,
+) -> Size? {
+  claim if result is some(at) { at < @open.size }
+
+  zone_size = zones.geometry.zone_size
+  var open = @open.filter(it => it.zone != victim), empty = @empty.size, closed = List<OpenZone>()
+  for Piece { class, size } in pieces {
+    var left = size
+    while left > 0 {
+      supply = Supply {
+        free_slots: @max_open - open.size,
+        has_empty_zone: empty > 0,
+        spare_room: 0,
+      }
+
+      some(:join(at) | :share(at)) = placement.choose(class, open, supply, activity) else {
+        // A new zone takes whatever else the victim has, so it doesn't matter which it is.
+        open.push(OpenZone { zone: victim, class, room: zone_size })
+        empty -= 1
+        continue
+      }
+
+      part = placement.part_to_copy(left, open[at].room, min_part)
+      left -= part
+      if part == 0 { closed.push(open[at]) }
+      if part == 0 or part == open[at].room { _ = open.remove(at) } else { open[at].room -= part }
+    }
+  }
+
+  gain = zone_size - zones.room(victim) - pieces.sum(it => it.size)
+  if closed.sum(it => Int(it.room)) <= gain / 2 { return none }
+  worst = closed.max_by(it => it.room)?.zone
+  @open.find_where(it => it.zone == worst) else panic("only a zone that was open can run out")
 }
 
 // Whether as many of the bytes as fit have been written to this class's open zone, if it has one.
@@ -253,6 +304,27 @@ pub fn Pool.join(
   extent
 }
 
+// Writes as many of the bytes as fit in one zone, and returns where they went. That's their class's
+// open zone if it has one, and otherwise the one at this position.
+pub fn Pool.fill(
+  edit self,
+  at: Size,
+  class: Lifetime,
+  start: Int,
+  bytes: [u8],
+  edit zones: Zones,
+) -> Extent {
+  proved require @matches(zones), at < @open.size, not bytes.is_empty()
+  claim if succeeds { @follows(zones, old self, old zones) } else { zones.has_failed }
+  claim if succeeds { @has(result, zones) and zones.keeps(old zones) }
+  claim before Pool.append(class: used) { used == class }
+
+  target = @open.find_where(it => it.class == class) else at
+  extent = @continue_zone(target, class, start, bytes, edit zones)
+  @counters.written += extent.size
+  extent
+}
+
 // Writes the bytes that begin at `start` in a file of this class, and adds where they went to
 // `unsaved`.
 pub fn Pool.write(
@@ -276,11 +348,13 @@ pub fn Pool.write(
   @counters.written += bytes.size
 }
 
-// Copies extents out of a closed zone, and returns where they went. One zone's always fit.
+// Copies extents out of a closed zone, and returns where they went. One zone's always fit. None is
+// split into a part of under `min_part` bytes, so this may close zones, and leave them vacant.
 pub fn Pool.copy_extents(
   edit self,
   class: Lifetime,
   extents: [Extent],
+  min_part: Int,
   layout: Layout,
   activity: Activity,
   edit zones: Zones,
@@ -295,9 +369,13 @@ pub fn Pool.copy_extents(
   for extent in extents {
     invariant @follows(zones, old self, old zones)
 
-    var done = 0
+    var done = 0, part_end = 0
     while done < extent.size {
-      size = min(copy_size, extent.size - done)
+      if done == part_end {
+        part_end += @make_way(class, extent.size - done, min_part, activity, edit zones)
+      }
+
+      size = min(copy_size, part_end - done)
       buffer.grow_to(size, 0)
 
       // The reserve may be in use by now, and only a mount gets it back.
@@ -319,6 +397,31 @@ pub fn Pool.copy_extents(
 
   @buffer = buffer
   copies
+}
+
+// Returns how many of a piece's bytes to copy next, and first closes each zone that they'd go in
+// but that can't have any.
+fn Pool.make_way(
+  edit self,
+  class: Lifetime,
+  size: Int,
+  min_part: Int,
+  activity: Activity,
+  edit zones: Zones,
+) -> Int {
+  proved require @matches(zones)
+  claim if succeeds { @follows(zones, old self, old zones) } else { zones.has_failed }
+  claim if succeeds { zones.keeps(old zones) }
+
+  loop {
+    invariant @follows(zones, old self, old zones) and zones.keeps(old zones)
+
+    choice = placement.choose(class, @open, @supply(:copied_bytes, size, zones), activity)
+    some(:join(at) | :share(at)) = choice else return size
+    part = placement.part_to_copy(size, @open[at].room, min_part)
+    if part > 0 { return part }
+    @close(@open[at].zone, edit zones)
+  }
 }
 
 fn Pool.place(
@@ -360,8 +463,8 @@ fn Pool.place(
   }
 }
 
-// Copying may use the reserve. It mayn't close a zone early, since that would waste the room it's
-// making, and could erase a zone whose copies the layout doesn't know of yet.
+// Copying may use the reserve. It mayn't close a zone to open another, since that would waste the
+// room it's making, and could erase a zone whose copies the layout doesn't know of yet.
 fn Pool.supply(self, purpose: Purpose, unwritten: Int, zones: Zones) -> Supply {
   free_slots = @max_open - @open.size
   match purpose {

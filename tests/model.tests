@@ -133,7 +133,7 @@ fn World.call(edit self, call: Call) {
     has_happened = @contents() != @plain.contents()
       or (call is :replace(name, _, _) and @volume.info(path_of(name), @now)?.created == @now)
   } else if expected is none {
-    @check_catalog_full(call, file, outcome, before)
+    @check_catalog_full(call, outcome, before)
     if outcome is none and file is some(number) and not bytes.is_empty() {
       @check_joined(number, bytes, before)
     }
@@ -227,7 +227,7 @@ fn World.slots(self) -> Int { @drive.inner.shape.max_open - 1 }
 fn World.most_pieces(self, size: Int) -> Int { min(size, @slots() + size.ceil_div(zone_size)) }
 
 // Checks the outcome of a call that nothing but the catalog could refuse.
-fn World.check_catalog_full(edit self, call: Call, file: Int?, outcome: Error?, before: Before) {
+fn World.check_catalog_full(edit self, call: Call, outcome: Error?, before: Before) {
   (entry, size) = match call {
     :create(name, length, _) | :replace(name, length, _) => (64 + path_of(name).size, Int(length))
     :append(_, length) => (0, Int(length))
@@ -248,12 +248,10 @@ fn World.check_catalog_full(edit self, call: Call, file: Int?, outcome: Error?, 
   } else if outcome is not none {
     expect outcome == :catalog_full and size > before.room
 
-    // A piece that joined the write's own zone is one more, since reclaiming can open another in
-    // its place. Reclaiming may split that piece at each open zone, and as many of other files'.
-    // Those can't have the room of a file that's being replaced.
-    class = @drive.turn.classes[file else panic("only a write reclaims")]
-    joined = before.open.count(it => it.class == class)
-    growth = needed + 32 * (joined + @slots()) - @freed_by(call)
+    // Each piece that the write has filled a zone with is one more, since reclaiming can open
+    // another in its place. Reclaiming may split those at each open zone, and as many of other
+    // files'. Those can't have the room of a file that's being replaced.
+    growth = needed + 32 * (@drive.turn.new_pieces + @slots()) - @freed_by(call)
     expect max(growth, 0) + 32 * @slots() > @catalog_room()
     if not @drive.turn.erased.is_empty() { @refused_midway += 1 }
   }
@@ -423,7 +421,7 @@ test "it behaves like a Map when the catalog is as crowded as the drive" (
 
 // The write needs all three zones' deleted bytes. It joins the last zone, which is reclaimed
 // second.
-test "a write can be refused after the piece that joined its zone has been split" {
+test "a write can be refused after the piece that joined its zone has been moved" {
   var world = World(2, 4, 4)
   for name, length in [431, 81, 506, 6, 306, 54] { world.run(:call(:create(name, length, :days))) }
   for name in [1, 3, 5] { world.run(:call(:delete(name))) }

@@ -254,3 +254,21 @@ test "replacing files is never refused, whatever their sizes and classes" (
     for n, size in sizes { expect volume.read("{n}") == pattern(size, n) }
   }
 }
+
+// No two of the raw files fit in a zone, so gathering them takes splits.
+test "files that nobody touches end up together, and are then left alone" {
+  with Drive = SimulatedDrive(Geometry { zone_count: 24, zone_size: 4096, max_open: 5 }) {
+    var volume = Volume.format(4), copied = 0
+    for n in 0..12 {
+      volume.create("raw/{n}", pattern(2700), :days, start)
+      volume.create("cal/{n}", pattern(1200), :days, start)
+    }
+
+    for round in 0..1000 {
+      volume.replace("cal/{round % 12}", pattern(1200), :days, start)
+      if round == 500 { copied = volume.counters().copied }
+    }
+
+    expect 0 < copied and volume.counters().copied == copied
+  }
+}

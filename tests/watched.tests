@@ -17,6 +17,8 @@ pub data Turn {
   // The file of each byte that has been read, and is yet to be written somewhere else.
   copying: List<Int> = [],
   writes: List<Write> = [],
+  // How many of those weren't copies.
+  new_pieces: Int = 0,
   erased: List<ZoneId> = [],
   // How many of the writes had been made each time that a half of the journal was erased.
   checkpoints: List<Int> = [],
@@ -54,6 +56,7 @@ pub WatchedDrive is Drive {
     if zone < @first_data_zone { return answer }
 
     file = @turn.copying.first() else @turn.file else panic("this call writes no bytes")
+    if @turn.copying.is_empty() { @turn.new_pieces += 1 }
     @turn.copying.remove_range(0, min(bytes.size, @turn.copying.size))
     @turn.writes.push(Write { zone, offset, size: bytes.size, file })
 
