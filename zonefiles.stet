@@ -390,6 +390,8 @@ fn Volume.make_room(
   // Each pass either gains room or writes some bytes, and none loses any that they need.
   var done = 0
   while done < bytes.size {
+    invariant not @zones.has_failed and @pool.has_all(unsaved, @zones)
+
     size = bytes.size - done
     victim =
       @pool.next_victim(class, size, @catalog.layout, @catalog.recency, unsaved, @zones) else break
