@@ -74,6 +74,10 @@ pub fn Volume.mount() -> Volume fails Error uses Drive {
     Drive.write never called and Drive.close never called and Drive.erase never called
   }
 
+  // So is one with other zones, since a journal is only ever loaded from its own.
+  claim before Drive.erase(_) { Journal.load returned _ }
+  claim Drive.write never called and Drive.close never called
+
   // The journal is read first, since only it can tell whether too many zones are open because the
   // drive has changed. If that isn't why, the drive's reports can't be trusted.
   survey = Survey.load()
@@ -402,8 +406,7 @@ fn Volume.make_room(
       fail Error.catalog_full
     }
 
-    // The write takes the room that copying can't use, so that every byte of the capacity is
-    // usable.
+    // The write takes the room that copying can't use, so that the whole capacity is usable.
     if @zone_in_the_way(victim, class, unsaved, now) is some(at) {
       extent = @pool.fill(at, class, start + done, bytes[done..], edit @zones)
       unsaved.push(extent)
@@ -437,9 +440,8 @@ fn Volume.zone_in_the_way(
   @pool.zone_in_the_way(victim, pieces, @min_part(), @catalog.recency.activity(), @zones)
 }
 
-// Returns the smallest part that reclaiming may split from a piece. It splits none if that could
-// take the catalog past half full, so files that nobody touches never crowd out those that are
-// written.
+// Returns the smallest part that copying may split from a piece. It splits none if that could take
+// the catalog past half full, so files that nobody touches never crowd out the others.
 fn Volume.min_part(self) -> Int {
   zone_size = @zones.geometry.zone_size
   most_saved = @catalog.saved_size() + @pool.open.size * saved_extent_size
