@@ -1,10 +1,10 @@
 # Notes
 
 ## Open questions
-- **May a `replace` use the old file's room for the new bytes?** The ticket gives that room back, but
-  doesn't say when. Rules 3, 5 and 7 need the old bytes until the new ones are saved, so both have to
-  fit at once, or it fails with `full`. So a file of over half the capacity can't be replaced by one
-  as large. A caller who can risk losing it can still delete it and then create it.
+- **May copying close its own class's zone while that has room?** Rule 14 needs some pieces to stay
+  whole, and rule 4 bars them from any other zone while that one is open. So it's closed first, and
+  rule 4 is read as being about the zones that are open when bytes are written. A caller's own bytes
+  always fill their class's zone.
 
 ## Rules that must always hold
 1. Every write lands exactly at its zone's next free position.
@@ -51,6 +51,8 @@
 - A path is names with `/` between them. Folders aren't made or removed: a file's folder is its path
   up to the last `/`. So `a` and `a/b` can both be files.
 - Files only grow. `create` and `rename` never replace one.
+- A `replace` can't use the old file's room for the new bytes, even if they're fewer. Both have to fit
+  at once, or it fails with `full`.
 - A `replace` is one change. For rules 6, 8 and 9, the new file's class goes by the histories as they
   were just before the call, with the old file still living. For a history's peak and fading, the old
   file goes before the new one comes.
@@ -64,8 +66,7 @@
 - A renamed file keeps its bytes, hint, class and creation time. A rename changes no history, though
   like any change it may bring on a checkpoint.
 - Drives from the version that didn't save where files were created still mount. A file which that
-  version renamed counts as created in the folder where that version left it. Once this version has
-  written to a drive, that one may call it `corrupt`.
+  version renamed counts as created in the folder where that version left it.
 - A folder with any of the digits 0 to 9 in its path is numbered. Its series is that path with each
   stretch of digits replaced by one `0`. A file counts in the folder that it was created in and in
   that folder's series, whose history is apart from any folder's. No folder learns from its parent.
@@ -74,7 +75,7 @@
 - On a drive from before series, a series starts with its living files and the deletions that its
   folders remember. Its peak is the highest of its folders' peaks, or its living files if they're
   more, and it fades at once until it's within that peak's limit. The first change there brings on a
-  checkpoint, after which earlier versions call the drive `corrupt`.
+  checkpoint.
 - The caller gives the time. If it goes backward, files count as young, and only placement suffers.
 - A history counts files, not bytes. It fades once it has more deletions than 64 plus four times its
   peak: each class's count is halved, and the peak falls by a quarter. The peak is the most files

@@ -39,7 +39,12 @@ To use a drive of your own, provide the `Drive` port in drive.stet.
 
 Calls fail with the errors in errors.stet. Use a Volume only with the drive that it came from, and
 mount a drive only once at a time. If its open limit has changed since it was formatted, `mount`
-fails with `unsuitable_drive` until the limit is put back.
+fails with `unsuitable_drive` until the limit is put back. If the size or number of its zones has, it
+fails with `corrupt`, and changes nothing. Drives from earlier versions still mount, but those
+versions may not mount a drive that this one has written to.
+
+You can mount for each job. That leaves the copying and the early closing about as they'd be with one
+mount, since the journal keeps how long ago each class and each zone was written.
 
 ## Replacing a file
 If no file has the path, `replace` does just what `create` does. Otherwise a power cut leaves either
@@ -52,8 +57,6 @@ the old file or the new one, and a call that's refused leaves the old one. It ne
   erased before the call returns. But it's kept until the new bytes are saved, so they have to fit in
   `capacity - live` as `usage()` gives them, or the call fails with `full`. In the catalog, the new
   file can use the old one's room at once.
-
-Earlier versions may not mount a drive on which a file has been replaced.
 
 ## How files are placed
 A hint is one of six lifetime classes, by the age at which the file will be deleted.
@@ -81,12 +84,24 @@ A hint is one of six lifetime classes, by the age at which the file will be dele
 - **Reclaiming.** A closed zone is erased when its last file is deleted. Only when a write would run
   out of empty zones are live bytes copied, from an old zone with much to gain. The write fills its
   own class's zone first.
+- **Splitting.** Copying only splits a piece of a file into parts of a sixteenth of a zone or more,
+  and never takes the catalog past half full. So files that nobody touches can't fill it. A zone with
+  too little room for the next piece is closed, which `closed_early` doesn't count. If that would
+  waste too much, the write takes the room.
 
 The journal of names and positions takes one of the drive's open zones, and by default 1/64 of its
 space. One more zone is kept empty, for copying. Files can fill every other byte, unless they
 fill the journal's catalog first. By default it has room for one separate piece of a file for each
 8 KiB of the drive, and a file itself counts as about three. Files that are appended to in turn make
 a piece with each call, so gather small records first, or format with more `journal_zones`.
+
+**The limit on replacing.** A write takes a piece in each zone whose leftover room it needs, and keeps
+those until it's replaced or deleted. At worst that's about one for every zone of the drive. So on a
+drive that's all but full, the files that you replace need room in the catalog beyond their size, or
+`replace` may fail with `catalog_full`. On drives of 64 to 4,096 zones, files of mixed sizes, about
+half a zone to a zone each, were all replaced at random, 100,000 times in all. They averaged up to 3
+pieces each at 95% full, and up to 4 at 99%, and a catalog that began half free was enough. With free
+space for just one more file, they reached 5 or 6 pieces each, and filled it.
 
 ## Asking why
 `explain` returns an `Explanation`, whether or not the path is taken. It fails with `bad_path` or
@@ -106,21 +121,21 @@ on workloads like this one, so yours may do worse.
 
 | Peak fill | Drive's open limit | No hints | Hints as given | Hints corrected |
 |-|-|-|-|-|
-| 67% | 3 | 13.8 | 12.4 | 2.7 |
-| 67% | 5 | 13.8 | 6.7 | 0.0 |
-| 82% | 3 | 28.3 | 21.4 | 6.4 |
-| 82% | 5 | 28.3 | 14.9 | 0.7 |
-| 82% | 7 | 28.3 | 2.0 | 0.1 |
+| 67% | 3 | 14.2 | 12.3 | 2.7 |
+| 67% | 5 | 14.2 | 6.6 | 0.0 |
+| 82% | 3 | 28.6 | 21.7 | 6.5 |
+| 82% | 5 | 28.6 | 15.1 | 0.8 |
+| 82% | 7 | 28.6 | 2.0 | 0.1 |
 
 Here each hour's run has new folders, at a peak fill of 82% and an open limit of 5. Hints are
 corrected in both columns.
 
 | Folders | `:years` for everything | The laboratory's hints |
 |-|-|-|
-| `raw/`, with no runs | 0.8 | 0.7 |
-| `raw/run-17/` | 0.8 | 0.7 |
-| `data/run-17/raw/` | 0.8 | 0.7 |
-| `raw/run-bh/`, with no series | 24.3 | 14.9 |
+| `raw/`, with no runs | 0.9 | 0.8 |
+| `raw/run-17/` | 0.9 | 0.8 |
+| `data/run-17/raw/` | 0.9 | 0.8 |
+| `raw/run-bh/`, with no series | 24.2 | 15.1 |
 
 Series have two limits. Folders that differ in more than their digits, such as those named by hashes,
 don't learn from each other, as in the last row. And `tier0` and `tier1` do, however unlike their
@@ -130,6 +145,10 @@ With a million files in one folder, and not counting the drive's time, a create 
 delete 1.5 µs and a mount 1 s. With each in its own folder of one series, they took 3.5 µs, 2 µs and
 2 s, and an explain 1 µs. A mount replays every change since the journal's last checkpoint, so after
 30 million appends it took 7 s. The whole benchmark takes about six minutes.
+
+A folder's history takes memory even after its last file is deleted, until it's forgotten. That's
+about 250 MB for a million numbered folders. Histories are only forgotten at a checkpoint, when they
+don't fit in their quarter of `journal_zones`, and by default on 1 TiB that holds about 20 million.
 
 ## What's proved, checked and tested
 **Proved, about zones.** These go by the package's record of the zones, and by the catalog in memory.
@@ -143,11 +162,15 @@ The record only shows a write, a close or an erase once the drive has answered `
   written as much there as fits, before it closed or erased any zone. The same call may then have to
   reclaim that zone.
 - The rest of a write, and any bytes that are copied, go in an open zone of their file's class
-  whenever there is one. No zone that's open for files is overlooked.
+  whenever there is one. No zone that's open for files is overlooked. Copying may close that zone
+  first.
+- The rule for how much of a piece is copied to a zone leaves it whole if it fits, and never gives a
+  part that's below the smallest size that it's told.
 
 These parts are only tested: that the drive does as it says, that a mount reads the record correctly,
 that the catalog has all of each file's bytes and the journal has the same files, that a copy has the
-right bytes, which zone is reclaimed, and that a zone keeps the class that opened it.
+right bytes, which zone is reclaimed, that copying follows that rule with the right smallest size, and
+that a zone keeps the class that opened it.
 
 **Proved, about classes.** The first three are about the rule that turns a hint and the histories'
 counts into a class.
@@ -173,12 +196,14 @@ or that `explain` reports the right counts and `decided_by`.
 - The catalog's step for a rename changes no history, nor any file's hint or first folder.
 - A `delete` only fails if the file is missing or the drive has failed. It could still panic, as it
   would if a checkpoint didn't fit.
-- A `mount` that fails with `unsuitable_drive` has sent no write, close or erase.
+- A `mount` that fails with `unsuitable_drive` has sent no write, close or erase. Nor has any `mount`
+  before it has loaded the journal.
 
 These parts are only tested: that a call which succeeds has made its change, and made it just once,
 that each path still leads to its file and its bytes, what the histories make of the reports, that
-checkpoints and mounts keep all of this, and when `mount` finds a drive unsuitable. So it isn't proved
-that a `replace` leaves just the new bytes, changes no other file, or counts each file exactly once.
+checkpoints and mounts keep all of this, and when `mount` finds a drive unsuitable or its zones
+changed. So it isn't proved that a `replace` leaves just the new bytes, changes no other file, or
+counts each file exactly once.
 
 **Checked on every call.** A bug in these would panic. That none does is only tested, as it is for
 the other guards on indexes and sums.
@@ -196,12 +221,17 @@ mounts and power cuts. Its drive refuses any broken rule, and checks the class o
   are forgotten.
 - The whole capacity can be used, a refused call changes no file, and deleting makes room. That
   includes a full catalog, a refusal in the middle of reclaiming, and power cuts during both.
+- Copying gives a file no new piece of under a sixteenth of a zone, and never takes the catalog past
+  half full. Tables among untouched files can be replaced 400,000 times on a drive that's 97% full.
+- A drive that's copied to other zones is `corrupt` and is left as it was, and a format that's cut off
+  isn't taken for one.
 - Drives from before files kept their first folder still mount, even with a full catalog. On one
   from before series, each series starts from its folders.
 - A changed byte in the journal is reported. A journal that has lost its end isn't, since that looks
   like a power cut. Files' own bytes have no checksum.
 - Which classes share, when a zone is closed early, and how little is copied. Nothing is copied while
-  there are enough empty zones.
+  there are enough empty zones. Mounts that erase nothing leave these as they were in drawn runs, and
+  mounts that do make them little worse.
 - The time that calls and mounts take grows about in step with the work, on drives of up to 4,096
   zones. Choosing a zone to reclaim looks at them all. A create, a delete or an explain takes little
   longer in a series of a million folders than in one of a thousand.

@@ -193,8 +193,7 @@ pub fn Pool.next_victim(
   @best_victim(zone_size.ceil_div(8), true, layout, recency, unsaved, zones) else needed
 }
 
-// Only looks at zones that would gain `min_gain` bytes, and perhaps only those with nothing
-// unsaved.
+// Only looks at zones that would gain `min_gain` bytes, and can spare those with unsaved ones.
 fn Pool.best_victim(
   self,
   min_gain: Int,

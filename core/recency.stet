@@ -28,8 +28,7 @@ pub fn Recency.note_written(edit self, class: Lifetime?, extents: [Extent]) {
   @note_placed(class, extents)
 }
 
-// Earlier versions didn't always save the file's class, and then its zones' classes stand in for
-// it.
+// Where an earlier version didn't save the file's class, its zones' classes stand in for it.
 pub fn Recency.note_placed(edit self, class: Lifetime?, extents: [Extent]) {
   if class is some(known) { @class_written_at[Int(known)] = @written }
   for extent in extents {
