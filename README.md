@@ -87,7 +87,7 @@ A hint is one of six lifetime classes, by the age at which the file will be dele
 - **Splitting.** Copying only splits a piece of a file into parts of a sixteenth of a zone or more,
   and never takes the catalog past half full. So files that nobody touches can't fill it. A zone with
   too little room for the next piece is closed, which `closed_early` doesn't count. If that would
-  waste too much, the write takes the room.
+  waste too much, the write takes the room. So using a drive's last bytes may copy a zone twice or more.
 
 The journal of names and positions takes one of the drive's open zones, and by default 1/64 of its
 space. One more zone is kept empty, for copying. Files can fill every other byte, unless they

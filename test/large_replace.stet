@@ -5,8 +5,8 @@ import zonefiles { Usage, Volume }
 import zonefiles/drive { Drive, Geometry }
 import ../bench/hollow { HollowDrive }
 
-fn main() -> u8 {
-  piece = List.filled(16 << 10, u8(7))
+fn is_replaced(piece_size: Size) -> Bool {
+  piece = List.filled(piece_size, u8(7))
   now = Moment.epoch()
   with Drive = HollowDrive(Geometry { zone_count: 4096, zone_size: 256 << 10, max_open: 5 }) {
     var volume = Volume.format()
@@ -15,12 +15,18 @@ fn main() -> u8 {
     for i in 0..capacity / piece.size { volume.append("raw/{i % 4}", piece, now) }
     volume.delete("raw/0", now)
 
-    bytes = List.filled(capacity / 4, u8(9))
+    bytes = List.filled(capacity - volume.usage().live, u8(9))
+    old_size = volume.info("raw/1", now)?.size else panic("it was created")
     start = Clock.monotonic()
     volume.replace("raw/1", bytes, :days, now)
     Console.print("{Clock.monotonic() - start} {volume.counters()}")
 
-    expected = Usage { files: 3, live: capacity / 4 * 3, capacity }
-    if volume.usage() == expected and Volume.mount().usage() == expected { 0 } else { 1 }
+    expected = Usage { files: 3, live: capacity - old_size, capacity }
+    volume.usage() == expected and Volume.mount().usage() == expected
   }
+}
+
+// The second size doesn't divide a zone, so the write has to take the room that copying leaves.
+fn main() -> u8 {
+  if is_replaced(16 << 10) and is_replaced(17_000) { 0 } else { 1 }
 }
