@@ -41,7 +41,11 @@ Calls fail with the errors in errors.stet. Use a Volume only with the drive that
 mount a drive only once at a time. If its open limit has changed since it was formatted, `mount`
 fails with `unsuitable_drive` until the limit is put back. If the size or number of its zones has, it
 fails with `corrupt`, and changes nothing. Drives from earlier versions still mount, but those
-versions may not mount a drive that this one has written to.
+versions may call a drive `corrupt` once this one has formatted it or written to it.
+
+If the drive fails during a change, or the change is canceled, it may have happened. Every call but
+`counters` then fails with `drive_failed`, until the drive is mounted again. A failed `read` can just
+be tried again.
 
 You can mount for each job. That leaves the copying and the early closing about as they'd be with one
 mount, since the journal keeps how long ago each class and each zone was written.
@@ -93,7 +97,8 @@ The journal of names and positions takes one of the drive's open zones, and by d
 space. One more zone is kept empty, for copying. Files can fill every other byte, unless they
 fill the journal's catalog first. By default it has room for one separate piece of a file for each
 8 KiB of the drive, and a file itself counts as about three. Files that are appended to in turn make
-a piece with each call, so gather small records first, or format with more `journal_zones`.
+a piece with each call, so gather small records first, or format with more `journal_zones`. Two that
+take turns at 100 bytes get `catalog_full` when the drive is under 3% full.
 
 **The limit on replacing.** A write takes a piece in each zone whose leftover room it needs, and keeps
 those until it's replaced or deleted. At worst that's about one for every zone of the drive. So on a
