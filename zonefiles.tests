@@ -1,19 +1,10 @@
+import ./bench/common { in_letters }
 import ./drive { Drive, Geometry }
 import ./simulated { SimulatedDrive }
-
-const start = Moment.epoch()
+import ./tests/helpers { pattern, start }
 
 // Two zones are the journal's and one is in reserve, so files have five.
 with Drive = SimulatedDrive(Geometry { zone_count: 8, zone_size: 4096, max_open: 3 })
-
-fn pattern(size: Size, seed: Int = 0) -> List<u8> {
-  List.filled_by(size, at => u8((at + seed) % 251))
-}
-
-// Spells a number without digits, for a folder that mustn't be in a series.
-fn in_letters(number: Int) -> Text {
-  "{number}".bytes.map(digit => digit - '0' + 'a').utf8_lossy()
-}
 
 test "files are created, appended to, listed and deleted, and are there after a mount" {
   var volume = Volume.format()
@@ -261,7 +252,7 @@ test "no zone is closed early if the write needs its room" {
 
 // Files have three zones. Zone 4 is open for days with 1,096 bytes free, and holds 2,000 deleted
 // ones. Zone 5 is full, and zone 6 is open for years with 192 bytes free.
-fn crowded_volume() -> Volume {
+fn volume_with_no_empty_zone() -> Volume {
   var volume = Volume.format(2)
   volume.create("a", pattern(2000), :days, start)
   volume.create("k", pattern(1000, 1), :days, start)
@@ -290,20 +281,20 @@ test "a write that spills fills its own class's zone, though that's the best one
 }
 
 test "an append that spills fills its own class's zone too" {
-  var volume = crowded_volume()
+  var volume = volume_with_no_empty_zone()
   volume.append("k", pattern(1100), start)
   expect volume.pieces("k") == [(4, 2096), (6, 4)] and volume.counters().copied == 0
 }
 
 test "another zone is reclaimed rather than the one that the write has just joined" {
-  var volume = crowded_volume()
+  var volume = volume_with_no_empty_zone()
   volume.delete("x", start)
   volume.create("n", pattern(1500), :days, start + 240h)
   expect volume.pieces("n") == [(4, 1096), (7, 404)] and volume.counters().copied == 4096 - 600
 }
 
 test "if only the zone that it joined can make room, a write's bytes move first" {
-  var volume = crowded_volume()
+  var volume = volume_with_no_empty_zone()
   volume.create("n", pattern(1500), :days, start + 240h)
   expect volume.pieces("n") == [(7, 1096), (7, 404)]
   expect volume.open_zones().map(it => (Int(it.zone), it.class)) == [(7, :days)]
@@ -313,7 +304,7 @@ test "if only the zone that it joined can make room, a write's bytes move first"
 }
 
 test "a zone isn't taken for empty when its only live bytes are those of the write under way" {
-  var volume = crowded_volume()
+  var volume = volume_with_no_empty_zone()
   volume.delete("k", start)
   bytes = pattern(each(1100, 1500, 4288))
   volume.create("n", bytes, :days, start)

@@ -2,6 +2,7 @@
 
 import random
 import zonefiles { Counters, Lifetime, Volume }
+import ./common { add_up, in_letters }
 
 // `rate` is in files an hour at the scale of 1. A file is deleted at a random age from `youngest`
 // to three times that, except that one in a hundred is forgotten, and stays five times as long.
@@ -54,7 +55,7 @@ pub fn run(edit volume: Volume, plan: Plan) -> Outcome {
   for step in 0..plan.days * 144 {
     now = Moment.epoch() + 10m * step
     if plan.mounts_for_each_run and step % 6 == 0 {
-      earlier = total(earlier, volume.counters())
+      earlier = add_up(earlier, volume.counters())
       volume = Volume.mount()
     }
 
@@ -80,15 +81,7 @@ pub fn run(edit volume: Volume, plan: Plan) -> Outcome {
     peak_live = max(peak_live, volume.usage().live)
   }
 
-  Outcome { counters: total(earlier, volume.counters()), files, peak_live }
-}
-
-fn total(a: Counters, b: Counters) -> Counters {
-  Counters {
-    written: a.written + b.written,
-    copied: a.copied + b.copied,
-    closed_early: a.closed_early + b.closed_early,
-  }
+  Outcome { counters: add_up(earlier, volume.counters()), files, peak_live }
 }
 
 fn path_for(folder: Folder, hour: Int, number: Int, plan: Plan) -> Text {
@@ -99,12 +92,6 @@ fn path_for(folder: Folder, hour: Int, number: Int, plan: Plan) -> Text {
     :run_first => "data/run-{hour}/{folder.name}/{number}"
     :run_in_letters => "{folder.name}/run-{in_letters(hour)}/{number}"
   }
-}
-
-fn in_letters(number: Int) -> Text {
-  var letters = ""
-  for digit in "{number}".bytes { letters.push(digit - '0' + 'a') }
-  letters
 }
 
 fn random_age(folder: Folder, edit rng: random.Rng) -> Duration {

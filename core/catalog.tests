@@ -1,4 +1,5 @@
 import bytes
+import ../bench/common { in_letters }
 import ./history { Deletions }
 
 const geometry = Geometry { zone_count: 4, zone_size: 100, max_open: 2 }
@@ -144,8 +145,8 @@ fn Folder.path(self, number: Int, name: Int) -> Text {
     return "{"s".repeat(size)}{"0".repeat(@name_size)}{number}/{name}"
   }
 
-  letters = "{number}".bytes.map(digit => digit - '0' + 'A').utf8_lossy()
-  "{letters}{"f".repeat(@name_size)}/{name}"
+  // Capitals keep the number apart from the padding.
+  "{in_letters(number).upper_ascii()}{"f".repeat(@name_size)}/{name}"
 }
 
 test "what a checkpoint forgets may leave a folder to its series or its hint, and nothing else" (

@@ -5,12 +5,11 @@ import random
 import zonefiles { Lifetime, Volume }
 import zonefiles/drive { Drive, Geometry, ZoneId }
 import zonefiles/simulated { SimulatedDrive }
+import ./helpers { OpenLimit }
 
 const zone_size = 1024
 const journal_zones = 8
 const plenty = 64
-
-type OpenLimit = Int where 2 <= it <= 7
 
 // `zones_needed` is the most that files had in use during any one call.
 data Outcome { zones_needed: Int, copied: Int }

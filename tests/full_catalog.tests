@@ -3,6 +3,7 @@
 import zonefiles { Volume }
 import zonefiles/drive { Drive, Geometry }
 import zonefiles/simulated { Progress, SimulatedDrive }
+import ./helpers { contents, is_erased }
 
 const now = Moment.epoch()
 const catalog_limit = 1024
@@ -10,14 +11,10 @@ const catalog_limit = 1024
 // The journal takes eight zones and one is in reserve, so files have four.
 with Drive = SimulatedDrive(Geometry { zone_count: 13, zone_size: 512, max_open: 2 })
 
-fn contents(volume: Volume) -> Map<Text, List<u8>> {
-  Map.of(volume.list(), path => (copy path, volume.read(path)))
-}
-
 // Each zone has 112 deleted bytes, and the last is open with 20 free. So 350 bytes only fit once
 // three zones are reclaimed, and the second of those splits a file. The catalog has room for "new"
 // and four pieces, which is enough until that split.
-fn crowded_volume() -> Volume {
+fn volume_with_tight_catalog() -> Volume {
   var volume = Volume.format(4)
   for i in 0..4 {
     volume.create("gone", List.filled(112, 0), :days, now)
@@ -33,7 +30,7 @@ fn crowded_volume() -> Volume {
 const new_bytes: List<u8> = List.filled(350, 9)
 
 test "a write that's refused in the middle of reclaiming changes no file, and a delete makes room" {
-  var volume = crowded_volume()
+  var volume = volume_with_tight_catalog()
   (files, usage) = (contents(volume), volume.usage())
   expect volume.create("new", new_bytes, :days, now) fails :catalog_full
   expect volume.counters().copied == 2 * 400
@@ -46,16 +43,16 @@ test "a write that's refused in the middle of reclaiming changes no file, and a 
 }
 
 test "a zone that holds nothing but a refused write's bytes is erased" {
-  var volume = crowded_volume()
+  var volume = volume_with_tight_catalog()
   volume.delete("3", now)
   volume.create("q".repeat(1 + 32), "", :days, now)  // This takes as much of the catalog.
   expect volume.create("new", new_bytes, :days, now) fails :catalog_full
   expect volume.counters().copied == 2 * 400
-  expect Drive.report(11) is :done(state) and state.written == 0
+  expect is_erased(11)
 }
 
 test "a power cut at any point of a write that would be refused changes no file" {
-  var volume = crowded_volume()
+  var volume = volume_with_tight_catalog()
   files = contents(volume)
 
   // It makes eight changes to the drive.
@@ -77,7 +74,7 @@ test "a power cut at any point of a write that would be refused changes no file"
 
 // The old file takes its first folder's name too, which is more than the new one's pieces need.
 test "a replace that has to reclaim can't split pieces into the room of the file that it replaces" {
-  var volume = crowded_volume()
+  var volume = volume_with_tight_catalog()
   volume.delete(volume.list("p")[0], now)
   long = "{"f".repeat(catalog_limit - 4 * (64 + 1 + 32) - 64 - 2)}/a"
   volume.create(long, "", :days, now)

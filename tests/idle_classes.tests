@@ -3,8 +3,7 @@
 import zonefiles { Lifetime, Volume }
 import zonefiles/drive { Drive, Geometry }
 import zonefiles/simulated { SimulatedDrive }
-
-const start = Moment.epoch()
+import ./helpers { start }
 
 with Drive = SimulatedDrive(Geometry { zone_count: 256, zone_size: 1 << 16, max_open: 4 })
 

@@ -4,6 +4,7 @@ import random
 import zonefiles { Error, FileInfo, Lifetime, OpenZone, Volume }
 import zonefiles/drive { Drive, Geometry, ZoneId }
 import zonefiles/simulated { Progress, SimulatedDrive }
+import ./helpers { OpenLimit, contents }
 import ./plain { PlainVolume }
 import ./watched { Turn, WatchedDrive, Write }
 
@@ -26,9 +27,6 @@ type Call =
   | unpad(Length)
 
 type Step = call(Call) | cut_off(Call, u8, Progress) | wait(Lifetime) | set_back(Lifetime) | mount
-
-// With 2 there's one open zone for all the classes, and with 7 there's one for each.
-type OpenLimit = Int where 2 <= it <= 7
 
 // Names from 12 up are in numbered folders. Two of those share a series, which has one's name.
 const folders = [["raw/", "raw/run/", ""], ["run-0/", "run-17/", "run-17/2/"]]
@@ -331,9 +329,7 @@ fn World.mount(edit self) {
 }
 
 fn World.contents(edit self) -> Map<Text, List<u8>> {
-  with Drive = edit @drive {
-    Map.of(@volume.list(), path => (copy path, @volume.read(path)))
-  }
+  with Drive = edit @drive { contents(@volume) }
 }
 
 test "it behaves like a Map, whatever the calls and power cuts" (

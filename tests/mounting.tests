@@ -4,15 +4,12 @@ import random
 import zonefiles { Counters, Lifetime, Volume }
 import zonefiles/drive { Drive, Geometry }
 import zonefiles/simulated { SimulatedDrive }
-import ./helpers { force_checkpoint }
-
-const start = Moment.epoch()
+import ../bench/common { add_up }
+import ./helpers { OpenLimit, force_checkpoint, start }
 
 // Adds a Volume's counters to the total, and mounts the drive again.
 fn remount(edit volume: Volume, edit total: Counters) {
-  total.written += volume.counters().written
-  total.copied += volume.counters().copied
-  total.closed_early += volume.counters().closed_early
+  total = add_up(total, volume.counters())
   volume = Volume.mount()
 }
 
@@ -53,8 +50,6 @@ test "they copy nothing with five classes and five open zones either" {
 }
 
 const zone_size = 512
-
-type OpenLimit = Int where 2 <= it <= 7
 
 // A write makes a file if there's none, and otherwise appends to it.
 type Call = write(Text, Int, Lifetime) | replace(Text, Int) | delete(Text) | checkpoint

@@ -5,9 +5,7 @@ import codec
 import zonefiles { Evidence, Volume }
 import zonefiles/drive { Drive, Geometry, ZoneId }
 import zonefiles/simulated { Progress, SimulatedDrive }
-import ./helpers { counts, force_checkpoint }
-
-const start = Moment.epoch()
+import ./helpers { counts, force_checkpoint, start }
 
 with Drive = SimulatedDrive(Geometry { zone_count: 8, zone_size: 4096, max_open: 3 })
 

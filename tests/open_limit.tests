@@ -3,8 +3,8 @@
 import zonefiles { Error, Lifetime, Volume }
 import zonefiles/drive { Drive, Geometry, ZoneState }
 import zonefiles/simulated { Progress, SimulatedDrive }
+import ./helpers { OpenLimit, changes_sent, start }
 
-const start = Moment.epoch()
 const formatted = Geometry { zone_count: 64, zone_size: 1 << 20, max_open: 5 }
 
 with Drive = SimulatedDrive(formatted)
@@ -22,10 +22,6 @@ fn mount_as(shape: Geometry) -> Volume {
   with Drive = Reshaped { shape } { Volume.mount() }
 }
 
-fn changes_sent() -> Int {
-  Drive.write.calls.size + Drive.close.calls.size + Drive.erase.calls.size
-}
-
 test "a drive with another open limit is refused untouched, and mounts once the limit is back" {
   var volume = Volume.format(1)
   volume.create("a", "beam", :days, start)
@@ -37,12 +33,10 @@ test "a drive with another open limit is refused untouched, and mounts once the 
 
 expect "{Error.unsuitable_drive}".contains("open limit")
 
-type FormattedLimit = Int where 2 <= it <= 7
-
 // The new limit may be below the number of zones that are open, or too low for any file system. The
 // last call is cut off, so that a mount has something to clear up.
 test "whatever a sound drive holds, it mounts with its own open limit, and is unsuitable with others" (
-  own_limit: FormattedLimit,
+  own_limit: OpenLimit,
   files: List<(u8, Lifetime)>,
   changes: u8,
   progress: Progress,

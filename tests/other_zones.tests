@@ -3,8 +3,8 @@
 import zonefiles { Volume }
 import zonefiles/drive { Drive, Geometry, ZoneId }
 import zonefiles/simulated { Progress, SimulatedDrive }
+import ./helpers { start }
 
-const start = Moment.epoch()
 const formatted = Geometry { zone_count: 32, zone_size: 1024, max_open: 3 }
 
 with Drive = SimulatedDrive(formatted)

@@ -3,9 +3,7 @@
 import zonefiles { Volume }
 import zonefiles/drive { Drive, Geometry }
 import zonefiles/simulated { SimulatedDrive }
-import ./helpers { class_given, force_checkpoint }
-
-const start = Moment.epoch()
+import ./helpers { class_given, force_checkpoint, start }
 
 // The catalog holds 2,048 bytes.
 with Drive = SimulatedDrive(Geometry { zone_count: 8, zone_size: 4096, max_open: 3 })

@@ -2,21 +2,14 @@
 
 import random
 import zonefiles { Evidence, Explanation, FileInfo, Lifetime, Usage, Volume }
-import zonefiles/drive { Drive, Geometry, ZoneId }
+import zonefiles/drive { Drive, Geometry }
 import zonefiles/simulated { Progress, SimulatedDrive }
-import ./helpers { counts, force_checkpoint }
+import ./helpers { OpenLimit, counts, force_checkpoint, is_erased, pattern, start }
 
-const start = Moment.epoch()
 const capacity = 20_480
 
 // Files have zones 2 to 7, less one in reserve. The catalog holds 2,048 bytes.
 with Drive = SimulatedDrive(Geometry { zone_count: 8, zone_size: 4096, max_open: 3 })
-
-fn pattern(size: Size, seed: Int = 0) -> List<u8> {
-  List.filled_by(size, at => u8((at + seed) % 251))
-}
-
-fn is_erased(zone: ZoneId) -> Bool { Drive.report(zone) is :done(state) and state.written == 0 }
 
 test "it creates a file that's missing, and gives one that's there new bytes, hint and time" {
   var volume = Volume.format(1)
@@ -224,8 +217,6 @@ test "tables that were created among other files can be replaced any number of t
     expect volume.read("cal/{n}") == pattern(2600, 19_996 + n)
   }
 }
-
-type OpenLimit = Int where 2 <= it <= 7
 
 // Files fill 70% of the drive or more, up to the last byte that leaves room for a replace. The
 // catalog holds 1,536 bytes, and starts about half free.

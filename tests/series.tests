@@ -3,9 +3,8 @@
 import zonefiles { Evidence, Explanation, Lifetime, Volume }
 import zonefiles/drive { Drive, Geometry }
 import zonefiles/simulated { SimulatedDrive }
-import ./helpers { class_given, counts, force_checkpoint }
+import ./helpers { changes_sent, class_given, counts, force_checkpoint, start }
 
-const start = Moment.epoch()
 const day = 24h
 
 // The catalog holds 2,048 bytes, and histories get 1,024.
@@ -164,6 +163,5 @@ test "an explain sends nothing to the drive, and fails as a create does" {
 }
 
 fn drive_calls() -> Int {
-  changes = Drive.write.calls.size + Drive.close.calls.size + Drive.erase.calls.size
-  changes + Drive.read.calls.size + Drive.report.calls.size
+  changes_sent() + Drive.read.calls.size + Drive.report.calls.size
 }
