@@ -1,4 +1,5 @@
-import ./bench/common { in_letters }
+// The basic calls, and how they fail. tests/ has a file for each larger subject.
+
 import ./drive { Drive, Geometry }
 import ./simulated { SimulatedDrive }
 import ./tests/helpers { pattern, start }
@@ -63,31 +64,6 @@ test "formatting again forgets the files" {
   expect Volume.mount().usage() == Usage { files: 0, live: 0, capacity: 3 * 4096 }
 }
 
-test "a zone is erased when its last file is deleted, and not before" {
-  var volume = Volume.format()
-  volume.create("a", pattern(4000), :hours, start)
-  volume.create("kept", pattern(10), :years, start)
-  volume.create("b", pattern(96), :hours, start)
-  volume.delete("a", start)
-  expect Drive.erase_count == 0
-  volume.delete("b", start)
-  expect Drive.erase_count == 1 and volume.read("kept") == pattern(10)
-}
-
-test "a folder's deletions correct its later hints, even after a mount" {
-  var volume = Volume.format()
-  for i in 0..each(4, 200) {
-    volume.create("temp/{i}", "", :years, start)
-    volume.delete("temp/{i}", start + 5m)
-  }
-
-  volume = Volume.mount()
-  volume.create("temp/new", "t", :years, start)
-  volume.create("raw/new", "r", :years, start)
-  expect volume.info("temp/new", start)?.lifetime == :minutes
-  expect volume.open_zones().map(it => it.class) == [:minutes, :years]
-}
-
 test "a mount doesn't change how a history fades, after files were renamed out of its folder" {
   var volume = Volume.format()
   for i in 0..20 { volume.create("incoming/{i}", "", :years, start) }
@@ -116,28 +92,6 @@ test "a mount doesn't change how a history fades, after files were renamed out o
   expect volume.info("incoming/new", start)?.lifetime == :days
 }
 
-test "a file that outlives its class moves on to the class of its age" {
-  var volume = Volume.format()
-  volume.create("log", "a", :minutes, start)
-  volume.append("log", "b", start + 30h)
-  expect volume.open_zones().map(it => it.class) == [:minutes, :days]
-}
-
-test "files can be deleted when the catalog is full" {
-  var volume = Volume.format(), count = 0
-  for round in 0..20 {
-    while volume.usage().files < 100 {
-      volume.create("folder-{count}/file", "x", :days, start) catch :catalog_full { break }
-      count += 1
-    }
-
-    expect 15 < volume.usage().files < 100
-    for path in volume.list().first_items(round) { volume.delete(path, start) }
-  }
-
-  expect Volume.mount().list() == volume.list()
-}
-
 test "after a change fails, every call does until the drive is mounted again" {
   var volume = Volume.format()
   volume.create("a", "1", :days, start)
@@ -150,65 +104,6 @@ test "after a change fails, every call does until the drive is mounted again" {
   expect Volume.mount().read("a") == "1".bytes
 }
 
-test "an old zone is copied before a young one that's a little emptier" {
-  var volume = Volume.format()
-  for i in 0..20 { volume.create("{i}", pattern(1024, i), :days, start) }
-  for i in [0, 16, 17] { volume.delete("{i}", start) }
-  volume.create("new", "x", :days, start)
-  expect volume.counters().copied == 3 * 1024
-}
-
-test "a zone that's much emptier is copied before an older one" {
-  var volume = Volume.format()
-  for i in 0..20 { volume.create("{i}", pattern(1024, i), :days, start) }
-  for i in [0, 4, 5, 6, 8, 9] { volume.delete("{i}", start) }
-  volume.create("new", pattern(2000), :days, start)
-  expect volume.counters().copied == 1024
-
-  volume = Volume.mount()
-  for i in [1, 7, 10, 19] { expect volume.read("{i}") == pattern(1024, i) }
-}
-
-test "every byte of the capacity can be used, even what was deleted from open zones" {
-  var volume = Volume.format()
-  for i in 0..12 {
-    volume.create("{i}", pattern(1500, i), Lifetime.all[i % 6], start)
-  }
-
-  for i in 0..12 by 2 { volume.delete("{i}", start) }
-  free = volume.usage().capacity - volume.usage().live
-  expect volume.create("rest", pattern(free + 1), :days, start) fails :full
-  volume.create("rest", pattern(free), :days, start)
-  expect volume.read("rest") == pattern(free)
-  for i in 1..12 by 2 { expect volume.read("{i}") == pattern(1500, i) }
-}
-
-test "an extent that's larger than the copying buffer moves whole" {
-  zone_size = 3 << 20
-  with Drive = SimulatedDrive(Geometry { zone_count: 4, zone_size, max_open: 2 }) {
-    var volume = Volume.format()
-    kept = pattern((2 << 20) + 5)
-    volume.create("gone", List.filled(zone_size - kept.size, 0), :days, start)
-    volume.create("kept", kept, :days, start)
-    volume.delete("gone", start)
-    volume.create("new", "x", :days, start)
-    expect volume.counters().copied == kept.size and Volume.mount().read("kept") == kept
-  }
-}
-
-test "a read that fails while a zone is being copied loses nothing" {
-  var volume = Volume.format()
-  for i in 0..20 { volume.create("{i}", pattern(1024, i), :days, start) }
-  volume.delete("0", start)
-  Drive.read.answer_next(:failed)
-  expect volume.create("new", "x", :days, start) fails :drive_failed
-  expect volume.list() fails :drive_failed
-
-  volume = Volume.mount()
-  volume.create("new", "x", :days, start)
-  for i in 1..20 { expect volume.read("{i}") == pattern(1024, i) }
-}
-
 test "a read that fails is reported, and can be tried again" {
   var volume = Volume.format()
   volume.create("a", "1", :days, start)
@@ -217,201 +112,4 @@ test "a read that fails is reported, and can be tried again" {
   Drive.read.answer_next(:failed)
   expect volume.read("a") fails :drive_failed
   expect volume.read("a") == "1".bytes
-}
-
-test "a zone is closed early so that scratch files don't land among kept ones" {
-  var volume = Volume.format()
-  volume.create("calibration", pattern(100), :months, start)
-  volume.create("archive", pattern(3000), :years, start)
-  volume.create("scratch", pattern(100), :minutes, start)
-  expect volume.open_zones().map(it => it.class) == [:months, :minutes]
-  expect volume.counters().closed_early == 1 and Volume.mount().read("archive") == pattern(3000)
-}
-
-test "a class that has gone idle gives up its zone" {
-  var volume = Volume.format()
-  volume.create("kept", "x", :years, start)
-  for _ in 0..70 {
-    volume.create("scratch", pattern(4000), :minutes, start)
-    volume.delete("scratch", start)
-  }
-
-  volume.create("staged", "x", :hours, start)
-  expect volume.open_zones().map(it => it.class) == [:minutes, :hours]
-  expect volume.counters() == Counters { written: 280_002, copied: 0, closed_early: 1 }
-}
-
-test "no zone is closed early if the write needs its room" {
-  var volume = Volume.format()
-  volume.create("calibration", pattern(100), :months, start)
-  volume.create("archive", pattern(100), :years, start)
-  rest = pattern(5 * 4096 - 200)
-  volume.create("scratch", rest, :minutes, start)
-  expect volume.counters().closed_early == 0 and volume.read("scratch") == rest
-}
-
-// Files have three zones. Zone 4 is open for days with 1,096 bytes free, and holds 2,000 deleted
-// ones. Zone 5 is full, and zone 6 is open for years with 192 bytes free.
-fn volume_with_no_empty_zone() -> Volume {
-  var volume = Volume.format(2)
-  volume.create("a", pattern(2000), :days, start)
-  volume.create("k", pattern(1000, 1), :days, start)
-  volume.create("x", pattern(600, 2), :years, start)
-  volume.create("y", pattern(7400, 3), :years, start)
-  volume.delete("a", start)
-  volume
-}
-
-// Returns the zone and the size of each piece of a file.
-fn Volume.pieces(self, path: Str) -> List<(Int, Int)> {
-  id = @find(path) else panic("the test created it")
-  @catalog.layout.extents_of(id).map(it => (Int(it.zone), Int(it.size)))
-}
-
-test "a write that spills fills its own class's zone, though that's the best one to reclaim" {
-  with Drive = SimulatedDrive(Geometry { zone_count: 6, zone_size: 4096, max_open: 3 }) {
-    var volume = Volume.format()
-    volume.create("a", pattern(2000), :days, start)
-    volume.create("k", pattern(1000), :days, start)
-    volume.create("y", pattern(8000), :years, start)
-    volume.delete("a", start)
-    volume.create("n", pattern(1100), :days, start + 240h)
-    expect volume.pieces("n") == [(2, 1096), (4, 4)] and volume.counters().copied == 0
-  }
-}
-
-test "an append that spills fills its own class's zone too" {
-  var volume = volume_with_no_empty_zone()
-  volume.append("k", pattern(1100), start)
-  expect volume.pieces("k") == [(4, 2096), (6, 4)] and volume.counters().copied == 0
-}
-
-test "another zone is reclaimed rather than the one that the write has just joined" {
-  var volume = volume_with_no_empty_zone()
-  volume.delete("x", start)
-  volume.create("n", pattern(1500), :days, start + 240h)
-  expect volume.pieces("n") == [(4, 1096), (7, 404)] and volume.counters().copied == 4096 - 600
-}
-
-test "if only the zone that it joined can make room, a write's bytes move first" {
-  var volume = volume_with_no_empty_zone()
-  volume.create("n", pattern(1500), :days, start + 240h)
-  expect volume.pieces("n") == [(7, 1096), (7, 404)]
-  expect volume.open_zones().map(it => (Int(it.zone), it.class)) == [(7, :days)]
-
-  volume = Volume.mount()
-  expect volume.read("n") == pattern(1500) and volume.read("k") == pattern(1000, 1)
-}
-
-test "a zone isn't taken for empty when its only live bytes are those of the write under way" {
-  var volume = volume_with_no_empty_zone()
-  volume.delete("k", start)
-  bytes = pattern(each(1100, 1500, 4288))
-  volume.create("n", bytes, :days, start)
-  expect Volume.mount().read("n") == bytes
-}
-
-test "a journal with stray bytes after its end is corrupt" {
-  _ = Volume.format(2)
-  expect Drive.write(2, 0, pattern(each(1, 4096))) is :done
-  expect Volume.mount() fails :corrupt
-}
-
-test "a journal that puts a file in one of its own zones is corrupt" {
-  var volume = Volume.format()
-  volume.create("a", "", :days, start)
-  extent = Extent { start: 0, zone: each(0, 1), offset: 0, size: 1, zone_class: :days }
-  volume.commit(:appended(0, [extent]))
-  expect Volume.mount() fails :corrupt
-}
-
-test "nothing is copied for a write that fits in the zone that its class shares" {
-  with Drive = SimulatedDrive(Geometry { zone_count: 8, zone_size: 1 << 16, max_open: 2 }) {
-    // The oldest file goes first, so each zone empties itself before it's needed again.
-    var volume = Volume.format()
-    for i in 0..1000 {
-      hint: Lifetime = if i % 2 == 0 { :hours } else { :minutes }
-      volume.create("{in_letters(i)}/run", pattern(1024), hint, start)
-      if i >= 250 { volume.delete("{in_letters(i - 250)}/run", start) }
-    }
-
-    expect volume.counters().copied == 0
-  }
-}
-
-test "deletions in other folders don't let a few leftover files overrule a hint" {
-  var volume = Volume.format()
-  for i in 0..4 { volume.create("scratch/left-{i}", "", :minutes, start) }
-  for _ in 0..1000 {
-    volume.create("scratch/run", "", :minutes, start)
-    volume.delete("scratch/run", start + 1m)
-  }
-
-  // There are more of these than a checkpoint has room to remember.
-  now = start + 1000h
-  for i in 0..100 {
-    volume.create("run-{in_letters(i)}/log", "", :minutes, now)
-    volume.delete("run-{in_letters(i)}/log", now)
-  }
-
-  if each(false, true) { volume = Volume.mount() }
-  volume.create("scratch/new", "", :minutes, now)
-  expect volume.info("scratch/new", now)?.lifetime == :minutes
-}
-
-// Files have three zones. Zone 4 has nothing live but "k", and zone 6 is open for days with this
-// much room.
-fn volume_to_copy_in(k_size: Int, room: Int) -> Volume {
-  var volume = Volume.format(2)
-  for (path, size) in [("k", k_size), ("gone", 4096 - k_size), ("x", 4096), ("y", 4096 - room)] {
-    volume.create(path, pattern(size), :days, start)
-  }
-
-  volume.delete("gone", start)
-  volume
-}
-
-fn pieces_after_copying(room: Int, padding: Size) -> List<(Int, Int)> {
-  var volume = volume_to_copy_in(1000, room)
-  volume.create("p".repeat(padding), "", :days, start)
-  volume.create("n", pattern(2000), :minutes, start)
-  expect volume.counters().copied == 1000 and Volume.mount().read("k") == pattern(1000)
-  volume.pieces("k")
-}
-
-test "copying only splits a piece into parts of a sixteenth of a zone or more" {
-  expect pieces_after_copying(1000, 1) == [(6, 1000)]
-  expect pieces_after_copying(999, 1) == [(6, 744), (7, 256)]
-  expect pieces_after_copying(256, 1) == [(6, 256), (7, 744)]
-  expect pieces_after_copying(255, 1) == [(7, 1000)]
-}
-
-test "copying splits no piece if that could take the catalog past half full" {
-  padding = 2048 - 3 * (64 + 1 + 32) - 64 - 32
-  expect pieces_after_copying(500, padding) == [(6, 500), (7, 500)]
-  expect pieces_after_copying(500, padding + 1) == [(7, 1000)]
-}
-
-test "a write takes the room that copying can't use, rather than lose most of what it would gain" {
-  var volume = volume_to_copy_in(3700, 200)
-  volume.create("m", pattern(150, 1), :minutes, start)
-  expect volume.pieces("m") == [(6, 150)] and volume.counters().copied == 0
-
-  // The 50 bytes that are left are given up for now, and reclaimed when they're needed.
-  volume.create("n", pattern(396, 2), :minutes, start)
-  expect volume.pieces("k") == [(7, 3700)] and volume.pieces("n") == [(7, 396)]
-  volume.create("o", pattern(50, 3), :minutes, start)
-  expect volume.usage().live == volume.usage().capacity
-}
-
-// Zone 2 is so old and has so little in it that it's reclaimed before zone 6, which is open.
-test "a zone that copying closes is erased if it holds nothing live" {
-  var volume = Volume.format(1)
-  for (path, size) in [("k", 2), ("gone", 4094), ("x", 3 * 4096), ("y", 4095)] {
-    volume.create(path, pattern(size), :days, start)
-  }
-
-  for path in ["gone", "y"] { volume.delete(path, start) }
-  volume.create("n", pattern(2000), :minutes, start)
-  expect volume.pieces("k") == [(7, 2)] and volume.zones.is_empty(6)
 }

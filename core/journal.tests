@@ -1,6 +1,9 @@
 import ../drive { Drive, ZoneBytes }
 import ../simulated { Progress, SimulatedDrive }
+import ../tests/helpers { pattern }
+import ../zonefiles { Volume }
 import ./catalog { Entry, File }
+import ./layout { Extent }
 import ./recency { Ages }
 
 // Each half is four zones, so frames often cross from one to the next.
@@ -103,4 +106,22 @@ test "a label and a checkpoint's other fields fit in an eighth of the smallest h
   add_frame(label_of(geometry), edit frames)
   add_frame(Checkpoint { generation: 1 << 40, geometry, zones_per_half, snapshot }, edit frames)
   expect frames.size <= min_half_size / 8
+}
+
+test "a journal with stray bytes after its end is corrupt" with Drive = small_drive() {
+  format()
+  expect Drive.write(2, 0, pattern(each(1, 256))) is :done
+  expect Volume.mount() fails :corrupt
+}
+
+test "a journal that puts a file in one of its own zones is corrupt" with Drive = small_drive() {
+  format()
+  var zones = Zones.load()
+  var (journal, catalog) = Journal.load(Survey.load())
+  extent = Extent { start: 0, zone: each(0, 1), offset: 0, size: 1, zone_class: :days }
+  for change in [nth_change(0), :extended(0, [extent], :days)] {
+    journal.commit(change, edit catalog, edit zones)
+  }
+
+  expect Volume.mount() fails :corrupt
 }

@@ -5,7 +5,8 @@ import random
 import zonefiles { Lifetime, Volume }
 import zonefiles/drive { Drive, Geometry, ZoneId }
 import zonefiles/simulated { SimulatedDrive }
-import ./helpers { OpenLimit }
+import ../bench/common { in_letters }
+import ./helpers { OpenLimit, pattern, start }
 
 const zone_size = 1024
 const journal_zones = 8
@@ -34,11 +35,11 @@ fn run(max_open: OpenLimit, seed: u32, data_zones: Size) -> Outcome {
       bytes = rng.bytes(rng.below(largest))
       before = zones_in_use()
       if volume.list(path).is_empty() {
-        volume.create(path, bytes, Lifetime.all[rng.below(6)], Moment.epoch())
+        volume.create(path, bytes, Lifetime.all[rng.below(6)], start)
       } else if rng.chance(0.8) {
-        volume.delete(path, Moment.epoch())
+        volume.delete(path, start)
       } else {
-        volume.append(path, bytes, Moment.epoch())
+        volume.append(path, bytes, start)
       }
 
       zones_needed = max(zones_needed, before.union(zones_in_use()).size)
@@ -52,4 +53,18 @@ test "nothing is copied while there are enough empty zones" (max_open: OpenLimit
   roomy = run(max_open, seed, plenty)
   expect roomy.copied == 0
   expect run(max_open, seed, max(roomy.zones_needed, 1)) == roomy
+}
+
+test "nothing is copied for a write that fits in the zone that its class shares" {
+  with Drive = SimulatedDrive(Geometry { zone_count: 8, zone_size: 1 << 16, max_open: 2 }) {
+    // The oldest file goes first, so each zone empties itself before it's needed again.
+    var volume = Volume.format()
+    for i in 0..1000 {
+      hint: Lifetime = if i % 2 == 0 { :hours } else { :minutes }
+      volume.create("{in_letters(i)}/run", pattern(1024), hint, start)
+      if i >= 250 { volume.delete("{in_letters(i - 250)}/run", start) }
+    }
+
+    expect volume.counters().copied == 0
+  }
 }

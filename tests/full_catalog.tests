@@ -142,3 +142,20 @@ test "a file can be deleted when the histories that can't be forgotten are as la
   for living in volume.list() { volume.delete(living, far) }
   expect count >= 4 and Volume.mount().list().is_empty()
 }
+
+test "files can be deleted when the catalog is full" {
+  with Drive = SimulatedDrive(Geometry { zone_count: 8, zone_size: 4096, max_open: 3 }) {
+    var volume = Volume.format(), count = 0
+    for round in 0..20 {
+      while volume.usage().files < 100 {
+        volume.create("folder-{count}/file", "x", :days, now) catch :catalog_full { break }
+        count += 1
+      }
+
+      expect 15 < volume.usage().files < 100
+      for path in volume.list().first_items(round) { volume.delete(path, now) }
+    }
+
+    expect Volume.mount().list() == volume.list()
+  }
+}

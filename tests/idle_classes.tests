@@ -1,9 +1,9 @@
 // A class is idle once 64 zones' worth has been written since the end of its last write.
 
-import zonefiles { Lifetime, Volume }
+import zonefiles { Counters, Lifetime, Volume }
 import zonefiles/drive { Drive, Geometry }
 import zonefiles/simulated { SimulatedDrive }
-import ./helpers { start }
+import ./helpers { pattern, start }
 
 with Drive = SimulatedDrive(Geometry { zone_count: 256, zone_size: 1 << 16, max_open: 4 })
 
@@ -65,5 +65,20 @@ test "however a class was written, it's idle just when 64 zones' worth has follo
     volume.create("hours", "x", :hours, start)
     expect volume.open_zones().any(it => it.class is :days) == (beyond < 0)
     expect volume.counters().closed_early == Int(beyond >= 0)
+  }
+}
+
+test "a class that has gone idle gives up its zone" {
+  with Drive = SimulatedDrive(Geometry { zone_count: 8, zone_size: 4096, max_open: 3 }) {
+    var volume = Volume.format()
+    volume.create("kept", "x", :years, start)
+    for _ in 0..70 {
+      volume.create("scratch", pattern(4000), :minutes, start)
+      volume.delete("scratch", start)
+    }
+
+    volume.create("staged", "x", :hours, start)
+    expect volume.open_zones().map(it => it.class) == [:minutes, :hours]
+    expect volume.counters() == Counters { written: 280_002, copied: 0, closed_early: 1 }
   }
 }
