@@ -64,34 +64,6 @@ test "formatting again forgets the files" {
   expect Volume.mount().usage() == Usage { files: 0, live: 0, capacity: 3 * 4096 }
 }
 
-test "a mount doesn't change how a history fades, after files were renamed out of its folder" {
-  var volume = Volume.format()
-  for i in 0..20 { volume.create("incoming/{i}", "", :years, start) }
-  is_old_version = each(false, true)
-  for i in 1..20 {
-    if is_old_version {
-      volume.commit(:rehomed(i, "raw/{i}"))
-    } else {
-      volume.rename("incoming/{i}", "raw/{i}")
-    }
-  }
-
-  // These fill the journal, so that it takes a checkpoint.
-  for _ in 0..100 {
-    volume.create("other", "", :days, start)
-    volume.delete("other", start)
-  }
-
-  if each(false, true) { volume = Volume.mount() }
-  for age in List.filled(70, 1m) + List.filled(50, 30h) {
-    volume.create("incoming/run", "", :years, start)
-    volume.delete("incoming/run", start + age)
-  }
-
-  volume.create("incoming/new", "", :years, start)
-  expect volume.info("incoming/new", start)?.lifetime == :days
-}
-
 test "after a change fails, every call does until the drive is mounted again" {
   var volume = Volume.format()
   volume.create("a", "1", :days, start)

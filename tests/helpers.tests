@@ -44,3 +44,14 @@ pub fn force_checkpoint(edit volume: Volume) {
     volume.delete("other", start)
   }
 }
+
+// Deletes 70 files in incoming/ after a minute, and then 50 after 30 hours. Returns the next file's
+// class, which depends on how soon the first deletions fade, and so on the history's peak.
+pub fn class_after_habits_change(edit volume: Volume) -> Lifetime? {
+  for age in List.filled(70, 1m) + List.filled(50, 30h) {
+    volume.create("incoming/run", "", :years, start)
+    volume.delete("incoming/run", start + age)
+  }
+
+  class_given(edit volume, "incoming/new", :years, start)
+}

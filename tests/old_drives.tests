@@ -2,10 +2,11 @@
 // The first three are from when a renamed file moved to its new folder's history.
 
 import codec
+import crc { crc32c }
 import zonefiles { Evidence, Volume }
 import zonefiles/drive { Drive, Geometry, ZoneId }
 import zonefiles/simulated { Progress, SimulatedDrive }
-import ./helpers { counts, force_checkpoint, start }
+import ./helpers { class_after_habits_change, counts, force_checkpoint, start }
 
 with Drive = SimulatedDrive(Geometry { zone_count: 8, zone_size: 4096, max_open: 3 })
 
@@ -103,6 +104,27 @@ test "a file that the old version renamed counts where that version left it" {
   (paths, now) = (["a/new", "b/new", "c/new"], start + 24h * 8)
   for path in paths { volume.create(path, "", :hours, now) }
   expect paths.filter_map(path => volume.info(path, now)?.lifetime) == [:hours, :weeks, :hours]
+}
+
+// Adds a frame like the last four of `logged_renames` to the journal in zone 0.
+fn log_old_rename(id: u8, path: Str) {
+  payload = concat([[0xc2, 0x02, 0x7d, id, 0x40 + u8(path.size)], path])
+  size = u64(payload.size).le_bytes()
+  frame = concat([size, crc32c(0, size).le_bytes(), crc32c(0, payload).le_bytes(), payload])
+  :done(state) = Drive.report(0) else panic("the power is on")
+  expect Drive.write(0, state.written, frame) is :done
+}
+
+test "a mount doesn't change how a history fades, after the old version renamed files out of it" {
+  var volume = Volume.format()
+  for i in 0..20 { volume.create("incoming/{i}", "", :years, start) }
+  for i in 1..20 { log_old_rename(u8(i), "raw/{i}") }
+  volume = Volume.mount()
+  expect volume.list("raw/").size == 19
+
+  force_checkpoint(edit volume)
+  if each(false, true) { volume = Volume.mount() }
+  expect class_after_habits_change(edit volume) == :days
 }
 
 // The last version before labels formatted 66 zones of 32 bytes. This is zone 0, and then zone 2.

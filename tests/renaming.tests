@@ -3,7 +3,7 @@
 import zonefiles { Volume }
 import zonefiles/drive { Drive, Geometry }
 import zonefiles/simulated { SimulatedDrive }
-import ./helpers { class_given, force_checkpoint, start }
+import ./helpers { class_after_habits_change, class_given, force_checkpoint, start }
 
 // The catalog holds 2,048 bytes.
 with Drive = SimulatedDrive(Geometry { zone_count: 8, zone_size: 4096, max_open: 3 })
@@ -62,4 +62,14 @@ test "a file takes its first folder's name in the catalog, only while it's outsi
   volume = Volume.mount()
   volume.delete(inside, start)
   expect volume.list().is_empty()
+}
+
+test "a mount doesn't change how a history fades, after files were renamed out of its folder" {
+  var volume = Volume.format()
+  for i in 0..20 { volume.create("incoming/{i}", "", :years, start) }
+  for i in 1..20 { volume.rename("incoming/{i}", "raw/{i}") }
+
+  force_checkpoint(edit volume)
+  if each(false, true) { volume = Volume.mount() }
+  expect class_after_habits_change(edit volume) == :days
 }

@@ -105,21 +105,18 @@ test "a numbered folder that's forgotten follows its series, and other folders o
   }
 }
 
+// Each folder has its four files before its first deletion, so no checkpoint finds it with fewer.
+// The fourteen histories take 1,372 bytes.
 test "histories with four living files are kept beyond the quarter, at no cost to the catalog" {
   var volume = Volume.format(1)
   for letter in "abcdefg".chars {
+    create_all(edit volume, files_in("{letter}1", 4), :minutes, start)
     for _ in 0..5 {
       create_and_delete(edit volume, ["{letter}1/a"], :minutes, 0s)
     }
-
-    for name in "abcd".chars { volume.create("{letter}1/{name}", "", :minutes, start) }
   }
 
-  for _ in 0..500 {
-    volume.rename("a1/a", "a1/z")
-    volume.rename("a1/z", "a1/a")
-  }
-
+  force_checkpoint(edit volume)
   volume = Volume.mount()
   now = start + day * 8
   evidence = Evidence { deleted: counts(5, :minutes), living: counts(4, :weeks) }
