@@ -2,7 +2,7 @@
 
 import ./drive { Drive, Geometry }
 import ./simulated { SimulatedDrive }
-import ./tests/helpers { pattern, start }
+import ./tests/helpers { changes_sent, pattern, start }
 
 // Two zones are the journal's and one is in reserve, so files have five.
 with Drive = SimulatedDrive(Geometry { zone_count: 8, zone_size: 4096, max_open: 3 })
@@ -22,6 +22,15 @@ test "files are created, appended to, listed and deleted, and are there after a 
     == FileInfo { size: 7, created: start, hint: :years, lifetime: :years }
   expect volume.info("rawer", start) is none
   expect volume.usage() == Usage { files: 2, live: 7, capacity: 5 * 4096 }
+}
+
+test "paths are listed in the order of their bytes, and a name can be both a file and a folder" {
+  var volume = Volume.format()
+  for path in ["é", "a/b", "a", "a.b", "B"] { volume.create(path, "x", :days, start) }
+  expect volume.list() == ["B", "a", "a.b", "a/b", "é"]
+  expect volume.list("a") == ["a", "a.b", "a/b"] and volume.list("a/") == ["a/b"]
+  volume.delete("a", start)
+  expect volume.list() == ["B", "a.b", "a/b", "é"]
 }
 
 test "any part of a file that spans zones can be read" {
@@ -49,6 +58,32 @@ test "a call that's refused writes nothing" {
   expect Drive.bytes_written == written and volume.list() == ["a"]
 }
 
+test "a call with two faults fails with the first, and an append of no bytes sends nothing" {
+  var volume = Volume.format()
+  volume.create("a", "x", :days, start)
+  (sent, too_many) = (changes_sent(), pattern(30_000))
+  expect volume.rename("a", "a") fails :exists
+  expect volume.rename("b", "x//y") fails :missing
+  expect volume.create("a", too_many, :days, start) fails :exists
+  expect volume.create("x//y", too_many, :days, start) fails :bad_path
+  expect volume.create("p".repeat(3000), too_many, :days, start) fails :full
+  expect volume.append("b", "", start) fails :missing
+  volume.append("a", "", start)
+  expect changes_sent() == sent
+}
+
+fn default_capacity(zone_count: Size, zone_size: Int) -> Int {
+  with Drive = SimulatedDrive(Geometry { zone_count, zone_size, max_open: 3 }) {
+    Volume.format().usage().capacity
+  }
+}
+
+test "by default each half of the journal is 1/128 of the zones, and at least 1,024 bytes" {
+  expect default_capacity(128, 4096) == 512_000 and default_capacity(129, 4096) == 507_904
+  expect default_capacity(10, 256) == 256
+  expect default_capacity(9, 256) fails :unsuitable_drive
+}
+
 test "a drive has to be formatted, and to have room for a journal" {
   expect Volume.mount() fails :not_formatted
   expect Volume.format(each(0, 4, 1 << 56)) fails :unsuitable_drive
@@ -74,6 +109,21 @@ test "after a change fails, every call does until the drive is mounted again" {
   expect volume.list() fails :drive_failed
   expect volume.delete("a", start) fails :drive_failed
   expect Volume.mount().read("a") == "1".bytes
+}
+
+test "only the counters can be read after an append that stored nothing" {
+  var volume = Volume.format(), out = [u8(0); 1]
+  volume.create("a", pattern(100), :days, start)
+  Drive.cut_power_after(0, :nothing)
+  expect volume.append("a", pattern(50), start) fails :drive_failed
+  Drive.restore_power()
+  expect volume.info("a", start) fails :drive_failed
+  expect volume.usage() fails :drive_failed
+  expect volume.open_zones() fails :drive_failed
+  expect volume.read_at("a", 0, edit out) fails :drive_failed
+  expect volume.rename("a", "b") fails :drive_failed
+  expect volume.counters() == Counters { written: 100, copied: 0, closed_early: 0 }
+  expect Volume.mount().read("a") == pattern(100)
 }
 
 test "a read that fails is reported, and can be tried again" {

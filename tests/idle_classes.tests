@@ -39,6 +39,22 @@ test "a class gives up its zone when exactly 64 zones' worth has been written si
   expect rooms(volume) == [(:minutes, 65_535), (:years, 1), (:hours, 65_535)]
 }
 
+test "an empty file counts as a write of its class" {
+  var volume = volume_with([(100, :days), (1, :minutes), (4_194_303, :years)])
+  volume.create("empty", "", :days, start)
+  volume.create("hours", "x", :hours, start)
+  expect volume.counters().closed_early == 0
+  expect rooms(volume) == [(:days, 65_436), (:minutes, 65_534), (:years, 1)]
+}
+
+test "an append of no bytes doesn't count as a write of its class" {
+  var volume = volume_with([(100, :days), (1, :minutes), (4_194_303, :years)])
+  volume.append("days", "", start)
+  volume.create("hours", "x", :hours, start)
+  expect volume.counters().closed_early == 1
+  expect rooms(volume) == [(:minutes, 65_535), (:years, 1), (:hours, 65_535)]
+}
+
 // Up to 80 zones of 256 bytes.
 type Length = Int where 1 <= it <= 80 * 256
 type Write = append(Length) | replace(Length)

@@ -1,11 +1,28 @@
-// Mounting between calls leaves the copying and the early closing about as they'd be without.
+// A mount clears up, and leaves the copying and the early closing about as they'd be without it.
 
 import random
-import zonefiles { Counters, Lifetime, Volume }
+import zonefiles { Counters, Lifetime, OpenZone, Volume }
 import zonefiles/drive { Drive, Geometry }
 import zonefiles/simulated { SimulatedDrive }
 import ../bench/common { add_up }
-import ./helpers { OpenLimit, force_checkpoint, start }
+import ./helpers { OpenLimit, changes_sent, force_checkpoint, is_erased, pattern, start }
+
+test "a mount erases an open zone that holds nothing live, and changes nothing else" {
+  with Drive = SimulatedDrive(Geometry { zone_count: 8, zone_size: 4096, max_open: 3 }) {
+    var volume = Volume.format()
+    volume.create("a", pattern(100), :days, start)
+    volume.delete("a", start)
+    expect volume.open_zones() == [OpenZone { zone: 2, class: :days, room: 3996 }]
+    expect volume.counters().written == 100
+
+    sent = changes_sent()
+    volume = Volume.mount()
+    expect is_erased(2) and changes_sent() == sent + 1
+    expect volume.open_zones().is_empty() and volume.counters() == Counters {}
+    _ = Volume.mount()
+    expect changes_sent() == sent + 1
+  }
+}
 
 // Adds a Volume's counters to the total, and mounts the drive again.
 fn remount(edit volume: Volume, edit total: Counters) {

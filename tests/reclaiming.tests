@@ -1,6 +1,6 @@
 // Which zones are erased or copied to make room, and how copying splits a file.
 
-import zonefiles { Lifetime, Volume }
+import zonefiles { Counters, Lifetime, OpenZone, Volume }
 import zonefiles/drive { Drive, Geometry, ZoneBytes, ZoneId }
 import zonefiles/simulated { SimulatedDrive }
 import ./helpers { is_erased, pattern, start }
@@ -177,6 +177,14 @@ test "copying only splits a piece into parts of a sixteenth of a zone or more" {
   expect pieces_after_copying(999, 1) == [(6, 744), (7, 256)]
   expect pieces_after_copying(256, 1) == [(6, 256), (7, 744)]
   expect pieces_after_copying(255, 1) == [(7, 1000)]
+}
+
+test "copying may close its own class's zone while that has room, and closed_early doesn't count it" {
+  var volume = volume_to_copy_in(1000, 255)
+  expect volume.open_zones() == [OpenZone { zone: 6, class: :days, room: 255 }]
+  volume.create("n", pattern(2000), :minutes, start)
+  expect volume.counters() == Counters { written: 14_033, copied: 1000, closed_early: 0 }
+  expect volume.open_zones() == [OpenZone { zone: 7, class: :days, room: 1096 }]
 }
 
 test "copying splits no piece if that could take the catalog past half full" {
