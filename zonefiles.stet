@@ -10,7 +10,8 @@
 pub module
 
 import sorted
-import ./core/catalog { Catalog, Change, Entry, File, Move, saved_extent_size, saved_file_size }
+import ./core/budget { Listing }
+import ./core/catalog { Catalog, Change, Entry, File, Move }
 import ./core/history
 import ./core/journal { Journal, OtherZones }
 import ./core/layout { Extent, FileId }
@@ -47,10 +48,6 @@ pub data FileInfo { size: Int, created: Moment, hint: Lifetime, lifetime: Lifeti
 // A write has room exactly if its bytes and `live` are within `capacity` together. That goes for a
 // replace too, since the old file is live until the new one is saved.
 pub data Usage { files: Size, live: Int, capacity: Int }
-
-// What a write does to the catalog besides adding extents: it may add an entry of this size, and
-// take away the file that it replaces.
-data Listing { entry_size: Int = 0, replaced: FileId? = none }
 
 // Erases the whole drive, and makes an empty file system on it. The journal takes two sets of
 // `journal_zones` zones, which by default are each 1/128 of the drive.
@@ -125,7 +122,7 @@ pub fn Volume.create(edit self, path: Str, bytes: [u8], hint: Lifetime, now: Mom
 
   @check_new_path(path)
   file = File { path, hint, lifetime: @catalog.lifetime_for(path, hint, now), created: now }
-  listing = Listing { entry_size: saved_file_size + path.size }
+  listing = Listing.of_new_file(path, none)
   extents = @store(file.lifetime, 0, bytes, listing, now)
   @commit(:created(Entry { id: @catalog.next_id, file, extents }))
 }
@@ -155,7 +152,7 @@ pub fn Volume.replace(edit self, path: Str, bytes: [u8], hint: Lifetime, now: Mo
 
   replaced = @find(path) else return @create(path, bytes, hint, now)
   file = File { path, hint, lifetime: @catalog.lifetime_for(path, hint, now), created: now }
-  listing = Listing { entry_size: saved_file_size + path.size, replaced }
+  listing = Listing.of_new_file(path, replaced)
   extents = @store(file.lifetime, 0, bytes, listing, now)
 
   // These are only known now, since making room may have moved the old file.
@@ -197,7 +194,8 @@ pub fn Volume.rename(edit self, from: Str, to: Str) fails Error uses Drive {
   id = @find(from) else fail Error.missing
   @check_new_path(to)
   file = @catalog.files[id]
-  if file.renamed(to).name_size() - file.name_size() > @catalog_room() { fail Error.catalog_full }
+  growth = file.renamed(to).name_size() - file.name_size()
+  if growth > @journal.budget().room(@catalog) { fail Error.catalog_full }
   @commit(:path_changed(id, to))
 }
 
@@ -336,7 +334,7 @@ fn Volume.store(
 
   // Reclaiming may add an extent wherever an open zone fills.
   splits = if bytes.size > @pool.room(@zones) { @pool.open.size } else { 0 }
-  if not @can_save(listing, @pool.most_extents(bytes.size, @zones), splits) {
+  if not @journal.budget().fits_write(@catalog, listing, 0, bytes.size, splits) {
     fail Error.catalog_full
   }
 
@@ -399,8 +397,7 @@ fn Volume.make_room(
     size = bytes.size - done
     victim =
       @pool.next_victim(class, size, @catalog.layout, @catalog.recency, unsaved, @zones) else break
-    extent_count = unsaved.size + @pool.most_extents(size, @zones)
-    if not @can_save(listing, extent_count, @pool.open.size) {
+    if not @journal.budget().fits_write(@catalog, listing, unsaved.size, size, @pool.open.size) {
       if size <= @pool.room(@zones) { break }
       @release(unsaved.map(it => it.zone), [])
       fail Error.catalog_full
@@ -437,15 +434,8 @@ fn Volume.zone_in_the_way(
     }
   }
 
-  @pool.zone_in_the_way(victim, pieces, @min_part(), @catalog.recency.activity(), @zones)
-}
-
-// Returns the smallest part that copying may split from a piece. It splits none if that could take
-// the catalog past half full, so files that nobody touches never crowd out the others.
-fn Volume.min_part(self) -> Int {
-  zone_size = @zones.geometry.zone_size
-  most_saved = @catalog.saved_size() + @pool.open.size * saved_extent_size
-  if most_saved > @journal.catalog_limit() / 2 { zone_size } else { zone_size.ceil_div(16) }
+  min_part = @journal.budget().min_part(@catalog, @pool.open.size)
+  @pool.zone_in_the_way(victim, pieces, min_part, @catalog.recency.activity(), @zones)
 }
 
 // Erases those of the zones that are closed and hold nothing live.
@@ -458,19 +448,6 @@ fn Volume.release(edit self, used_zones: [ZoneId], unsaved: [Extent]) {
 
   for zone in used_zones { @pool.release(zone, @catalog.layout, unsaved, edit @zones) }
 }
-
-// Whether the catalog has room for a write's extents, and for copying to split `splits` more. Those
-// are saved first, and stay if the write is cut off, so they can't have a replaced file's room.
-fn Volume.can_save(self, listing: Listing, extent_count: Int, splits: Int) -> Bool {
-  room = @catalog_room() - splits * saved_extent_size
-  needed = listing.entry_size + extent_count * saved_extent_size
-  if needed <= room { return true }
-
-  // This looks at each of the file's zones, so it's left until it matters.
-  room >= 0 and listing.replaced is some(id) and needed <= room + @catalog.saved_size_of(id)
-}
-
-fn Volume.catalog_room(self) -> Int { @journal.catalog_limit() - @catalog.saved_size() }
 
 // Copies a zone's live bytes elsewhere, and erases it. One change saves all the moves, so after a
 // power cut either the victim or the reserved zone holds nothing live, and there's still a reserve.
@@ -495,7 +472,8 @@ fn Volume.reclaim(
       }
   }
 
-  (min_part, activity) = (@min_part(), @catalog.recency.activity())
+  min_part = @journal.budget().min_part(@catalog, @pool.open.size)
+  activity = @catalog.recency.activity()
   @pool.close(victim, edit @zones)
 
   // Copying may close one of these before it has put anything in it.

@@ -12,16 +12,12 @@ import bytes { Anywhere, Bytes }
 import crc { crc32c }
 import ../drive { Geometry, ZoneId, ZoneState }
 import ../errors { Error }
+import ./budget { Budget, Share, min_half_size }
 import ./catalog { Catalog, Change, Snapshot }
 import ./layout { Layout }
 import ./zones { Survey, Zones }
 
 const header_size = 16
-
-// A checkpoint gets up to half of this for files and a quarter for histories, or three eighths if
-// they can't be forgotten. That takes files with few extents, so the same eighth serves for the
-// ages of the extents' zones. The last eighth has to hold the label and the other fields.
-const min_half_size = 1024
 
 // The zones that a half was written for. A checkpoint has them too, but can't be read from other
 // zones unless it's all in the first. Earlier versions wrote no label.
@@ -114,8 +110,7 @@ pub fn Journal.first_data_zone(self) -> ZoneId { ZoneId(2 * @zones_per_half) }
 
 fn Journal.half_size(self) -> Int { @zones_per_half * @geometry.zone_size }
 
-// While the catalog's saved size is within this, a checkpoint fits, and so a file can be deleted.
-pub fn Journal.catalog_limit(self) -> Int { @half_size() / 2 }
+pub fn Journal.budget(self) -> Budget { Budget(@geometry, @half_size()) }
 
 // Starts a journal on a drive that has been erased.
 pub fn Journal.create(zones_per_half: Size, edit catalog: Catalog, edit zones: Zones) -> Journal {
@@ -176,7 +171,7 @@ fn Journal.write_checkpoint(edit self, edit catalog: Catalog, edit zones: Zones)
     zones.has_failed
   }
 
-  snapshot = catalog.take_snapshot(@half_size() / 4)
+  snapshot = catalog.take_snapshot(Share.histories.of(@half_size()))
   @generation += 1
   var frames = List<u8>()
   add_frame(label_of(@geometry), edit frames)

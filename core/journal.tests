@@ -105,7 +105,7 @@ test "a label and a checkpoint's other fields fit in an eighth of the smallest h
   var frames = List<u8>()
   add_frame(label_of(geometry), edit frames)
   add_frame(Checkpoint { generation: 1 << 40, geometry, zones_per_half, snapshot }, edit frames)
-  expect frames.size <= min_half_size / 8
+  expect frames.size <= Share.header.of(min_half_size)
 }
 
 test "a journal with stray bytes after its end is corrupt" with Drive = small_drive() {

@@ -3,10 +3,10 @@
 // `unsaved` is always the extents that the call under way has written for its file. They're live,
 // though the layout doesn't know of them yet.
 
-import ../drive { Drive, ZoneId, ZoneState }
+import ../drive { Drive, Geometry, ZoneId, ZoneState }
 import ../errors { Error }
 import ./layout { Extent, Layout, is_any_in }
-import ./lifetime { Lifetime, class_count }
+import ./lifetime { Lifetime }
 import ./placement { Activity, OpenZone, Supply }
 import ./recency { Recency }
 import ./zones { Zones }
@@ -26,9 +26,11 @@ pub data Piece { class: Lifetime, size: Int }
 
 type Purpose = new_bytes | copied_bytes
 
+// Returns how many zones files may have open. One of the drive's is left for the journal.
+pub fn slot_count(geometry: Geometry) -> Int { geometry.max_open - 1 }
+
 pub type Pool {
   pub readonly first_zone: ZoneId,
-  // One of the drive's open zones is left for the journal.
   max_open: Int,
   pub readonly open: List<OpenZone> = [],
   // Zones are used in the order that they were erased, which spreads the wear.
@@ -98,7 +100,7 @@ pub fn Pool.load(first_zone: ZoneId, layout: Layout, edit zones: Zones) -> Pool 
 
   claim if succeeds and journal_open <= 1 { result.matches(zones) }
 
-  var pool = Pool { first_zone, max_open: zones.geometry.max_open - 1 }
+  var pool = Pool { first_zone, max_open: slot_count(zones.geometry) }
   classes = zone_classes(first_zone, layout, zones)
   for zone in first_zone..ZoneId(zones.geometry.zone_count) {
     // The zones before this one have been listed, and the rest haven't been touched.
@@ -140,11 +142,6 @@ pub fn Pool.capacity(self, zones: Zones) -> Int {
 // Returns how many bytes can be written before any space has to be reclaimed.
 pub fn Pool.room(self, zones: Zones) -> Int {
   @open.sum(it => Int(it.room)) + (@empty.size - reserved_zones) * zones.geometry.zone_size
-}
-
-// Returns the most extents that a write of this size can make, whichever zones are open by then.
-pub fn Pool.most_extents(self, size: Int, zones: Zones) -> Int {
-  min(size, min(@max_open, class_count) + size.ceil_div(zones.geometry.zone_size))
 }
 
 // Whether a write would want more empty zones than there are.
