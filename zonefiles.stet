@@ -9,17 +9,19 @@
 
 pub module
 
+part core/writing, core/reclaiming
+
 import sorted
 import ./core/budget { Listing }
 import ./core/catalog { Catalog, Change, Entry, File, Move }
 import ./core/history
 import ./core/journal { Journal, OtherZones }
-import ./core/layout { Extent, FileId }
+import ./core/layout { Extent, FileId, is_any_in }
 import ./core/lifetime
 import ./core/placement
-import ./core/pool { Piece, Pool }
+import ./core/pool { Pool, slot_count }
 import ./core/zones { Survey, Zones }
-import ./drive { Drive, ZoneId }
+import ./drive { Drive, Geometry, ZoneId }
 import ./errors
 
 pub type Error = errors.Error
@@ -311,133 +313,6 @@ fn Volume.commit(edit self, take change: Change) {
   @journal.commit(change, edit @catalog, edit @zones)
 }
 
-// Writes the bytes that begin at `start` in a file, if there's room for them, and room in the
-// catalog for their extents and the listing.
-fn Volume.store(
-  edit self,
-  class: Lifetime,
-  start: Int,
-  bytes: [u8],
-  listing: Listing,
-  now: Moment,
-) -> List<Extent> {
-  proved require not @zones.has_failed
-  claim if succeeds { not @zones.has_failed and @pool.has_all(result, @zones) }
-  claim if succeeds { (old self).has_joined(class, bytes) and Pool.join returned _ }
-  claim before Drive.close(_) { Pool.join returned _ }
-  claim before Drive.erase(_) { Pool.join returned _ }
-  claim before Pool.write(class: used) { class == used }
-  claim before Pool.fill(class: used) { class == used }
-  claim before Volume.commit(_, change) { change is :moved(_, _) }
-
-  if bytes.size > @pool.capacity(@zones) - @catalog.layout.live_total { fail Error.full }
-
-  // Reclaiming may add an extent wherever an open zone fills.
-  splits = if bytes.size > @pool.room(@zones) { @pool.open.size } else { 0 }
-  if not @journal.budget().fits_write(@catalog, listing, 0, bytes.size, splits) {
-    fail Error.catalog_full
-  }
-
-  // The file joins its own class's zone first, since reclaiming could close that or use it up.
-  var unsaved = List<Extent>(), done = 0
-  if @pool.join(class, start, bytes, edit @zones) is some(extent) {
-    unsaved.push(extent)
-    done = extent.size
-    if done == bytes.size { return unsaved }
-  }
-
-  done += @make_room(class, start + done, bytes[done..], listing, edit unsaved, now)
-  @spill(class, start + done, bytes[done..], edit unsaved)
-  unsaved
-}
-
-// Writes the bytes that didn't fit in the file's own zone. One that's closed early may be erased.
-fn Volume.spill(edit self, class: Lifetime, start: Int, bytes: [u8], edit unsaved: List<Extent>) {
-  proved require not @zones.has_failed, @pool.has_all(unsaved, @zones)
-  claim if succeeds { not @zones.has_failed and @pool.has_all(unsaved, @zones) }
-  claim before Drive.erase(target) { not (old @catalog).layout.has_bytes_in(target) }
-  claim before Drive.close(target) { target >= (old @pool).first_zone }
-  claim before Pool.write(class: used) { class == used }
-
-  // allow(slow-guard): it adds up the room in at most six open zones.
-  @pool.write(
-    class,
-    start,
-    bytes,
-    @catalog.layout,
-    @catalog.recency.activity(),
-    edit unsaved,
-    edit @zones,
-  )
-}
-
-// Reclaims zones until the bytes fit, and returns how many of them it has written on the way. If
-// it's refused, the bytes in `unsaved` are given up.
-fn Volume.make_room(
-  edit self,
-  class: Lifetime,
-  start: Int,
-  bytes: [u8],
-  listing: Listing,
-  edit unsaved: List<Extent>,
-  now: Moment,
-) -> Int {
-  proved require not @zones.has_failed, @pool.has_all(unsaved, @zones)
-  claim if succeeds { not @zones.has_failed and @pool.has_all(unsaved, @zones) }
-  claim before Volume.commit(_, change) { change is :moved(_, _) }
-  claim before Pool.fill(class: used) { class == used }
-
-  if not @pool.would_run_out(class, bytes.size, @catalog.recency.activity(), @zones) { return 0 }
-
-  // Each pass either gains room or writes some bytes, and none loses any that they need.
-  var done = 0
-  while done < bytes.size {
-    invariant not @zones.has_failed and @pool.has_all(unsaved, @zones)
-
-    size = bytes.size - done
-    victim =
-      @pool.next_victim(class, size, @catalog.layout, @catalog.recency, unsaved, @zones) else break
-    if not @journal.budget().fits_write(@catalog, listing, unsaved.size, size, @pool.open.size) {
-      if size <= @pool.room(@zones) { break }
-      @release(unsaved.map(it => it.zone), [])
-      fail Error.catalog_full
-    }
-
-    // The write takes the room that copying can't use, so that the whole capacity is usable.
-    if @zone_in_the_way(victim, class, unsaved, now) is some(at) {
-      extent = @pool.fill(at, class, start + done, bytes[done..], edit @zones)
-      unsaved.push(extent)
-      done += extent.size
-    } else {
-      @reclaim(victim, class, edit unsaved, now)
-    }
-  }
-
-  done
-}
-
-// Tells the pool what `reclaim` would copy, in the same order.
-fn Volume.zone_in_the_way(
-  self,
-  victim: ZoneId,
-  class: Lifetime,
-  unsaved: [Extent],
-  now: Moment,
-) -> Size? {
-  claim if result is some(at) { at < @pool.open.size }
-
-  var pieces = unsaved.filter(it => it.zone == victim).map(it => Piece { class, size: it.size })
-  for id, _ in @catalog.layout.residents[victim] {
-    own_class = @catalog.files[id].class_at(now)
-    for extent in @catalog.layout.extents_in(id, victim) {
-      pieces.push(Piece { class: own_class, size: extent.size })
-    }
-  }
-
-  min_part = @journal.budget().min_part(@catalog, @pool.open.size)
-  @pool.zone_in_the_way(victim, pieces, min_part, @catalog.recency.activity(), @zones)
-}
-
 // Erases those of the zones that are closed and hold nothing live.
 fn Volume.release(edit self, used_zones: [ZoneId], unsaved: [Extent]) {
   proved require not @zones.has_failed,
@@ -447,67 +322,4 @@ fn Volume.release(edit self, used_zones: [ZoneId], unsaved: [Extent]) {
   claim before Drive.erase(target) { not (old @catalog).layout.has_bytes_in(target) }
 
   for zone in used_zones { @pool.release(zone, @catalog.layout, unsaved, edit @zones) }
-}
-
-// Copies a zone's live bytes elsewhere, and erases it. One change saves all the moves, so after a
-// power cut either the victim or the reserved zone holds nothing live, and there's still a reserve.
-fn Volume.reclaim(
-  edit self,
-  victim: ZoneId,
-  class: Lifetime,
-  edit unsaved: List<Extent>,
-  now: Moment,
-) {
-  proved require not @zones.has_failed,
-    @pool.has_all(unsaved, @zones),
-    @pool.first_zone <= victim < @zones.states.size
-  claim if succeeds { not @zones.has_failed and @pool.has_all(unsaved, @zones) }
-  claim before Volume.commit(_, change) { change is :moved(_, _) }
-
-  // Each copy is placed by the class that its own file has now.
-  claim before Pool.copy_extents(class: used, extents: copied) {
-    (used == class and copied.all(it => (old unsaved).has(it)))
-      or any id, file in (old @catalog).files {
-        used == file.class_at(now) and copied == (old @catalog).layout.extents_in(id, victim)
-      }
-  }
-
-  min_part = @journal.budget().min_part(@catalog, @pool.open.size)
-  activity = @catalog.recency.activity()
-  @pool.close(victim, edit @zones)
-
-  // Copying may close one of these before it has put anything in it.
-  were_open = @pool.open.map(it => it.zone)
-
-  // The write under way goes first, so that a zone which is opened now has its class.
-  written = unsaved.take()
-  for extent in written {
-    invariant not @zones.has_failed
-      and @pool.has_all(written, @zones)
-      and @pool.has_all(unsaved, @zones)
-
-    if extent.zone == victim {
-      unsaved.append(
-        @pool.copy_extents(class, [extent], min_part, @catalog.layout, activity, edit @zones)
-      )
-    } else {
-      unsaved.push(extent)
-    }
-  }
-
-  var moves = List<Move>()
-  for id, _ in @catalog.layout.residents[victim] {
-    invariant not @zones.has_failed and @pool.has_all(unsaved, @zones)
-    invariant every move in moves { @pool.has_all(move.copies, @zones) }
-
-    extents = @catalog.layout.extents_in(id, victim)
-    own_class = @catalog.files[id].class_at(now)
-    copies =
-      @pool.copy_extents(own_class, extents, min_part, @catalog.layout, activity, edit @zones)
-    moves.push(Move { id, copies, class: own_class })
-  }
-
-  if not moves.is_empty() { @commit(:moved(victim, moves)) }
-  @release([victim], unsaved)
-  @release(were_open, unsaved)
 }

@@ -1,4 +1,5 @@
-// The zones that hold files' bytes. Each is empty, open or closed.
+// The zones that hold files' bytes. Each is empty, open or closed. This writes, closes and erases
+// them when it's told to, and reclaiming.stet decides what to copy.
 //
 // `unsaved` is always the extents that the call under way has written for its file. They're live,
 // though the layout doesn't know of them yet.
@@ -8,7 +9,6 @@ import ../errors { Error }
 import ./layout { Extent, Layout, is_any_in }
 import ./lifetime { Lifetime }
 import ./placement { Activity, OpenZone, Supply }
-import ./recency { Recency }
 import ./zones { Zones }
 
 // Files can't have the last empty zone, so that there's always somewhere to copy live bytes to.
@@ -20,9 +20,6 @@ const copy_size = 1 << 20
 // How many bytes callers have written, how many have been copied to reclaim space, and how many
 // zones have been closed early to let another class open one.
 pub data Counters { written: Int = 0, copied: Int = 0, closed_early: Int = 0 }
-
-// Some of a file's bytes that are about to be copied, and the class that they're placed by.
-pub data Piece { class: Lifetime, size: Int }
 
 type Purpose = new_bytes | copied_bytes
 
@@ -140,131 +137,15 @@ pub fn Pool.capacity(self, zones: Zones) -> Int {
 }
 
 // Returns how many bytes can be written before any space has to be reclaimed.
-pub fn Pool.room(self, zones: Zones) -> Int {
-  @open.sum(it => Int(it.room)) + (@empty.size - reserved_zones) * zones.geometry.zone_size
+pub fn Pool.room(self, zones: Zones) -> Int { @open.sum(it => Int(it.room)) + @empty_room(zones) }
+
+// Returns how much of that room is in empty zones.
+pub fn Pool.empty_room(self, zones: Zones) -> Int {
+  (@empty.size - reserved_zones) * zones.geometry.zone_size
 }
 
-// Whether a write would want more empty zones than there are.
-pub fn Pool.would_run_out(
-  self,
-  class: Lifetime,
-  size: Int,
-  activity: Activity,
-  zones: Zones,
-) -> Bool {
-  open_room = placement.room_before_opening(class, @open, @max_open, activity)
-  size > open_room + (@empty.size - reserved_zones) * zones.geometry.zone_size
-}
-
-// Returns the zone to reclaim before `size` more bytes are written, or none once the write should
-// go ahead. The write has to fit in the pool's capacity, and then it fits in `room` when this
-// returns none.
-pub fn Pool.next_victim(
-  self,
-  class: Lifetime,
-  size: Int,
-  layout: Layout,
-  recency: Recency,
-  unsaved: [Extent],
-  zones: Zones,
-) -> ZoneId? {
-  claim if result is some(zone) { @first_zone <= zone < zones.states.size }
-
-  zone_size = zones.geometry.zone_size
-
-  // Reclaiming goes on past the room in zones that the write would share. Copies that are made
-  // together stay together, rather than among new files, and so are copied again less often.
-  own_room = @open.first_where(it => it.class == class)?.room else 0
-  if size <= own_room + (@empty.size - reserved_zones) * zone_size { return none }
-
-  // If the write fits in other classes' zones, that's better than copying nearly a whole zone.
-  needed = if size > @room(zones) {
-    @best_victim(1, false, layout, recency, unsaved, zones)
-  } else {
-    none
-  }
-
-  if needed is some(zone) and not is_any_in(unsaved, zone) { return zone }
-
-  // The write's first bytes stay in the zone that they joined, if there's any good alternative.
-  @best_victim(zone_size.ceil_div(8), true, layout, recency, unsaved, zones) else needed
-}
-
-// Only looks at zones that would gain `min_gain` bytes, and can spare those with unsaved ones.
-fn Pool.best_victim(
-  self,
-  min_gain: Int,
-  spares_unsaved: Bool,
-  layout: Layout,
-  recency: Recency,
-  unsaved: [Extent],
-  zones: Zones,
-) -> ZoneId? {
-  claim if result is some(zone) { @first_zone <= zone < zones.states.size }
-
-  zone_size = zones.geometry.zone_size
-  var unsaved_in = List.filled(zones.geometry.zone_count, 0)
-  for extent in unsaved { unsaved_in[extent.zone] += extent.size }
-
-  var victim: ZoneId? = none, best_score = 0.0
-  for zone in @first_zone..ZoneId(zones.geometry.zone_count) {
-    live = layout.live[zone] + unsaved_in[zone]
-    gain = zone_size - zones.room(zone) - live
-    if gain < min_gain or (spares_unsaved and unsaved_in[zone] > 0) { continue }
-
-    // What's gained for each byte copied, weighted by age. A young zone's files are still being
-    // deleted, so it may well empty itself, where an old one's would stay as they are.
-    age = recency.zone_age(zone) + zone_size
-    score = F64(gain) / F64(live + 1) * F64(age)
-    if score > best_score { (victim, best_score) = (zone, score) }
-  }
-
-  victim
-}
-
-// Copying closes a zone whose room is too little for the next piece. If reclaiming this victim
-// would lose over half of its gain that way, returns the position of the open zone that would lose
-// most. It makes the choices that `copy_extents` would.
-pub fn Pool.zone_in_the_way(
-  self,
-  victim: ZoneId,
-  pieces: [Piece],
-  min_part: Int,
-  activity: Activity,
-  zones: Zones,
-) -> Size? {
-  claim if result is some(at) { at < @open.size }
-
-  zone_size = zones.geometry.zone_size
-  var open = @open.filter(it => it.zone != victim), empty = @empty.size, closed = List<OpenZone>()
-  for Piece { class, size } in pieces {
-    var left = size
-    while left > 0 {
-      supply = Supply {
-        free_slots: @max_open - open.size,
-        has_empty_zone: empty > 0,
-        spare_room: 0,
-      }
-
-      some(:join(at) | :share(at)) = placement.choose(class, open, supply, activity) else {
-        // A new zone takes whatever else the victim has, so it doesn't matter which it is.
-        open.push(OpenZone { zone: victim, class, room: zone_size })
-        empty -= 1
-        continue
-      }
-
-      part = placement.part_to_copy(left, open[at].room, min_part)
-      left -= part
-      if part == 0 { closed.push(open[at]) }
-      if part == 0 or part == open[at].room { _ = open.remove(at) } else { open[at].room -= part }
-    }
-  }
-
-  gain = zone_size - zones.room(victim) - pieces.sum(it => it.size)
-  if closed.sum(it => Int(it.room)) <= gain / 2 { return none }
-  worst = closed.max_by(it => it.room)?.zone
-  @open.find_where(it => it.zone == worst) else panic("only a zone that was open can run out")
-}
+// This counts the reserve too.
+pub fn Pool.empty_count(self) -> Size { @empty.size }
 
 // Whether as many of the bytes as fit have been written to this class's open zone, if it has one.
 pub spec fn Pool.has_joined(self, class: Lifetime, bytes: [u8], zones: Zones) -> Bool {
