@@ -18,7 +18,7 @@ import ./core/history
 import ./core/journal { Journal, OtherZones }
 import ./core/layout { Extent, FileId, is_any_in }
 import ./core/lifetime
-import ./core/placement
+import ./core/placement { Activity, Supply }
 import ./core/pool { Pool, slot_count }
 import ./core/zones { Survey, Zones }
 import ./drive { Drive, Geometry, ZoneId }
@@ -115,7 +115,7 @@ pub fn Volume.create(edit self, path: Str, bytes: [u8], hint: Lifetime, now: Mom
   claim never uses Drive.erase except [
     Volume.release,
     Volume.spill,
-    Pool.copy_extents,
+    Volume.copy_extents,
     Journal.erase_other_half,
   ]
 
@@ -144,7 +144,7 @@ pub fn Volume.replace(edit self, path: Str, bytes: [u8], hint: Lifetime, now: Mo
   claim never uses Drive.erase except [
     Volume.release,
     Volume.spill,
-    Pool.copy_extents,
+    Volume.copy_extents,
     Journal.erase_other_half,
   ]
 
@@ -175,7 +175,7 @@ pub fn Volume.append(edit self, path: Str, bytes: [u8], now: Moment) fails Error
   claim never uses Drive.erase except [
     Volume.release,
     Volume.spill,
-    Pool.copy_extents,
+    Volume.copy_extents,
     Journal.erase_other_half,
   ]
 

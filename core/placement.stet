@@ -12,6 +12,12 @@ pub data OpenZone { zone: ZoneId, class: Lifetime, room: Room }
 // What could be spent on a new zone. `spare_room` is the most that closing one early may waste.
 pub data Supply { free_slots: Size, has_empty_zone: Bool, spare_room: Int }
 
+// Copying may use every empty zone, even the reserve. It mayn't close a zone to open another, since
+// that would waste the room it's making, and could erase copies that haven't been saved yet.
+pub fn Supply.for_copying(free_slots: Size, empty_count: Int) -> Supply {
+  Supply { free_slots, has_empty_zone: empty_count > 0, spare_room: 0 }
+}
+
 // For each class, whether it has been written lately.
 pub type Activity = [Bool; class_count]
 
@@ -137,21 +143,4 @@ fn spare_zone(open: [OpenZone], groups: Groups, busy: Activity, spare_room: Int)
 fn mismatch(file: Lifetime, zone: Lifetime) -> (Int, Int) {
   (low, high) = (min(Int(file), Int(zone)), max(Int(file), Int(zone)))
   (merge_order.find_last_where(it => low < Int(it) <= high) else -1, high - low)
-}
-
-// Returns how many bytes of a piece are copied to a zone with this much room. If that's none, the
-// zone has to be closed first. Pieces are seldom joined again, so if any could be split, files that
-// nobody touches would end by filling the catalog.
-pub fn part_to_copy(size: Int, room: Room, min_part: Int) -> Int {
-  require size > 0, min_part > 0
-  claim 0 <= result <= min(size, room)
-  claim (result == size) == (size <= room)
-
-  // Neither part is ever too small, and the room that's left wouldn't take two of the smallest.
-  claim result == 0 or result == size or (result >= min_part and size - result >= min_part)
-  claim result == size or room - result < 2 * min_part
-
-  if size <= room { return size }
-  part = min(room, size - min_part)
-  if part >= min_part { part } else { 0 }
 }

@@ -225,80 +225,38 @@ pub fn Pool.write(
   @counters.written += bytes.size
 }
 
-// Copies extents out of a closed zone, and returns where they went. One zone's always fit. None is
-// split into a part of under `min_part` bytes, so this may close zones, and leave them vacant.
-pub fn Pool.copy_extents(
+// Writes the bytes that are in `source` again, and adds where they went to `copies`.
+pub fn Pool.copy_from(
   edit self,
+  source: Extent,
   class: Lifetime,
-  extents: [Extent],
-  min_part: Int,
   layout: Layout,
   activity: Activity,
+  edit copies: List<Extent>,
   edit zones: Zones,
-) -> List<Extent> {
+) {
   proved require @matches(zones)
   claim if succeeds { @follows(zones, old self, old zones) } else { zones.has_failed }
-  claim if succeeds { @has_all(result, zones) and zones.keeps(old zones) }
+  claim if succeeds and @has_all(old copies, old zones) { @has_all(copies, zones) }
+  claim if succeeds { zones.keeps(old zones) }
   claim before Pool.append(class: used) { used == class }
   claim Drive.erase never called
 
-  var copies = List<Extent>(), buffer = @buffer.take()
-  for extent in extents {
+  var buffer = @buffer.take(), done = 0
+  while done < source.size {
     invariant @follows(zones, old self, old zones)
 
-    var done = 0, part_end = 0
-    while done < extent.size {
-      if done == part_end {
-        part_end += @make_way(class, extent.size - done, min_part, activity, edit zones)
-      }
+    (start, size) = (source.start + done, min(copy_size, source.size - done))
+    buffer.grow_to(size, 0)
 
-      size = min(copy_size, part_end - done)
-      buffer.grow_to(size, 0)
-
-      // The reserve may be in use by now, and only a mount gets it back.
-      zones.read(extent.zone, extent.offset + done, edit buffer[..size]) catch _ { zones.give_up() }
-      @place(
-        :copied_bytes,
-        class,
-        extent.start + done,
-        buffer[..size],
-        layout,
-        activity,
-        edit copies,
-        edit zones,
-      )
-      @counters.copied += size
-      done += size
-    }
+    // The reserve may be in use by now, and only a mount gets it back.
+    zones.read(source.zone, source.offset + done, edit buffer[..size]) catch _ { zones.give_up() }
+    @place(:copied_bytes, class, start, buffer[..size], layout, activity, edit copies, edit zones)
+    @counters.copied += size
+    done += size
   }
 
   @buffer = buffer
-  copies
-}
-
-// Returns how many of a piece's bytes to copy next, and first closes each zone that they'd go in
-// but that can't have any.
-fn Pool.make_way(
-  edit self,
-  class: Lifetime,
-  size: Int,
-  min_part: Int,
-  activity: Activity,
-  edit zones: Zones,
-) -> Int {
-  proved require @matches(zones)
-  claim if succeeds { @follows(zones, old self, old zones) } else { zones.has_failed }
-  claim if succeeds { zones.keeps(old zones) }
-
-  loop {
-    invariant @follows(zones, old self, old zones) and zones.keeps(old zones)
-
-    choice = placement.choose(class, @open, @supply(:copied_bytes, size, zones), activity)
-    some(:join(at) | :share(at)) = choice else return size
-    part = placement.part_to_copy(size, @open[at].room, min_part)
-    if part > 0 { return part }
-    @close(@open[at].zone, edit zones)
-  }
 }
 
 fn Pool.place(
@@ -340,12 +298,10 @@ fn Pool.place(
   }
 }
 
-// Copying may use the reserve. It mayn't close a zone to open another, since that would waste the
-// room it's making, and could erase a zone whose copies the layout doesn't know of yet.
 fn Pool.supply(self, purpose: Purpose, unwritten: Int, zones: Zones) -> Supply {
   free_slots = @max_open - @open.size
   match purpose {
-    :copied_bytes => Supply { free_slots, has_empty_zone: not @empty.is_empty(), spare_room: 0 }
+    :copied_bytes => Supply.for_copying(free_slots, @empty.size)
     :new_bytes => Supply {
       free_slots,
       has_empty_zone: @empty.size > reserved_zones,

@@ -110,9 +110,82 @@ fn Volume.best_victim(self, candidates: Candidates, unsaved: [Extent]) -> ZoneId
   victim
 }
 
-// Copying closes a zone whose room is too little for the next extent. If reclaiming this victim
-// would lose too much of its gain that way, returns the position of the open zone that would lose
-// most. It makes the choices that `reclaim` would.
+// What one file has in the victim, and the class that its copies are placed by. With no `id`, it's
+// the unsaved extents of the write under way.
+data Load { id: FileId?, class: Lifetime, extents: List<Extent> }
+
+// Returns all that has to be copied out of the victim, in order. The write under way goes first, so
+// that a zone which is opened now has its class.
+fn Volume.loads_in(
+  self,
+  victim: ZoneId,
+  class: Lifetime,
+  unsaved: [Extent],
+  now: Moment,
+) -> List<Load> {
+  var loads: List<Load> = [
+    Load { id: none, class, extents: unsaved.filter(it => it.zone == victim) },
+  ]
+  for id, _ in @catalog.layout.residents[victim] {
+    extents = @catalog.layout.extents_in(id, victim)
+    loads.push(Load { id, class: @catalog.files[id].class_at(now), extents })
+  }
+
+  loads
+}
+
+// Makes every choice while one victim is copied. `zone_in_the_way` tries its steps on a list of the
+// open zones, and `copy_extents` takes them.
+data Copier { slots: Int, min_part: Int, activity: Activity }
+
+fn Volume.copier(self) -> Copier {
+  Copier {
+    slots: slot_count(@zones.geometry),
+    min_part: @journal.budget().min_part(@catalog, @pool.open.size),
+    activity: @catalog.recency.activity(),
+  }
+}
+
+// The first number is a position in the list of open zones. A new zone takes the rest of the
+// extent.
+type CopyStep = copy_to(Size, Int) | close(Size) | copy_to_new_zone
+
+// Returns what to do next about an extent that has `size` bytes left to copy.
+fn Copier.next_step(
+  self,
+  class: Lifetime,
+  size: Int,
+  open: [OpenZone],
+  empty_count: Int,
+) -> CopyStep {
+  claim if result is :copy_to(at, _) | :close(at) { at < open.size }
+
+  supply = Supply.for_copying(@slots - open.size, empty_count)
+  choice = placement.choose(class, open, supply, @activity)
+  some(:join(at) | :share(at)) = choice else return :copy_to_new_zone
+  part = part_to_copy(size, open[at].room, @min_part)
+  if part > 0 { :copy_to(at, part) } else { :close(at) }
+}
+
+// Returns how many bytes of an extent are copied to a zone with this much room. If that's none, the
+// zone has to be closed first. Extents are seldom joined again, so if any could be split, files
+// that nobody touches would end by filling the catalog.
+fn part_to_copy(size: Int, room: Room, min_part: Int) -> Int {
+  require size > 0, min_part > 0
+  claim 0 <= result <= min(size, room)
+  claim (result == size) == (size <= room)
+
+  // Neither part is ever too small, and the room that's left wouldn't take two of the smallest.
+  claim result == 0 or result == size or (result >= min_part and size - result >= min_part)
+  claim result == size or room - result < 2 * min_part
+
+  if size <= room { return size }
+  part = min(room, size - min_part)
+  if part >= min_part { part } else { 0 }
+}
+
+// If reclaiming this victim would lose too much of its gain by closing other zones, returns the
+// position of the open zone that would lose most.
 fn Volume.zone_in_the_way(
   self,
   victim: ZoneId,
@@ -122,40 +195,31 @@ fn Volume.zone_in_the_way(
 ) -> Size? {
   claim if result is some(at) { at < @pool.open.size }
 
-  var to_copy = unsaved.filter(it => it.zone == victim).map(it => (class, Int(it.size)))
-  for id, _ in @catalog.layout.residents[victim] {
-    own_class = @catalog.files[id].class_at(now)
-    for extent in @catalog.layout.extents_in(id, victim) { to_copy.push((own_class, extent.size)) }
-  }
-
-  min_part = @journal.budget().min_part(@catalog, @pool.open.size)
-  (zone_size, activity) = (@zones.geometry.zone_size, @catalog.recency.activity())
-  var open = @pool.open.filter(it => it.zone != victim), empty = @pool.empty_count()
-  var closed = List<OpenZone>()
-  for (own_class, size) in to_copy {
-    var left = size
-    while left > 0 {
-      supply = placement.Supply {
-        free_slots: slot_count(@zones.geometry) - open.size,
-        has_empty_zone: empty > 0,
-        spare_room: 0,
+  (copier, zone_size) = (@copier(), @zones.geometry.zone_size)
+  var open = @pool.open.filter(it => it.zone != victim), empty_count = @pool.empty_count()
+  var closed = List<OpenZone>(), gain = zone_size - @zones.room(victim)
+  for load in @loads_in(victim, class, unsaved, now) {
+    for extent in load.extents {
+      gain -= extent.size
+      var left = Int(extent.size)
+      while left > 0 {
+        match copier.next_step(load.class, left, open, empty_count) {
+          :copy_to(at, part) => {
+            if part == open[at].room { _ = open.remove(at) } else { open[at].room -= part }
+            left -= part
+          }
+          :close(at) => closed.push(open.remove(at))
+          :copy_to_new_zone => {
+            // It has room for all that the victim holds, so it doesn't matter which zone it is.
+            open.push(OpenZone { zone: victim, class: load.class, room: zone_size - left })
+            empty_count -= 1
+            left = 0
+          }
+        }
       }
-
-      some(:join(at) | :share(at)) = placement.choose(own_class, open, supply, activity) else {
-        // A new zone takes whatever else the victim has, so it doesn't matter which it is.
-        open.push(OpenZone { zone: victim, class: own_class, room: zone_size })
-        empty -= 1
-        continue
-      }
-
-      part = placement.part_to_copy(left, open[at].room, min_part)
-      left -= part
-      if part == 0 { closed.push(open[at]) }
-      if part == 0 or part == open[at].room { _ = open.remove(at) } else { open[at].room -= part }
     }
   }
 
-  gain = zone_size - @zones.room(victim) - to_copy.sum(it => it.1)
   if closed.sum(it => Int(it.room)) <= gain / max_loss_divisor { return none }
   worst = closed.max_by(it => it.room)?.zone
   @pool.open.find_where(it => it.zone == worst) else panic("only a zone that was open can run out")
@@ -177,49 +241,78 @@ fn Volume.reclaim(
   claim before Volume.commit(_, change) { change is :moved(_, _) }
 
   // Each copy is placed by the class that its own file has now.
-  claim before Pool.copy_extents(class: used, extents: copied) {
+  claim before Volume.copy_extents(class: used, extents: copied) {
     (used == class and copied.all(it => (old unsaved).has(it)))
       or any id, file in (old @catalog).files {
         used == file.class_at(now) and copied == (old @catalog).layout.extents_in(id, victim)
       }
   }
 
-  min_part = @journal.budget().min_part(@catalog, @pool.open.size)
-  activity = @catalog.recency.activity()
+  (copier, loads) = (@copier(), @loads_in(victim, class, unsaved, now))
   @pool.close(victim, edit @zones)
 
   // Copying may close one of these before it has put anything in it.
   were_open = @pool.open.map(it => it.zone)
 
-  // The write under way goes first, so that a zone which is opened now has its class.
-  written = unsaved.take()
-  for extent in written {
-    invariant not @zones.has_failed
-      and @pool.has_all(written, @zones)
-      and @pool.has_all(unsaved, @zones)
-
-    if extent.zone == victim {
-      unsaved.append(
-        @pool.copy_extents(class, [extent], min_part, @catalog.layout, activity, edit @zones)
-      )
-    } else {
-      unsaved.push(extent)
-    }
-  }
-
   var moves = List<Move>()
-  for id, _ in @catalog.layout.residents[victim] {
+  for load in loads {
     invariant not @zones.has_failed and @pool.has_all(unsaved, @zones)
     invariant every move in moves { @pool.has_all(move.copies, @zones) }
 
-    extents = @catalog.layout.extents_in(id, victim)
-    own_class = @catalog.files[id].class_at(now)
-    copies =
-      @pool.copy_extents(own_class, extents, min_part, @catalog.layout, activity, edit @zones)
-    moves.push(Move { id, copies, class: own_class })
+    copies = @copy_extents(load.class, load.extents, copier)
+    if load.id is some(id) {
+      moves.push(Move { id, copies, class: load.class })
+    } else if not copies.is_empty() {
+      unsaved.retain(it => it.zone != victim)
+      unsaved.append(copies)
+      unsaved.sort_by(it => it.start)
+    }
   }
 
   if not moves.is_empty() { @commit(:moved(victim, moves)) }
   @release([victim], unsaved)
   @release(were_open, unsaved)
+}
+
+// Copies extents out of the victim, and returns where they went. One zone's always fit. This may
+// close zones, and leave them vacant.
+fn Volume.copy_extents(
+  edit self,
+  class: Lifetime,
+  extents: [Extent],
+  copier: Copier,
+) -> List<Extent> {
+  proved require not @zones.has_failed
+  claim if succeeds { @pool.follows(@zones, old @pool, old @zones) } else { @zones.has_failed }
+  claim if succeeds { @pool.has_all(result, @zones) and @zones.keeps(old @zones) }
+  claim before Pool.append(class: used) { used == class }
+  claim Drive.erase never called
+
+  var copies = List<Extent>()
+  for extent in extents {
+    invariant @pool.follows(@zones, old @pool, old @zones) and @zones.keeps(old @zones)
+    invariant @pool.has_all(copies, @zones)
+
+    var done = 0
+    while done < extent.size {
+      invariant @pool.follows(@zones, old @pool, old @zones) and @zones.keeps(old @zones)
+      invariant @pool.has_all(copies, @zones)
+
+      left = extent.size - done
+      size = match copier.next_step(class, left, @pool.open, @pool.empty_count()) {
+        :copy_to(_, part) => part
+        :copy_to_new_zone => left
+        :close(at) => {
+          @pool.close(@pool.open[at].zone, edit @zones)
+          continue
+        }
+      }
+
+      source = Extent { ..extent, start: extent.start + done, offset: extent.offset + done, size }
+      @pool.copy_from(source, class, @catalog.layout, copier.activity, edit copies, edit @zones)
+      done += size
+    }
+  }
+
+  copies
 }
