@@ -4,8 +4,10 @@
 // Calls go to the nearest provider of `Drive`, which has to be the drive that was mounted. Each
 // change is on the drive when its call returns.
 //
-// Each call names the helpers that it may erase a zone by. Their own claims keep them to the
-// journal's zones, or to those where the catalog has no file's bytes.
+// `create`, `replace` and `append` only reach the drive through `Volume.write`, in
+// core/writing.stet, so its claims hold for each of them. It and the other calls name the helpers
+// that they may erase a zone by. Those helpers' claims keep them to the journal's zones, or to
+// zones where the catalog has no file's bytes.
 
 pub module
 
@@ -104,88 +106,45 @@ fn Volume.start(take zones: Zones, take log: Journal, take catalog: Catalog) -> 
 // Makes a file that starts with these bytes. `hint` is how long the caller expects it to live.
 pub fn Volume.create(edit self, path: Str, bytes: [u8], hint: Lifetime, now: Moment) fails Error
     uses Drive {
-  // The file joins its class's open zone, before any zone is closed or erased.
+  // The file is placed and saved with the class that `explain` gives.
   spec class = (old @catalog).lifetime_for(path, hint, now)
+  claim never uses Drive except [Volume.write]
+  claim before Volume.write(class: used) { used == class }
   claim if succeeds { (old self).has_joined(class, bytes) }
-  claim before Drive.close(_) { Pool.join returned _ }
-  claim before Drive.erase(_) { Pool.join returned _ }
-  claim before Pool.write(class: used) { class == used }
-  claim before Pool.fill(class: used) { class == used }
-  claim never uses Drive.write except [Pool.append, Journal.write_some]
-  claim never uses Drive.erase except [
-    Volume.release,
-    Volume.spill,
-    Volume.copy_extents,
-    Journal.erase_other_half,
-  ]
-
-  // It's saved with that class, which is the one that `explain` gives.
   claim before Volume.commit(_, change) { change.is_move_or_new(path, hint, class, now) }
 
   @check_new_path(path)
-  file = File { path, hint, lifetime: @catalog.lifetime_for(path, hint, now), created: now }
-  listing = Listing.of_new_file(path, none)
-  extents = @store(file.lifetime, 0, bytes, listing, now)
-  @commit(:created(Entry { id: @catalog.next_id, file, extents }))
+  file = @catalog.new_file(path, hint, now)
+  @write(file.lifetime, bytes, :new_file(file, none), now)
 }
 
 // Makes a file as `create` does, and in the same change deletes any file that had the path. That
 // one is kept until the new bytes are saved, so the drive needs room for both.
 pub fn Volume.replace(edit self, path: Str, bytes: [u8], hint: Lifetime, now: Moment) fails Error
     uses Drive {
-  // The file joins its class's open zone, before any zone is closed or erased.
+  // These are `create`'s claims. By the last, no deletion is saved by itself, so a power cut can't
+  // come between the old file's going and the new one's coming.
   spec class = (old @catalog).lifetime_for(path, hint, now)
+  claim never uses Drive except [Volume.write]
+  claim before Volume.write(class: used) { used == class }
   claim if succeeds { (old self).has_joined(class, bytes) }
-  claim before Drive.close(_) { Pool.join returned _ }
-  claim before Drive.erase(_) { Pool.join returned _ }
-  claim before Pool.write(class: used) { class == used }
-  claim before Pool.fill(class: used) { class == used }
-  claim never uses Drive.write except [Pool.append, Journal.write_some]
-  claim never uses Drive.erase except [
-    Volume.release,
-    Volume.spill,
-    Volume.copy_extents,
-    Journal.erase_other_half,
-  ]
-
-  // Apart from moving bytes it saves only the new file, with the class that `explain` gave. No
-  // deletion is saved by itself, so a power cut can't come between the two.
   claim before Volume.commit(_, change) { change.is_move_or_new(path, hint, class, now) }
 
   replaced = @find(path) else return @create(path, bytes, hint, now)
-  file = File { path, hint, lifetime: @catalog.lifetime_for(path, hint, now), created: now }
-  listing = Listing.of_new_file(path, replaced)
-  extents = @store(file.lifetime, 0, bytes, listing, now)
-
-  // These are only known now, since making room may have moved the old file.
-  used_zones = @catalog.layout.zones_of(replaced)
-  @commit(:replaced(Entry { id: @catalog.next_id, file, extents }))
-  @release(used_zones, [])
+  file = @catalog.new_file(path, hint, now)
+  @write(file.lifetime, bytes, :new_file(file, replaced), now)
 }
 
 pub fn Volume.append(edit self, path: Str, bytes: [u8], now: Moment) fails Error uses Drive {
-  // The file joins its class's open zone, before any zone is closed or erased.
+  // The bytes are placed by the class that the file has now.
   spec class = (old @catalog).class_of(path, now)
+  claim never uses Drive except [Volume.write]
+  claim before Volume.write(class: used) { used == class }
   claim if succeeds and not bytes.is_empty() { (old self).has_joined(class, bytes) }
-  claim before Drive.close(_) { Pool.join returned _ }
-  claim before Drive.erase(_) { Pool.join returned _ }
-  claim before Pool.write(class: used) { class == used }
-  claim before Pool.fill(class: used) { class == used }
-  claim never uses Drive.write except [Pool.append, Journal.write_some]
-  claim never uses Drive.erase except [
-    Volume.release,
-    Volume.spill,
-    Volume.copy_extents,
-    Journal.erase_other_half,
-  ]
 
   id = @find(path) else fail Error.missing
   if bytes.is_empty() { return }
-
-  start = @catalog.layout.size_of(id)
-  lifetime = @catalog.files[id].class_at(now)
-  extents = @store(lifetime, start, bytes, Listing {}, now)
-  @commit(:extended(id, extents, lifetime))
+  @write(@catalog.files[id].class_at(now), bytes, :end_of(id), now)
 }
 
 // Gives a file a path that no file has. It keeps its class, and still counts in the history of the

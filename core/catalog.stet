@@ -143,6 +143,10 @@ pub fn Catalog.lifetime_for(self, path: Str, hint: Lifetime, now: Moment) -> Lif
   @explain(path, hint, now).lifetime
 }
 
+pub fn Catalog.new_file(self, path: Str, hint: Lifetime, now: Moment) -> File {
+  File { path, hint, lifetime: @lifetime_for(path, hint, now), created: now }
+}
+
 pub fn Catalog.explain(self, path: Str, hint: Lifetime, now: Moment) -> Explanation {
   @histories.explain(Source { folder: folder_of(path), hint }, now)
 }

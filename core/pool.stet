@@ -147,6 +147,11 @@ pub fn Pool.empty_room(self, zones: Zones) -> Int {
 // This counts the reserve too.
 pub fn Pool.empty_count(self) -> Size { @empty.size }
 
+// Returns where this class's zone is in `open`, if it has one.
+pub fn Pool.position_of(self, class: Lifetime) -> Size? {
+  @open.find_where(it => it.class == class)
+}
+
 // Whether as many of the bytes as fit have been written to this class's open zone, if it has one.
 pub spec fn Pool.has_joined(self, class: Lifetime, bytes: [u8], zones: Zones) -> Bool {
   if not bytes.is_empty() and @open.any(it => it.class == class) {
@@ -175,14 +180,11 @@ pub fn Pool.join(
   claim if succeeds { (old self).has_joined(class, bytes, old zones) }
 
   if bytes.is_empty() { return none }
-  at = try @open.find_where(it => it.class == class)
-  extent = @continue_zone(at, class, start, bytes, edit zones)
-  @counters.written += extent.size
-  extent
+  @fill(try @position_of(class), class, start, bytes, edit zones)
 }
 
-// Writes as many of the bytes as fit in one zone, and returns where they went. That's their class's
-// open zone if it has one, and otherwise the one at this position.
+// Writes as many of the bytes as fit in the open zone at this position, and returns where they
+// went.
 pub fn Pool.fill(
   edit self,
   at: Size,
@@ -192,12 +194,12 @@ pub fn Pool.fill(
   edit zones: Zones,
 ) -> Extent {
   proved require @matches(zones), at < @open.size, not bytes.is_empty()
+  proved require @open[at].class == class or not @open.any(it => it.class == class)
   claim if succeeds { @follows(zones, old self, old zones) } else { zones.has_failed }
   claim if succeeds { @has(result, zones) and zones.keeps(old zones) }
   claim before Pool.append(class: used) { used == class }
 
-  target = @open.find_where(it => it.class == class) else at
-  extent = @continue_zone(target, class, start, bytes, edit zones)
+  extent = @continue_zone(at, class, start, bytes, edit zones)
   @counters.written += extent.size
   extent
 }

@@ -40,8 +40,10 @@ fn Volume.make_room(
       fail Error.catalog_full
     }
 
-    // The write takes the room that copying can't use, so that the whole capacity is usable.
-    if @zone_in_the_way(victim, class, unsaved, now) is some(at) {
+    // The write takes the room that copying can't use, so that the whole capacity is usable. It
+    // still has to fill its own class's zone before any other.
+    if @zone_in_the_way(victim, class, unsaved, now) is some(in_the_way) {
+      at = @pool.position_of(class) else in_the_way
       extent = @pool.fill(at, class, start + done, bytes[done..], edit @zones)
       unsaved.push(extent)
       done += extent.size

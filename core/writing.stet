@@ -6,6 +6,48 @@
 
 part of zonefiles
 
+// Whose bytes they are. A new file may take the place of another.
+type Target = new_file(File, FileId?) | end_of(FileId)
+
+// Writes the bytes to zones that suit this class, and saves the change.
+fn Volume.write(edit self, class: Lifetime, bytes: [u8], take target: Target, now: Moment) {
+  proved require not @zones.has_failed
+
+  // The file joins its class's open zone, before any zone is closed or erased.
+  claim if succeeds { (old self).has_joined(class, bytes) }
+  claim before Drive.close(_) { Pool.join returned _ }
+  claim before Drive.erase(_) { Pool.join returned _ }
+
+  // The rest of its bytes are placed by the same class.
+  claim before Pool.write(class: used) { class == used }
+  claim before Pool.fill(class: used) { class == used }
+
+  claim never uses Drive.write except [Pool.append, Journal.write_some]
+  claim never uses Drive.erase except [
+    Volume.release,
+    Volume.spill,
+    Volume.copy_extents,
+    Journal.erase_other_half,
+  ]
+
+  match take target {
+    :new_file(file, replaced) => {
+      extents = @store(class, 0, bytes, Listing.of_new_file(file.path, replaced), now)
+      entry = Entry { id: @catalog.next_id, file, extents }
+      old_id = replaced else return @commit(:created(entry))
+
+      // These are only known now, since making room may have moved the old file.
+      used_zones = @catalog.layout.zones_of(old_id)
+      @commit(:replaced(entry))
+      @release(used_zones, [])
+    }
+    :end_of(id) => {
+      extents = @store(class, @catalog.layout.size_of(id), bytes, Listing {}, now)
+      @commit(:extended(id, extents, class))
+    }
+  }
+}
+
 // Writes the bytes that begin at `start` in a file, if there's room for them, and room in the
 // catalog for their extents and the listing.
 fn Volume.store(
@@ -19,10 +61,6 @@ fn Volume.store(
   proved require not @zones.has_failed
   claim if succeeds { not @zones.has_failed and @pool.has_all(result, @zones) }
   claim if succeeds { (old self).has_joined(class, bytes) and Pool.join returned _ }
-  claim before Drive.close(_) { Pool.join returned _ }
-  claim before Drive.erase(_) { Pool.join returned _ }
-  claim before Pool.write(class: used) { class == used }
-  claim before Pool.fill(class: used) { class == used }
   claim before Volume.commit(_, change) { change is :moved(_, _) }
 
   if bytes.size > @pool.capacity(@zones) - @catalog.layout.live_total { fail Error.full }
