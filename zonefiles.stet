@@ -15,13 +15,14 @@ part core/writing, core/reclaiming
 
 import sorted
 import ./core/budget { Listing }
-import ./core/catalog { Catalog, Change, Entry, File, Move }
+import ./core/catalog { Catalog }
 import ./core/history
 import ./core/journal { Journal, OtherZones }
 import ./core/layout { Extent, FileId, is_any_in }
 import ./core/lifetime
 import ./core/placement { Activity, Supply }
 import ./core/pool { Pool, slot_count }
+import ./core/records { Change, Entry, File, Move }
 import ./core/zones { Survey, Zones }
 import ./drive { Drive, Geometry, ZoneId }
 import ./errors
@@ -266,7 +267,7 @@ fn Volume.check_new_path(self, path: Str) {
 
 fn Volume.commit(edit self, take change: Change) {
   proved require every zone in 0..Int(@pool.first_zone) { not change.adds_to(zone) }
-  proved require not @zones.has_failed, change.is_held_by(@zones), change is not :rehomed(_, _)
+  proved require not @zones.has_failed, change.is_held_by(@zones)
   claim if succeeds { @zones.follows(old @zones, 0, @pool.first_zone) }
 
   @journal.commit(change, edit @catalog, edit @zones)

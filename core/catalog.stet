@@ -1,7 +1,6 @@
 // All that's known about the files and their writes. It changes only by `apply`, both as calls are
 // made and as the journal is replayed, so the two can't disagree.
 
-import bytes { Bytes }
 import sorted { SortedMap }
 import ../drive { Geometry, ZoneId }
 import ../errors { Error }
@@ -10,100 +9,7 @@ import ./history { Explanation, Histories, Memory, Source }
 import ./layout { Extent, FileId, Layout }
 import ./lifetime { Lifetime }
 import ./recency { Ages, Recency }
-import ./zones { Zones }
-
-pub data File {
-  path: Text,
-  hint: Lifetime,
-  // The hint as it was corrected when the file was created.
-  lifetime: Lifetime,
-  created: Moment,
-  // The folder that it was created in, while it's in another.
-  origin: Text? = none,
-}
-
-fn File.created_in(self) -> Str {
-  if @origin is some(folder) { folder } else { folder_of(@path) }
-}
-
-// The history that the file counts in.
-fn File.source(self) -> Source { Source { folder: @created_in(), hint: @hint } }
-
-pub fn File.renamed(self, take path: Text) -> File {
-  claim result.source() == @source()
-
-  created_in = @created_in()
-  origin: Text? = if folder_of(path) == created_in { none } else { created_in }
-  File { ..self, path, origin }
-}
-
-// Returns how much of the catalog the file's names take.
-pub fn File.name_size(self) -> Int { @path.size + (@origin?.size else 0) }
-
-// A file that has outlived its class belongs to the class of its age.
-pub fn File.class_at(self, now: Moment) -> Lifetime {
-  claim Int(result) == max(Int(@lifetime), Int(Lifetime.of(now - @created)))
-
-  reached = Lifetime.of(now - @created)
-  if Int(reached) > Int(@lifetime) { reached } else { @lifetime }
-}
-
-pub data Entry { id: FileId, file: File, extents: List<Extent> }
-
-// Where the bytes that a file had in some zone have been copied to, and the class that they were
-// placed by. Earlier versions didn't save that.
-pub data Move { id: FileId, copies: List<Extent>, class: Lifetime? = none }
-
-pub type Change =
-  | created(Entry)
-  // An append by an earlier version, which didn't save the class.
-  | appended(FileId, List<Extent>)
-  | path_changed(FileId, Text)
-  | deleted(FileId, Moment)
-  | moved(ZoneId, List<Move>)
-  // A rename by an earlier version, after which the file counts as created in its new folder.
-  | rehomed(FileId, Text)
-  // Deletes the file at the entry's path, at the moment when the entry's file is created.
-  | replaced(Entry)
-  // An append, and the class that it was placed by.
-  | extended(FileId, List<Extent>, Lifetime)
-
-// Whether the change gives a file bytes in this zone.
-pub spec fn Change.adds_to(self, zone: Int) -> Bool {
-  match self {
-    :created(entry) | :replaced(entry) => entry.extents.any(it => it.zone == zone)
-    :appended(_, extents) | :extended(_, extents, _) => extents.any(it => it.zone == zone)
-    :moved(_, moves) => moves.any(move => move.copies.any(it => it.zone == zone))
-    :path_changed(_, _) | :rehomed(_, _) | :deleted(_, _) => false
-  }
-}
-
-// Whether all the bytes that it gives to files are on the drive.
-pub spec fn Change.is_held_by(self, zones: Zones) -> Bool {
-  match self {
-    :created(entry) | :replaced(entry) => entry.extents.all(it => zones.holds(it))
-    :appended(_, extents) | :extended(_, extents, _) => extents.all(it => zones.holds(it))
-    :moved(_, moves) => moves.all(move => move.copies.all(it => zones.holds(it)))
-    :path_changed(_, _) | :rehomed(_, _) | :deleted(_, _) => true
-  }
-}
-
-// Whether it only moves bytes, or else adds just this file, perhaps in another's place.
-pub spec fn Change.is_move_or_new(
-  self,
-  path: Str,
-  hint: Lifetime,
-  class: Lifetime,
-  now: Moment,
-) -> Bool {
-  match self {
-    :created(entry) | :replaced(entry) => entry.file
-      == File { path, hint, lifetime: class, created: now }
-    :moved(_, _) => true
-    :appended(_, _) | :extended(_, _, _) | :path_changed(_, _) | :rehomed(_, _) | :deleted(_, _) =>
-      false
-  }
-}
+import ./records { Change, Entry, File, Move, folder_of }
 
 // `has_series` is only false if it was saved by a version from before series.
 pub data Snapshot {
@@ -112,8 +18,6 @@ pub data Snapshot {
   has_series: Bool = false,
   ages: Ages? = none,
 }
-
-pub Change is Bytes { rehomed as "renamed" }
 
 // The most bytes that these take in a saved Snapshot, apart from a file's names.
 pub const saved_file_size = 64
@@ -124,7 +28,7 @@ pub type Catalog {
   pub readonly files: Map<FileId, File> = Map(),
   pub readonly ids: SortedMap<Text, FileId> = SortedMap.new(),
   pub readonly layout: Layout,
-  histories: Histories = Histories.new(),
+  internal histories: Histories = Histories.new(),
   pub readonly recency: Recency,
   pub readonly next_id: FileId = 0,
   name_bytes: Int = 0,
@@ -135,8 +39,6 @@ pub fn Catalog.new(geometry: Geometry) -> Catalog {
 }
 
 pub fn is_path(path: Str) -> Bool { path.split('/').all(name => name is not "" | "." | "..") }
-
-fn folder_of(path: Str) -> Str { path[..path.find_last('/') else 0] }
 
 // Returns the class for a file that's created now.
 pub fn Catalog.lifetime_for(self, path: Str, hint: Lifetime, now: Moment) -> Lifetime {
@@ -173,10 +75,7 @@ pub fn Catalog.apply(edit self, take change: Change) {
   }
 
   // No history changes because of where a file or its bytes go.
-  claim if (old change) is :path_changed(_, _)
-      | :appended(_, _)
-      | :extended(_, _, _)
-      | :moved(_, _) {
+  claim if (old change) is :path_changed(_, _) | :extended(_, _, _) | :moved(_, _) {
     identical(@histories, old @histories)
   }
 
@@ -187,12 +86,10 @@ pub fn Catalog.apply(edit self, take change: Change) {
 
   match take change {
     :created(entry) => @create(entry)
-    :appended(id, extents) => @append(id, extents, none)
     :extended(id, extents, class) => @append(id, extents, class)
     :path_changed(id, path) => @rename(id, path)
     :deleted(id, now) => @delete(id, now)
     :moved(from, moves) => for move in moves { @relocate(from, move) }
-    :rehomed(id, path) => @rehome(id, path)
     :replaced(entry) => @replace(entry)
   }
 }
@@ -209,7 +106,7 @@ fn Catalog.create(edit self, take entry: Entry) {
   @append(id, extents, class)
 }
 
-fn Catalog.append(edit self, id: FileId, extents: [Extent], class: Lifetime?) {
+fn Catalog.append(edit self, id: FileId, extents: [Extent], class: Lifetime) {
   claim @layout.residents.size == old @layout.residents.size
   claim every zone in 0..@layout.residents.size {
     extents.any(it => it.zone == zone) or @layout.keeps_vacant(old @layout, zone)
@@ -231,21 +128,17 @@ fn Catalog.can_hold(self, extent: Extent) -> Bool {
 }
 
 fn Catalog.rename(edit self, id: FileId, take path: Text) {
-  edit file = @files.get(id) else fail Error.corrupt
-  if @ids.put(path, id) is not none { fail Error.corrupt }
-  _ = @ids.remove(file.path)
-  renamed = file.renamed(path)
-  @name_bytes += renamed.name_size() - file.name_size()
-  file = renamed
+  file = @files.get(id) else fail Error.corrupt
+  @rewrite(id, file.renamed(path))
 }
 
-fn Catalog.rehome(edit self, id: FileId, take path: Text) {
-  @rename(id, path)
+// Gives a file a new record, whose path no file has.
+internal fn Catalog.rewrite(edit self, id: FileId, take renamed: File) {
   edit file = @files[id]
-  birth = Birth { at: file.created, id }
-  @histories.note_left(file.source(), birth)
-  if file.origin.take() is some(folder) { @name_bytes -= folder.size }
-  @histories.note_created(file.source(), birth)
+  if @ids.put(renamed.path, id) is not none { fail Error.corrupt }
+  _ = @ids.remove(file.path)
+  @name_bytes += renamed.name_size() - file.name_size()
+  file = renamed
 }
 
 fn Catalog.delete(edit self, id: FileId, now: Moment) {

@@ -1,19 +1,19 @@
-import bytes
+import bytes { Bytes }
 import ../bench/common { in_letters }
 import ./history { Deletions }
 
-const geometry = Geometry { zone_count: 4, zone_size: 100, max_open: 2 }
+pub const geometry = Geometry { zone_count: 4, zone_size: 100, max_open: 2 }
 
 fn entry_of(id: FileId, path: Str, take extents: List<Extent> = []) -> Entry {
   file = File { path, hint: :years, lifetime: :years, created: Moment.epoch() }
   Entry { id, file, extents }
 }
 
-fn created(id: FileId, path: Str, take extents: List<Extent> = []) -> Change {
+pub fn created(id: FileId, path: Str, take extents: List<Extent> = []) -> Change {
   :created(entry_of(id, path, extents))
 }
 
-fn extent(start: Int, zone: ZoneId, size: u8) -> Extent {
+pub fn extent(start: Int, zone: ZoneId, size: u8) -> Extent {
   Extent { start, zone, offset: 0, size, zone_class: :years }
 }
 
@@ -33,7 +33,7 @@ test "a snapshot restores the files and the folders' histories" {
   var catalog = Catalog(geometry)
   for id in 0..6 { catalog.apply(created(id, "temp/{id}")) }
   for id in 0..5 { catalog.apply(:deleted(id, Moment.epoch() + 1m)) }
-  catalog.apply(:appended(5, [extent(0, 2, 100), extent(100, 3, 7)]))
+  catalog.apply(:extended(5, [extent(0, 2, 100), extent(100, 3, 7)], :years))
 
   restored = Catalog.restore(geometry, catalog.take_snapshot(1000))
   expect restored.files == catalog.files and restored.layout == catalog.layout
@@ -61,20 +61,16 @@ test "a change that doesn't fit is corrupt" {
     created(1, "a"),
     created(1, "b", [extent(0, 4, 1)]),
     created(1, "b", [extent(0, 2, 41)]),
-    Change.appended(0, [extent(61, 3, 1)]),
-    Change.appended(1, []),
     Change.extended(0, [extent(61, 3, 1)], :years),
     Change.extended(1, [], :years),
     Change.path_changed(1, "b"),
     Change.path_changed(0, "a"),
-    Change.rehomed(1, "b"),
-    Change.rehomed(0, "a"),
     Change.deleted(1, Moment.epoch()),
     Change.replaced(entry_of(1, "b")),
     Change.replaced(entry_of(1, "a", [extent(0, 4, 1)])),
-    Change.moved(1, [Move { id: 0, copies: [extent(0, 3, 60)] }]),
-    Change.moved(2, [Move { id: 0, copies: [extent(0, 3, 59)] }]),
-    Change.moved(2, [Move { id: 0, copies: [extent(1, 3, 60)] }]),
+    Change.moved(1, [Move { id: 0, copies: [extent(0, 3, 60)], class: :years }]),
+    Change.moved(2, [Move { id: 0, copies: [extent(0, 3, 59)], class: :years }]),
+    Change.moved(2, [Move { id: 0, copies: [extent(1, 3, 60)], class: :years }]),
   )
   expect catalog.apply(change) fails :corrupt
 }

@@ -115,14 +115,14 @@ fn Source.series(self) -> Source? {
 // `peak` is the most files that have lately been alive at once.
 pub data Deletions { counts: Counts = [0; class_count], peak: Size = 0, latest: Moment? = none }
 
-type History { deletions: Deletions = Deletions {}, births: Births = Births.new() }
+internal data History { deletions: Deletions = Deletions {}, births: Births = Births.new() }
 
 pub type Histories { by_source: Map<Source, History> = Map() }
 
 pub fn Histories.new() -> Histories { Histories {} }
 
 // Changes each history that a file of this folder counts in: the folder's own, and its series'.
-fn Histories.update(edit self, source: Source, change: fn(edit History)) {
+internal fn Histories.update(edit self, source: Source, change: fn(edit History)) {
   change(edit @by_source.get_or_insert_by(source, () => History {}))
   series = source.series() else return
   change(edit @by_source.get_or_insert_by(series, () => History {}))
@@ -154,16 +154,6 @@ fn History.fade(edit self) {
 }
 
 fn History.forget(edit self) { @deletions = Deletions { peak: @births.size } }
-
-// Takes a file out of a history. It's only for replaying an earlier version's renames.
-pub fn Histories.note_left(edit self, source: Source, birth: Birth) {
-  @update(source, history => {
-    history.births.remove(birth)
-
-    // A history isn't saved until it has a deletion, so this is the peak that a mount would find.
-    if history.deletions.latest is none { history.deletions.peak = history.births.size }
-  })
-}
 
 // Returns the class for a file that's created now in this folder, and why.
 pub fn Histories.explain(self, source: Source, now: Moment) -> Explanation {

@@ -13,8 +13,10 @@ import crc { crc32c }
 import ../drive { Geometry, ZoneId, ZoneState }
 import ../errors { Error }
 import ./budget { Budget, Share, min_half_size }
-import ./catalog { Catalog, Change, Snapshot }
+import ./catalog { Catalog, Snapshot }
 import ./layout { Layout }
+import ./records { Change }
+import ./versions
 import ./zones { Survey, Zones }
 
 const header_size = 16
@@ -135,9 +137,6 @@ pub fn Journal.commit(edit self, take change: Change, edit catalog: Catalog, edi
 
   // The call that wrote the change's bytes hasn't erased them.
   proved require change.is_held_by(zones)
-
-  // This kind of change is only ever read, from old journals.
-  proved require change is not :rehomed(_, _)
 
   claim if succeeds { @is_clear_of(catalog.layout) }
   claim if succeeds {
@@ -305,7 +304,11 @@ fn Journal.replay(edit self, edit catalog: Catalog, survey: Survey) {
 
   var at = @end
   while read_frame(@half, at, stored, survey, edit @frame) is some(next) {
-    catalog.apply(bytes.try_decode<Change>(@frame) else fail Error.corrupt)
+    match bytes.try_decode<Change>(@frame) {
+      some(change) => catalog.apply(change)
+      none => versions.replay_old_change(@frame, edit catalog)
+    }
+
     at = next
   }
 

@@ -2,9 +2,9 @@ import ../drive { Drive, ZoneBytes }
 import ../simulated { Progress, SimulatedDrive }
 import ../tests/helpers { pattern }
 import ../zonefiles { Volume }
-import ./catalog { Entry, File }
 import ./layout { Extent }
 import ./recency { Ages }
+import ./records { Entry, File }
 
 // Each half is four zones, so frames often cross from one to the next.
 fn small_drive() -> SimulatedDrive {
@@ -19,7 +19,7 @@ fn format() {
 // Change 2n creates file n, and change 2n + 1 deletes the one before it.
 fn nth_change(n: Int) -> Change {
   if n % 2 == 1 and n > 1 { return :deleted(n / 2 - 1, Moment.epoch()) }
-  if n == 1 { return :appended(0, []) }
+  if n == 1 { return :extended(0, [], :days) }
   file = File { path: "file-{n / 2}", hint: :days, lifetime: :days, created: Moment.epoch() }
   :created(Entry { id: n / 2, file, extents: [] })
 }

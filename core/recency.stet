@@ -23,18 +23,15 @@ pub fn Recency.new(geometry: Geometry) -> Recency {
 }
 
 // Counts the bytes that a caller has written to a file of this class.
-pub fn Recency.note_written(edit self, class: Lifetime?, extents: [Extent]) {
+pub fn Recency.note_written(edit self, class: Lifetime, extents: [Extent]) {
   @written += extents.sum(it => Int(it.size))
   @note_placed(class, extents)
 }
 
-// Where an earlier version didn't save the file's class, its zones' classes stand in for it.
-pub fn Recency.note_placed(edit self, class: Lifetime?, extents: [Extent]) {
-  if class is some(known) { @class_written_at[Int(known)] = @written }
-  for extent in extents {
-    if class is none { @class_written_at[Int(extent.zone_class)] = @written }
-    @zone_written_at[extent.zone] = @written
-  }
+// Notes that bytes were placed by this class, whether they're new or copied.
+pub fn Recency.note_placed(edit self, class: Lifetime, extents: [Extent]) {
+  @class_written_at[Int(class)] = @written
+  for extent in extents { @zone_written_at[extent.zone] = @written }
 }
 
 pub fn Recency.zone_age(self, zone: ZoneId) -> Int { @written - @zone_written_at[zone] }
@@ -68,7 +65,7 @@ pub fn Recency.ages(self, layout: Layout) -> Ages? {
 pub fn Recency.restore(geometry: Geometry, saved: Ages?, layout: Layout) -> Recency {
   var recency = Recency(geometry)
   ages = saved else {
-    layout.each_extent(extent => recency.note_placed(none, [extent]))
+    layout.each_extent(extent => recency.note_placed(extent.zone_class, [extent]))
     return recency
   }
 
