@@ -11,13 +11,7 @@ import ./lifetime { Lifetime }
 import ./recency { Ages, Recency }
 import ./records { Change, Entry, File, Move, folder_of }
 
-// `has_series` is only false if it was saved by a version from before series.
-pub data Snapshot {
-  entries: List<Entry>,
-  memories: List<Memory>,
-  has_series: Bool = false,
-  ages: Ages? = none,
-}
+pub data Snapshot { entries: List<Entry>, memories: List<Memory>, ages: Ages }
 
 // The most bytes that these take in a saved Snapshot, apart from a file's names.
 pub const saved_file_size = 64
@@ -219,7 +213,6 @@ pub fn Catalog.take_snapshot(edit self, history_budget: Int) -> Snapshot {
   Snapshot {
     entries: @files.map((id, file) => Entry { id, file, extents: @layout.extents_of(id) }),
     memories: @histories.trim_to(history_budget),
-    has_series: true,
     ages: @recency.ages(@layout),
   }
 }
@@ -233,5 +226,3 @@ pub fn Catalog.restore(geometry: Geometry, take snapshot: Snapshot) -> Catalog {
   catalog.recency = Recency.restore(geometry, snapshot.ages, catalog.layout)
   catalog
 }
-
-pub fn Catalog.start_series(edit self) { @histories.start_series() }

@@ -1,6 +1,7 @@
 import bytes { Bytes }
 import ../bench/common { in_letters }
 import ./history { Deletions }
+import ./versions { SavedSnapshot }
 
 pub const geometry = Geometry { zone_count: 4, zone_size: 100, max_open: 2 }
 
@@ -82,7 +83,7 @@ test "a snapshot that lacks a zone's age, or has one too many, is corrupt" {
   expect Catalog.restore(geometry, Snapshot { ..catalog.take_snapshot(0), ages }) fails :corrupt
 }
 
-data Saved is Bytes { snapshot: Snapshot }
+data Saved is Bytes { snapshot: SavedSnapshot }
 
 // The journal's room is shared out by these sizes, so they mustn't be too small for any value.
 test "the largest values fit in the sizes that are set aside for them" {
@@ -109,17 +110,17 @@ test "the largest values fit in the sizes that are set aside for them" {
     histories.restore(Memory { source, deletions })
   }
 
-  snapshot = Snapshot { entries: List.filled(100, entry), memories: [] }
+  snapshot = SavedSnapshot { entries: List.filled(100, entry), memories: [] }
   expect bytes.encode(Saved { snapshot }).size
     <= 100 * (saved_file_size + names + extent_count * saved_extent_size)
 
   // Each extent could be the only one in its zone, whose age may take a quarter as much again.
   ages = Ages { zones: List.filled(100 * extent_count, 1 << 62) }
-  expect bytes.encode(Saved { snapshot: Snapshot { ..snapshot, ages } }).size
+  expect bytes.encode(Saved { snapshot: SavedSnapshot { ..snapshot, ages } }).size
     <= 100 * (saved_file_size + names + extent_count * saved_extent_size * 5 / 4)
 
   memories = histories.trim_to(20_000)
-  expect bytes.encode(Saved { snapshot: Snapshot { entries: [], memories } }).size <= 20_000
+  expect bytes.encode(Saved { snapshot: SavedSnapshot { entries: [], memories } }).size <= 20_000
 }
 
 type Few = Int where 0 <= it <= 8

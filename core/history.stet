@@ -98,7 +98,7 @@ fn Source.is_numbered_folder(self) -> Bool {
 }
 
 // A numbered folder's series is its path, with one 0 for each stretch of digits.
-fn Source.series(self) -> Source? {
+internal fn Source.series(self) -> Source? {
   if not @is_numbered_folder() { return none }
 
   var name = "", rest = @folder[..]
@@ -117,7 +117,7 @@ pub data Deletions { counts: Counts = [0; class_count], peak: Size = 0, latest: 
 
 internal data History { deletions: Deletions = Deletions {}, births: Births = Births.new() }
 
-pub type Histories { by_source: Map<Source, History> = Map() }
+pub type Histories { internal by_source: Map<Source, History> = Map() }
 
 pub fn Histories.new() -> Histories { Histories {} }
 
@@ -146,14 +146,14 @@ pub fn Histories.note_deleted(edit self, source: Source, birth: Birth, now: Mome
 
 // Old deletions fade, so that a folder can change its habits. Enough are kept to outvote the next
 // batch of files, which will all be too young to tell.
-fn History.fade(edit self) {
+internal fn History.fade(edit self) {
   while total(@deletions.counts, 0, class_count - 1) > min_memory + 4 * @deletions.peak {
     for edit count in @deletions.counts { count /= 2 }
     @deletions.peak = max(@births.size, @deletions.peak * 3 / 4)
   }
 }
 
-fn History.forget(edit self) { @deletions = Deletions { peak: @births.size } }
+internal fn History.forget(edit self) { @deletions = Deletions { peak: @births.size } }
 
 // Returns the class for a file that's created now in this folder, and why.
 pub fn Histories.explain(self, source: Source, now: Moment) -> Explanation {
@@ -193,7 +193,7 @@ fn History.ages(self, now: Moment) -> Counts {
 pub data Memory { source: Source, deletions: Deletions }
 
 // A history has nothing to save until it has a deletion.
-fn Histories.memories(self) -> List<Memory> {
+internal fn Histories.memories(self) -> List<Memory> {
   var memories =
     @by_source.map((source, history) => Memory { source, deletions: history.deletions })
   memories.retain(memory => memory.deletions.latest is not none)
@@ -248,24 +248,4 @@ pub fn Histories.trim_to(edit self, budget: Int) -> List<Memory> {
 
 pub fn Histories.restore(edit self, memory: Memory) {
   @by_source.get_or_insert_by(memory.source, () => History {}).deletions = memory.deletions
-}
-
-// Gives each series just the deletions that its folders remember, for a drive from before series.
-// Its peak wasn't saved, but was at least as high as each folder's.
-pub fn Histories.start_series(edit self) {
-  for source, edit history in @by_source {
-    if source.is_series { history.forget() }
-  }
-
-  for memory in @memories() {
-    series = memory.source.series() else continue
-    edit deletions = @by_source.get_or_insert_by(series, () => History {}).deletions
-    for class, count in memory.deletions.counts { deletions.counts[class] += count }
-    deletions.peak = max(deletions.peak, memory.deletions.peak)
-    deletions.latest = memory.deletions.latest.map(at => max(at, deletions.latest else at))
-  }
-
-  for source, edit history in @by_source {
-    if source.is_series { history.fade() }
-  }
 }

@@ -1,21 +1,21 @@
 // One folder and one hint, with a clock.
-type Folder {
+pub data Folder {
   source: Source,
   histories: Histories = Histories.new(),
   now: Moment = Moment.epoch(),
   next_id: Int = 0,
 }
 
-fn Folder.new(hint: Lifetime) -> Folder { Folder { source: Source { folder: "runs", hint } } }
+pub fn Folder.new(hint: Lifetime) -> Folder { Folder { source: Source { folder: "runs", hint } } }
 
-fn Folder.create(edit self, count: Size) -> List<Birth> {
+pub fn Folder.create(edit self, count: Size) -> List<Birth> {
   births = List.filled_by(count, i => Birth { at: @now, id: @next_id + i })
   @next_id += count
   for birth in births { @histories.note_created(@source, birth) }
   births
 }
 
-fn Folder.create_and_delete(edit self, count: Size, age: Duration) {
+pub fn Folder.create_and_delete(edit self, count: Size, age: Duration) {
   births = @create(count)
   @now += age
   for birth in births { @histories.note_deleted(@source, birth, @now) }
@@ -187,34 +187,4 @@ test "a series with four living files is kept, though none of its folders has fo
 
   expect folder.histories.trim_to(0).map(it => it.source)
     == [Source { folder: "run-0", hint: :years, is_series: true }]
-}
-
-fn Folder.series_deletions(self) -> Deletions {
-  @histories.by_source[@source.series() else panic("the folder is numbered")].deletions
-}
-
-test "a series that's started from its folders lacks the deletions that have faded there" {
-  var folder = Folder(:years)
-  folder.source.folder = "run-1"
-  _ = folder.create(50)
-  folder.source.folder = "run-2"
-  for _ in 0..100 { folder.create_and_delete(1, 1m) }
-  expect folder.series_deletions().counts[0] == 100
-
-  folder.histories.start_series()
-  expect folder.series_deletions()
-    == Deletions { counts: [65, 0, 0, 0, 0, 0], peak: 50, latest: folder.now }
-}
-
-test "a series that's started from its folders fades by their highest peak" {
-  var folder = Folder(:years)
-  for run in 0..40 {
-    folder.source.folder = "run-{run}"
-    folder.create_and_delete(if run == 7 { 16 } else { 8 }, 1m)
-  }
-
-  // There are 328, and the limits for peaks of 16, 12 and 9 are 128, 112 and 100.
-  folder.histories.start_series()
-  expect folder.series_deletions()
-    == Deletions { counts: [82, 0, 0, 0, 0, 0], peak: 9, latest: folder.now }
 }

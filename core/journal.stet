@@ -1,28 +1,31 @@
 // Keeps the catalog on the drive.
 //
-// The first zones belong to two halves, the even ones and the odd ones, and one half is in use at a
-// time. It holds a label, a checkpoint of the whole catalog, and then each change since. When it's
-// full, a new label and checkpoint go in the other half. Only the zone at the end is ever open.
+// The journal has two halves, and one is in use at a time. It holds a label, a checkpoint of the
+// whole catalog, and then each change since. When it's full, a new label and checkpoint go in the
+// other half. Only the zone at the end is ever open.
 //
 // Each of those is a frame: its payload's size in 8 bytes, a CRC-32C of the size, a CRC-32C of the
 // payload, and the payload. A power cut can only cut the last frame short, so a frame that's all
 // there and has a wrong CRC is damage.
+//
+// versions.stet says how earlier versions' journals differ.
 
 import bytes { Anywhere, Bytes }
 import crc { crc32c }
 import ../drive { Geometry, ZoneId, ZoneState }
 import ../errors { Error }
 import ./budget { Budget, Share, min_half_size }
-import ./catalog { Catalog, Snapshot }
+import ./catalog { Catalog }
+import ./halves { Half, most_zones, read_stream, stream_size, zone_of }
 import ./layout { Layout }
 import ./records { Change }
-import ./versions
+import ./versions { SavedSnapshot }
 import ./zones { Survey, Zones }
 
 const header_size = 16
 
 // The zones that a half was written for. A checkpoint has them too, but can't be read from other
-// zones unless it's all in the first. Earlier versions wrote no label.
+// zones unless it's all in the first.
 data Label is Bytes { zone_count: Size, zone_size: Size }
 
 fn label_of(geometry: Geometry) -> Label {
@@ -36,10 +39,8 @@ data Checkpoint is Bytes {
   generation: Size,
   geometry: Geometry,
   zones_per_half: Size,
-  snapshot: Snapshot,
+  snapshot: SavedSnapshot,
 }
-
-type Half = Int where 0 <= it <= 1
 
 pub type Journal {
   geometry: Geometry,
@@ -170,7 +171,7 @@ fn Journal.write_checkpoint(edit self, edit catalog: Catalog, edit zones: Zones)
     zones.has_failed
   }
 
-  snapshot = catalog.take_snapshot(Share.histories.of(@half_size()))
+  snapshot = SavedSnapshot.of(catalog.take_snapshot(Share.histories.of(@half_size())))
   @generation += 1
   var frames = List<u8>()
   add_frame(label_of(@geometry), edit frames)
@@ -229,7 +230,7 @@ pub fn Journal.load(survey: Survey) -> (Journal, Catalog) {
       and result.0.is_clear_of(result.1.layout)
   }
 
-  var newest: (Journal, Snapshot)? = none
+  var newest: (Journal, SavedSnapshot)? = none
   for half in 0..2 {
     (journal, snapshot) = read_checkpoint(half, survey) else continue
     if newest is some((other, _)) and other.generation > journal.generation { continue }
@@ -237,19 +238,18 @@ pub fn Journal.load(survey: Survey) -> (Journal, Catalog) {
   }
 
   (found, snapshot) = newest else {
-    if ends_with_its_zones(0, survey) or ends_with_its_zones(1, survey) { fail OtherZones {} }
+    if versions.was_for_other_zones(survey) { fail OtherZones {} }
     fail Error.not_formatted
   }
 
-  has_series = snapshot.has_series
-  var journal = found, catalog = Catalog.restore(survey.geometry, snapshot)
+  is_before_series = snapshot.is_before_series()
+  var journal = found, catalog = Catalog.restore(survey.geometry, snapshot.upgraded())
   journal.replay(edit catalog, survey)
   if not catalog.layout.is_vacant_below(journal.first_data_zone()) { fail Error.corrupt }
 
-  // An older version's series start from where its journal ends. So that's sealed, and the next
-  // change saves them in a checkpoint. Otherwise each mount would start them again.
-  if not has_series {
-    catalog.start_series()
+  // Sealing makes the next change a checkpoint. Otherwise each mount would start the series again.
+  if is_before_series {
+    versions.start_series(edit catalog.histories)
     journal.is_sealed = true
   }
 
@@ -260,19 +260,8 @@ pub fn Journal.load(survey: Survey) -> (Journal, Catalog) {
 
 fn has_same_zones(a: Geometry, b: Geometry) -> Bool { label_of(a) == label_of(b) }
 
-// Whether a half has bytes, and can't take another. A checkpoint that a power cut stopped could
-// always have gone on, so one that stops like this was written for smaller zones, or for more.
-fn ends_with_its_zones(half: Half, survey: Survey) -> Bool {
-  stored = stream_size(half, most_zones(half, survey), survey)
-  last = survey.states.get(zone_of(half, stored / survey.geometry.zone_size))
-  stored > 0 and (last?.is_closed else true)
-}
-
-// Only its checkpoint says how many zones a half has, and that never fills them.
-fn most_zones(half: Half, survey: Survey) -> Size { (survey.geometry.zone_count + 1 - half) / 2 }
-
 // Returns none if the half has no whole checkpoint.
-fn read_checkpoint(half: Half, survey: Survey) -> (Journal, Snapshot)? {
+fn read_checkpoint(half: Half, survey: Survey) -> (Journal, SavedSnapshot)? {
   claim if succeeds and result is some((journal, _)) {
     has_same_zones(journal.geometry, survey.geometry)
   }
@@ -280,6 +269,8 @@ fn read_checkpoint(half: Half, survey: Survey) -> (Journal, Snapshot)? {
   stored = stream_size(half, most_zones(half, survey), survey)
   var payload = List<u8>()
   var end = try read_frame(half, 0, stored, survey, edit payload)
+
+  // An earlier version's half has no label.
   if bytes.try_decode<Label>(payload) is some(label) {
     if label != label_of(survey.geometry) { fail OtherZones {} }
     end = try read_frame(half, end, stored, survey, edit payload)
@@ -354,29 +345,6 @@ fn read_frame(half: Half, at: Int, stored: Int, survey: Survey, edit payload: Li
   at + header_size + size
 }
 
-// The rest treats the zones of a half as one stream of bytes.
-
-fn zone_of(half: Half, index: Int) -> ZoneId { ZoneId(2 * index + half) }
-
-fn stream_size(half: Half, zone_count: Size, survey: Survey) -> Int {
-  spec zone_size = survey.geometry.zone_size
-  claim result >= 0
-  claim if result / zone_size < zone_count {
-    survey.states.get(2 * (result / zone_size) + half)?.written == result % zone_size
-  }
-
-  var size = 0
-  for index in 0..zone_count {
-    invariant size == index * zone_size
-
-    written = survey.states[zone_of(half, index)].written
-    size += written
-    if written < survey.geometry.zone_size { break }
-  }
-
-  size
-}
-
 fn Journal.write(edit self, data: [u8], edit zones: Zones) {
   proved require @half_matches(zones), @others_open(zones) < @geometry.max_open
   proved require not @is_sealed, @end + data.size <= @half_size()
@@ -423,15 +391,4 @@ pub proof fn count_open(journal: Journal, zones: Zones) {
   require journal.half_matches(zones), journal.is_other_half_empty(zones)
   claim zones.states[..journal.first_data_zone()].count(it => it.is_open())
     == zones.open_count - journal.others_open(zones)
-}
-
-fn read_stream(half: Half, at: Int, survey: Survey, edit out: [u8]) {
-  zone_size = survey.geometry.zone_size
-  var done = 0
-  while done < out.size {
-    offset = (at + done) % zone_size
-    size = min(out.size - done, zone_size - offset)
-    survey.read(zone_of(half, (at + done) / zone_size), offset, edit out[done..done + size])
-    done += size
-  }
 }

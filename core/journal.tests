@@ -99,7 +99,7 @@ test "a label and a checkpoint's other fields fit in an eighth of the smallest h
   zone_size = each(1, min_half_size)
   geometry = Geometry { zone_count: 1 << 22, zone_size, max_open: 1 << 16 }
   ages = Ages { classes: [64 * zone_size - 1; 6] }
-  snapshot = Snapshot { entries: [], memories: [], has_series: true, ages }
+  snapshot = SavedSnapshot { entries: [], memories: [], has_series: true, ages }
   zones_per_half = min_half_size / zone_size
 
   var frames = List<u8>()

@@ -54,23 +54,17 @@ pub type Age = Int where 0 <= it <= 1 << 62
 // longer than the catalog's list of extents.
 pub data Ages { classes: [Age?; class_count] = [none; class_count], zones: List<Age> = [] }
 
-// Returns none if there's nothing to save, as on a new drive.
-pub fn Recency.ages(self, layout: Layout) -> Ages? {
+pub fn Recency.ages(self, layout: Layout) -> Ages {
   var ages = Ages { zones: layout.occupied_zones().map(zone => @zone_age(zone)) }
   for class in 0..class_count { ages.classes[class] = @class_age(class) }
-  if ages == Ages {} { none } else { ages }
+  ages
 }
 
-// If an earlier version saved no ages, all that holds live bytes counts as just written.
-pub fn Recency.restore(geometry: Geometry, saved: Ages?, layout: Layout) -> Recency {
-  var recency = Recency(geometry)
-  ages = saved else {
-    layout.each_extent(extent => recency.note_placed(extent.zone_class, [extent]))
-    return recency
-  }
-
+pub fn Recency.restore(geometry: Geometry, ages: Ages, layout: Layout) -> Recency {
   zones = layout.occupied_zones()
   if zones.size != ages.zones.size { fail Error.corrupt }
+
+  var recency = Recency(geometry)
   for at, zone in zones { recency.zone_written_at[zone] = -ages.zones[at] }
   for class, age in ages.classes { recency.class_written_at[class] = age.map(it => -it) }
   recency

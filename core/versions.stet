@@ -1,13 +1,108 @@
-// What each earlier version saved, and how it's read.
+// What each earlier version saved, and how it's read. Only journal.stet uses this.
+//
+// Each row is something that a version began to save, oldest first. A drive can have a checkpoint
+// from one version, followed by changes from later ones.
+//
+// | What's new         | Before it                                   | Read by
+// |--------------------|---------------------------------------------|----------------------------
+// | `File.origin`      | A rename took a file to another history     | `replay_rename`
+// | Series             | A checkpoint had only folders' histories    | `start_series`
+// | `Change.replaced`  | There was no such call                      |
+// | The label          | A half began with its checkpoint            | `was_for_other_zones`
+// | Ages               | A checkpoint didn't have them               | `ages_as_if_just_written`
+// | A write's class    | Appends and moves had only their extents    | `replay_append`, `replay_move`
+//
+// A field that's missing is read as its default: none for `File.origin`, and false for
+// `Source.is_series`.
 
 import bytes { Bytes }
 import ../drive { ZoneId }
 import ../errors { Error }
 import ./births { Birth }
-import ./catalog { Catalog }
+import ./catalog { Catalog, Snapshot }
+import ./halves { Half, most_zones, stream_size, zone_of }
+import ./history { Histories, History, Memory }
 import ./layout { Extent, FileId }
 import ./lifetime { Lifetime }
+import ./recency { Ages }
 import ./records { Entry, File, Move }
+import ./zones { Survey }
+
+// A Snapshot as any version has saved it. `ages` is none if it's from before ages, or if there are
+// none to save, as on a new drive.
+pub data SavedSnapshot {
+  entries: List<Entry>,
+  memories: List<Memory>,
+  has_series: Bool = false,
+  ages: Ages? = none,
+}
+
+pub fn SavedSnapshot.of(take snapshot: Snapshot) -> SavedSnapshot {
+  Snapshot { entries, memories, ages } = take snapshot
+  SavedSnapshot {
+    entries,
+    memories,
+    has_series: true,
+    ages: if ages == Ages {} { none } else { ages },
+  }
+}
+
+pub fn SavedSnapshot.upgraded(take self) -> Snapshot {
+  SavedSnapshot { entries, memories, ages: saved_ages, .. } = take self
+  ages = saved_ages else ages_as_if_just_written(entries)
+  Snapshot { entries, memories, ages }
+}
+
+// Each zone with live bytes, and its class, gets an age of 0. On a new drive there aren't any.
+fn ages_as_if_just_written(entries: [Entry]) -> Ages {
+  var ages = Ages {}, zones = Set<ZoneId>()
+  for entry in entries {
+    for extent in entry.extents {
+      zones.add(extent.zone)
+      ages.classes[Int(extent.zone_class)] = 0
+    }
+  }
+
+  ages.zones = List.filled(zones.size, 0)
+  ages
+}
+
+// If so, `start_series` has to be called once the changes that follow it have been replayed.
+pub fn SavedSnapshot.is_before_series(self) -> Bool { not @has_series }
+
+// Gives each series just the deletions that its folders remember, for a drive from before series.
+// Its peak wasn't saved, but was at least as high as each folder's.
+pub fn start_series(edit histories: Histories) {
+  for source, edit history in histories.by_source {
+    if source.is_series { history.forget() }
+  }
+
+  for memory in histories.memories() {
+    series = memory.source.series() else continue
+    edit deletions = histories.by_source.get_or_insert_by(series, () => History {}).deletions
+    for class, count in memory.deletions.counts { deletions.counts[class] += count }
+    deletions.peak = max(deletions.peak, memory.deletions.peak)
+    deletions.latest = memory.deletions.latest.map(at => max(at, deletions.latest else at))
+  }
+
+  for source, edit history in histories.by_source {
+    if source.is_series { history.fade() }
+  }
+}
+
+// Whether a drive with no checkpoint that can be read was written for smaller zones, or for more.
+// This is all there is to go by without a label, or with one that was longer than a zone.
+pub fn was_for_other_zones(survey: Survey) -> Bool {
+  is_at_its_end(0, survey) or is_at_its_end(1, survey)
+}
+
+// Whether a half has bytes, and can't take another. A checkpoint that a power cut stopped could
+// always have gone on.
+fn is_at_its_end(half: Half, survey: Survey) -> Bool {
+  stored = stream_size(half, most_zones(half, survey), survey)
+  last = survey.states.get(zone_of(half, stored / survey.geometry.zone_size))
+  stored > 0 and (last?.is_closed else true)
+}
 
 // A change that can't be read as a `Change`.
 type OldChange =

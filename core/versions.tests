@@ -1,6 +1,7 @@
 // tests/old_drives.tests mounts journals that the earlier versions really wrote.
 
 import ./catalog { created, extent, geometry }
+import ./history { Deletions, Folder }
 
 fn replay(change: OldChange, edit catalog: Catalog) {
   replay_old_change(bytes.encode(change), edit catalog)
@@ -39,4 +40,34 @@ test "an old append or move counts as a write of each of its zones' classes" {
 
   expect catalog.layout.extents_of(0).last_items(2) == extents
   expect Lifetime.all.filter(it => catalog.recency.activity()[Int(it)]) == [:hours, :weeks, :years]
+}
+
+fn series_deletions(folder: Folder) -> Deletions {
+  folder.histories.by_source[folder.source.series() else panic("the folder is numbered")].deletions
+}
+
+test "a series that's started from its folders lacks the deletions that have faded there" {
+  var folder = Folder(:years)
+  folder.source.folder = "run-1"
+  _ = folder.create(50)
+  folder.source.folder = "run-2"
+  for _ in 0..100 { folder.create_and_delete(1, 1m) }
+  expect series_deletions(folder).counts[0] == 100
+
+  start_series(edit folder.histories)
+  expect series_deletions(folder)
+    == Deletions { counts: [65, 0, 0, 0, 0, 0], peak: 50, latest: folder.now }
+}
+
+test "a series that's started from its folders fades by their highest peak" {
+  var folder = Folder(:years)
+  for run in 0..40 {
+    folder.source.folder = "run-{run}"
+    folder.create_and_delete(if run == 7 { 16 } else { 8 }, 1m)
+  }
+
+  // There are 328, and the limits for peaks of 16, 12 and 9 are 128, 112 and 100.
+  start_series(edit folder.histories)
+  expect series_deletions(folder)
+    == Deletions { counts: [82, 0, 0, 0, 0, 0], peak: 9, latest: folder.now }
 }
