@@ -1,5 +1,9 @@
-// All that's known about the files and their writes. It changes only by `apply`, both as calls are
-// made and as the journal is replayed, so the two can't disagree.
+// All that's known about the files and their writes. Each change goes through `apply`, both as the
+// call is made and as the journal is replayed, so the two can't disagree.
+//
+// Two other things change it. `take_snapshot` forgets the histories that a checkpoint has no room
+// for. And during the mount of an old drive, versions.stet uses what's `internal` here to replay
+// its renames and start its series.
 
 import sorted { SortedMap }
 import ../drive { Geometry, ZoneId }

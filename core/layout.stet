@@ -9,8 +9,8 @@ pub type FileId = Int
 // No drive is larger than this.
 pub type FileOffset = Int where 0 <= it <= 1 << 62
 
-// Some of a file's bytes, which begin at `start` in the file and at `offset` in the zone. The
-// zone's class is saved here, since the drive has nowhere to keep it.
+// Some of a file's bytes, which begin at `start` in the file and at `offset` in the zone. README.md
+// calls this a piece. The zone's class is saved here, since the drive has nowhere to keep it.
 pub data Extent {
   start: FileOffset,
   zone: ZoneId,

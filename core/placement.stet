@@ -21,9 +21,9 @@ pub fn Supply.for_copying(free_slots: Size, empty_count: Int) -> Supply {
 // For each class, whether it has been written lately.
 pub type Activity = [Bool; class_count]
 
-// Each number is a position in the list of open zones. `replace` closes that zone early, and opens
-// a new one.
-pub type Choice = join(Size) | open_new | replace(Size) | share(Size)
+// Each number is a position in the list of open zones. `close_and_open` closes that zone early,
+// to open a new one.
+pub type Choice = join(Size) | open_new | close_and_open(Size) | share(Size)
 
 // When more classes are busy than there are slots for open zones, each of these in turn is grouped
 // with the class before it, until there's a slot for each group. Little is ever deleted from the
@@ -43,7 +43,7 @@ pub fn choose(class: Lifetime, open: [OpenZone], supply: Supply, activity: Activ
 
   claim if result is some(:join(at) | :share(at)) { at < open.size }
   claim if result is some(:open_new) { supply.free_slots > 0 and supply.has_empty_zone }
-  claim if result is some(:replace(at)) {
+  claim if result is some(:close_and_open(at)) {
     supply.has_empty_zone and open[at].room <= supply.spare_room
   }
 
@@ -64,7 +64,7 @@ pub fn choose(class: Lifetime, open: [OpenZone], supply: Supply, activity: Activ
     }
 
     if not has_group_zone and spare_zone(open, groups, busy, supply.spare_room) is some(at) {
-      return :replace(at)
+      return :close_and_open(at)
     }
   }
 

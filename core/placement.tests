@@ -37,13 +37,13 @@ test "a free slot is left for a busy group that has no zone" {
 test "the fuller of two zones that could be one is closed early, if the room can be spared" {
   var open = open_zones([:months, :years])
   open[1].room = 20
-  expect choose(:minutes, open, no_slot, all_busy) == :replace(1)
+  expect choose(:minutes, open, no_slot, all_busy) == :close_and_open(1)
   expect choose(:minutes, open, Supply { ..no_slot, spare_room: 19 }, all_busy) == :share(0)
 }
 
 test "an idle class's zone is closed early, and a busy one's isn't" {
   open = open_zones([:minutes, :months])
-  expect choose(:years, open, no_slot, only([:months])) == :replace(0)
+  expect choose(:years, open, no_slot, only([:months])) == :close_and_open(0)
   expect choose(:years, open, no_slot, only([:minutes, :months])) == :share(1)
 }
 
@@ -69,7 +69,7 @@ test "classes only mix when more are busy than there are slots, and closing earl
             some(:join(_)) => {}
             some(:share(_)) => expect busy.size > slots
             some(:open_new) => open.append(open_zones([class]))
-            some(:replace(at)) => {
+            some(:close_and_open(at)) => {
               expect round == 0
               open[at].class = class
             }

@@ -286,7 +286,7 @@ fn Pool.place(
     extent = match choice else panic("room is made before a write") {
       :join(at) | :share(at) => @continue_zone(at, class, start + done, bytes[done..], edit zones)
       :open_new => @open_zone(class, start + done, bytes[done..], edit zones)
-      :replace(at) => {
+      :close_and_open(at) => {
         zone = @open[at].zone
         @close(zone, edit zones)
         @release(zone, layout, extents, edit zones)

@@ -58,8 +58,8 @@ fn Volume.make_room(
 // Whether a write would want more empty zones than there are.
 fn Volume.would_run_out(self, class: Lifetime, size: Int) -> Bool {
   (slots, activity) = (slot_count(@zones.geometry), @catalog.recency.activity())
-  size
-    > placement.room_before_opening(class, @pool.open, slots, activity) + @pool.empty_room(@zones)
+  open_room = placement.room_before_opening(class, @pool.open, slots, activity)
+  size > open_room + @pool.empty_room(@zones)
 }
 
 // Returns the zone to reclaim before `size` more bytes are written, or none once the write should
