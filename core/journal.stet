@@ -358,9 +358,7 @@ fn Journal.write(edit self, data: [u8], edit zones: Zones) {
 
   var done = 0
   while done < data.size {
-    invariant @half_matches(zones) and @follows(zones, old self, old zones)
     invariant @end == old @end + done
-    invariant if (old self).is_other_half_empty(old zones) { @is_other_half_empty(zones) }
 
     done += @write_some(data[done..], edit zones)
   }

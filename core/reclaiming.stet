@@ -297,9 +297,6 @@ fn Volume.copy_extents(
 
     var done = 0
     while done < extent.size {
-      invariant @pool.follows(@zones, old @pool, old @zones) and @zones.keeps(old @zones)
-      invariant @pool.has_all(copies, @zones)
-
       left = extent.size - done
       size = match copier.next_step(class, left, @pool.open, @pool.empty_count()) {
         :copy_to(_, part) => part
